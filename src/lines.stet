@@ -1,0 +1,18 @@
+// What the two text formats, assembly and defect lists, have in common.
+
+pub data BadLine { number: Size, message: Text }
+
+pub BadLine is Shown {
+  fn text(self) -> Text { "line {@number}: {@message}" }
+}
+
+pub fn without_comment(line: Str) -> Str { line.cut('#').0.trim() }
+
+// Reads a name such as r7, if its number is below `count`.
+pub fn register_named(word: Str, count: u8) -> u8? {
+  claim if result is some(number) { number < count }
+
+  digits = try word.strip_prefix("r")
+  number = try digits.parse_digits(10)
+  if number < count { u8(number) } else { none }
+}
