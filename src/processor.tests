@@ -1,0 +1,48 @@
+import random
+import ./assembler
+import ./model { Model }
+
+fn untranslated(program: [Instruction]) -> List<Step> {
+  with_end = program + [Instruction { op: :trap }]
+  List.filled_by(with_end.size, pc => Step { instruction: with_end[pc], begins: u32(pc) })
+}
+
+test "any program runs as it does on the model" (seed: u64) {
+  var rng = random.new(seed)
+  program = model.random_program(edit rng)
+  var expected = Model {}, processor = Processor {}, job = Context {}
+  expected.run(program, 200)
+  expect processor.execute(untranslated(program), 0, edit job, 10_000, 200) == expected.has_halted
+  job.save_area = processor.registers
+  expect expected.matches(job) and processor.trace.size == expected.steps
+}
+
+test "each calculation agrees with the model at the edges" {
+  for op in isa.Op.all.filter(op => op.form == :d_a_b) {
+    for a in model.edge_words {
+      for b in model.edge_words {
+        for carry in [false, true] {
+          var processor = Processor {}, job = Context { flags: Flags { carry, overflow: true } }
+          processor.registers[0] = a
+          _ = processor.execute(
+            untranslated([Instruction { op, b: :constant(b) }]),
+            0,
+            edit job,
+            9,
+            9,
+          )
+          expect (processor.registers[0], job.flags) == model.calculate(op, a, b, carry)
+        }
+      }
+    }
+  }
+}
+
+test "the clock counts cycles, and a paused job goes on where it stopped" {
+  code = untranslated(assembler.assemble("mov r0, 6\nmul r0, r0, 7\nstore r0, 9\nhalt"))
+  var processor = Processor {}, job = Context {}
+  expect not processor.execute(code, 0, edit job, 2, 100)
+  expect processor.clock == 4 and job.pc == 2
+  expect processor.execute(code, job.pc, edit job, 100, 100)
+  expect processor.clock == 7 and processor.trace == [0, 1, 2, 3] and job.memory[9] == 42
+}
