@@ -1,0 +1,42 @@
+// Helpers for the tests that a sequence does just what one instruction does.
+import random
+import ./isa { Instruction, Op, Operand }
+import ./model { Model }
+import ./processor { Context, Flags, Processor, Step }
+
+pub const breakable_ops: [Op; 5] = [:mul, :mulh, :shl, :shr, :sar]
+
+// The operation with d, a and b the same or different in every way, and with the constant.
+pub fn each_form(op: Op, constant: u16) -> List<Instruction> {
+  var forms = List<Instruction>()
+  for a in [u8(1), 2] {
+    for b in [Operand.register(1), :register(2), :register(3), :constant(constant)] {
+      forms.push(Instruction { op, d: 1, a, b })
+    }
+  }
+
+  forms
+}
+
+// Runs the code with junk in the flags, and in all the registers but the operands.
+pub fn is_exact(original: Instruction, code: [Instruction], a: u16, b: u16, seed: u64) -> Bool {
+  var rng = random.new(seed), processor = Processor {}, expected = Model {}
+  for edit register in processor.registers { register = u16(rng.below(65536)) }
+  if original.b is :register(register) { processor.registers[register] = b }
+  processor.registers[original.a] = a
+  expected.registers[..].copy_from(processor.registers[..16])
+  expected.flags = Flags {
+    zero: rng.below(2) == 0,
+    negative: rng.below(2) == 0,
+    carry: rng.below(2) == 0,
+    overflow: rng.below(2) == 0,
+  }
+
+  var job = Context { flags: expected.flags }
+  var steps = code.map(instruction => Step { instruction, begins: none })
+  steps.push(Step { instruction: Instruction { op: :trap }, begins: 1 })
+  _ = processor.execute(steps, 0, edit job, 1000, 1)
+  job.save_area = processor.registers
+  expected.step(original)
+  expected.matches(job)
+}

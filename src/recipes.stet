@@ -1,0 +1,285 @@
+// The ways to do a multiplication or a shift with other instructions. A recipe doesn't know which
+// units work, and some would make a circle together, so substitutes.stet chooses among them.
+//
+// Every recipe sets all four flags as the original does. The usual ending is an addition that sets
+// the carry, and then `or d, x, 0`, which sets the other three and keeps the carry. Since d may be
+// the same register as a or b, a recipe never reads those after it has written d. It jumps only
+// forward, so it always ends.
+import ./isa { Instruction, Op, Operand, Register }
+
+// Returns each sequence that does what the instruction does, or none if it uses no unit that can
+// die. They keep their own values in the registers from `first_scratch` up.
+pub fn recipes_for(instruction: Instruction, first_scratch: Register) -> List<List<Instruction>> {
+  methods_for(instruction.op, instruction.b).map(method => {
+    var draft = Draft { next_scratch: first_scratch }
+    draft.write(method, instruction)
+    draft.code
+  })
+}
+
+// A case's number is the constant count or factor.
+type Method =
+  | no_shift
+  | shl_by_adding(Int)
+  | shl_by_constant_mul(Int)
+  | shr_by_rotating(Int)
+  | shr_by_constant_mulh(Int)
+  | sar_by_shr(Int)
+  | shift_in_stages
+  | shl_by_multiplying
+  | shr_by_multiplying
+  | mul_by_shifting(u16)
+  | long_multiplication
+  | mul_by_mulh
+  | mulh_by_mul
+
+fn methods_for(op: Op, b: Operand) -> List<Method> {
+  match (op, b) {
+    (:shl | :shr | :sar, :constant(count)) if count % 16 == 0 => [:no_shift]
+    (:shl, :constant(count)) => [:shl_by_adding(count % 16), :shl_by_constant_mul(count % 16)]
+    (:shr, :constant(count)) => [:shr_by_rotating(count % 16), :shr_by_constant_mulh(count % 16)]
+    (:sar, :constant(count)) => [:sar_by_shr(count % 16)]
+    (:shl, :register(_)) => [:shift_in_stages, :shl_by_multiplying]
+    (:shr, :register(_)) => [:shift_in_stages, :shr_by_multiplying]
+    (:sar, :register(_)) => [:shift_in_stages]
+    (:mul, :constant(factor)) => [:mul_by_shifting(factor), :mul_by_mulh]
+    (:mul, :register(_)) => [:long_multiplication, :mul_by_mulh]
+    (:mulh, _) => [:long_multiplication, :mulh_by_mul]
+    else => []
+  }
+}
+
+type Draft { code: List<Instruction> = [], next_scratch: Register }
+
+fn Draft.write(edit self, method: Method, original: Instruction) {
+  Instruction { op, d, a, b, .. } = original
+  match method {
+    :no_shift => @emit(:add, d, a, imm(0))
+    :shl_by_adding(count) => @shl_by_adding(d, a, count)
+    :shl_by_constant_mul(count) => @shl_by_constant_mul(d, a, count)
+    :shr_by_rotating(count) => @shr_by_rotating(d, a, count)
+    :shr_by_constant_mulh(count) => @shr_by_constant_mulh(d, a, count)
+    :sar_by_shr(count) => @sar_by_shr(d, a, count)
+    :shift_in_stages => @shift_in_stages(op, d, a, b)
+    :shl_by_multiplying => @shl_by_multiplying(d, a, b)
+    :shr_by_multiplying => @shr_by_multiplying(d, a, b)
+    :mul_by_shifting(factor) => @mul_by_shifting(d, a, factor)
+    :long_multiplication => @long_multiplication(op, d, a, b)
+    :mul_by_mulh => @mul_by_mulh(d, a, b)
+    :mulh_by_mul => @mulh_by_mul(d, a, b)
+  }
+}
+
+fn Draft.shl_by_adding(edit self, d: Register, a: Register, count: Int) {
+  @emit(:add, d, a, reg(a))
+  for _ in 1..count { @emit(:add, d, d, reg(d)) }
+  @emit(:bit_or, d, d, imm(0))
+}
+
+// The last doubling is an addition, for its carry.
+fn Draft.shl_by_constant_mul(edit self, d: Register, a: Register, count: Int) {
+  @emit(:mul, d, a, imm(1 << (count - 1)))
+  @shl_by_adding(d, d, 1)
+}
+
+// The word and the carry form a ring of 17 bits, so 17 - count turns left are count turns right.
+fn Draft.shr_by_rotating(edit self, d: Register, a: Register, count: Int) {
+  @emit(:add, d, a, reg(a))
+  for _ in count..16 { @emit(:adc, d, d, reg(d)) }
+  @emit(:bit_and, d, d, imm(0xffff >> count))
+}
+
+fn Draft.shr_by_constant_mulh(edit self, d: Register, a: Register, count: Int) {
+  last_out = @compute(:bit_and, a, imm(1 << (count - 1)))
+  @emit(:mulh, d, a, imm(1 << (16 - count)))
+  @finish(d, d, carry_if_nonzero: last_out)
+}
+
+// The logical instructions keep the carry that shr left.
+fn Draft.sar_by_shr(edit self, d: Register, a: Register, count: Int) {
+  @emit(:shr, d, a, imm(count))
+  _ = @compute(:bit_and, d, imm(0x8000 >> count))
+  if_positive = @jump(:jz)
+  @emit(:bit_or, d, d, imm(0xffff ^ (0xffff >> count)))
+  @land(if_positive)
+  @emit(:bit_or, d, d, imm(0))
+}
+
+// Shifts by 1, 2, 4 and 8, for each of those bits that the count has. The last one leaves the
+// carry.
+fn Draft.shift_in_stages(edit self, op: Op, d: Register, a: Register, b: Operand) {
+  count = @load(b)
+  @emit(:add, d, a, imm(0))
+  bit = @scratch()
+  for stage in [1, 2, 4, 8] {
+    @emit(:bit_and, bit, count, imm(stage))
+    if_clear = @jump(:jz)
+    @emit(op, d, d, imm(stage))
+    @land(if_clear)
+  }
+
+  @emit(:bit_or, d, d, imm(0))
+}
+
+fn Draft.shl_by_multiplying(edit self, d: Register, a: Register, b: Operand) {
+  x = @load(b)
+  @emit(:bit_xor, x, x, imm(15))
+  power = @load(imm(0x8000))
+  @emit(:shr, power, power, reg(x))  // 2^count
+
+  @emit(:mulh, x, a, reg(power))
+  @emit(:bit_and, x, x, imm(1))
+  @emit(:mul, d, a, reg(power))
+  @finish(d, d, carry_if_nonzero: x)
+}
+
+// 2^(16 - count) may not fit a word, so this takes the product with half of it, and doubles that.
+fn Draft.shr_by_multiplying(edit self, d: Register, a: Register, b: Operand) {
+  low = @load(b)
+  @emit(:bit_xor, low, low, imm(15))
+  high = @load(imm(1))
+  @emit(:shl, high, high, reg(low))
+  @emit(:mulh, high, a, reg(high))
+  @emit(:shl, low, a, reg(low))
+
+  @double(high, low)
+  @emit(:add, low, low, reg(low))
+  @emit(:bit_or, d, high, imm(0))
+}
+
+// Horner's rule on the factor's bits. The product overflows just when a is above 0xffff / factor.
+fn Draft.mul_by_shifting(edit self, d: Register, a: Register, factor: u16) {
+  if factor == 0 {
+    @emit(:sub, d, a, reg(a))
+    return
+  }
+
+  product = @load(reg(a))
+  var owed = 0
+  for bit in reverse 0..factor.bit_width() - 1 {
+    owed += 1
+    is_set = ((factor >> bit) & 1) == 1
+    if not is_set and bit > 0 { continue }
+
+    if owed == 1 {
+      @emit(:add, product, product, reg(product))
+    } else {
+      @emit(:shl, product, product, imm(owed))
+    }
+
+    if is_set { @emit(:add, product, product, reg(a)) }
+    owed = 0
+  }
+
+  _ = @compute(:add, a, imm(0xffff - 0xffff / factor))
+  @emit(:bit_or, d, product, imm(0))
+}
+
+// Builds the whole 32-bit product from additions alone. A factor that's in a register starts in the
+// high word, and leaves through the carry a bit at a time as the product moves in.
+fn Draft.long_multiplication(edit self, op: Op, d: Register, a: Register, b: Operand) {
+  low = @load(imm(0))
+  high = @load(if b is :register(_) { b } else { imm(0) })
+  match b {
+    :register(_) => for _ in 0..16 {
+      @double(high, low)
+      if_clear = @jump(:jnc)
+      @accumulate(high, low, a)
+      @land(if_clear)
+    }
+    :constant(factor) => for bit in reverse 0..factor.bit_width() {
+      @double(high, low)
+      if ((factor >> bit) & 1) == 1 { @accumulate(high, low, a) }
+    }
+  }
+
+  if op == :mul { @finish(d, low, carry_if_nonzero: high) } else { @emit(:add, d, high, imm(0)) }
+}
+
+// With two bytes each in the top half of a word, mulh gives their whole product.
+fn Draft.mul_by_mulh(edit self, d: Register, a: Register, b: Operand) {
+  a_low = @compute(:shl, a, imm(8))
+  x = @load(b)
+  b_low = @compute(:shl, x, imm(8))
+
+  @emit(:bit_and, x, x, imm(0xff00))
+  sum = @compute(:mulh, x, reg(a_low))
+  @emit(:bit_and, x, a, imm(0xff00))
+  @emit(:mulh, x, x, reg(b_low))
+  @emit(:add, sum, sum, reg(x))
+  @emit(:shl, sum, sum, imm(8))
+  @emit(:mulh, x, a_low, reg(b_low))
+  @emit(:add, sum, sum, reg(x))
+
+  @emit(:mulh, x, a, b)
+  @finish(d, sum, carry_if_nonzero: x)
+}
+
+// Adds up the four products of bytes, in an order in which no sum passes 16 bits.
+fn Draft.mulh_by_mul(edit self, d: Register, a: Register, b: Operand) {
+  b_high = @load(b)
+  x = @compute(:bit_and, b_high, imm(0xff))
+  @emit(:shr, b_high, b_high, imm(8))
+  a_low = @compute(:bit_and, a, imm(0xff))
+  @emit(:shr, d, a, imm(8))
+
+  middle = @compute(:mul, a_low, reg(x))
+  @emit(:shr, middle, middle, imm(8))
+  @emit(:mul, x, d, reg(x))
+  @emit(:add, middle, middle, reg(x))
+  @emit(:mul, x, a_low, reg(b_high))
+  @emit(:bit_and, a_low, middle, imm(0xff))
+  @emit(:add, x, x, reg(a_low))
+
+  @emit(:mul, d, d, reg(b_high))
+  for part in [middle, x] {
+    @emit(:shr, part, part, imm(8))
+    @emit(:add, d, d, reg(part))
+  }
+
+  @emit(:add, d, d, imm(0))
+}
+
+fn Draft.double(edit self, high: Register, low: Register) {
+  @emit(:add, low, low, reg(low))
+  @emit(:adc, high, high, reg(high))
+}
+
+fn Draft.accumulate(edit self, high: Register, low: Register, addend: Register) {
+  @emit(:add, low, low, reg(addend))
+  @emit(:adc, high, high, imm(0))
+}
+
+fn Draft.finish(edit self, d: Register, word: Register, carry_if_nonzero: Register) {
+  @emit(:add, carry_if_nonzero, carry_if_nonzero, imm(0xffff))
+  @emit(:bit_or, d, word, imm(0))
+}
+
+fn reg(register: Register) -> Operand { :register(register) }
+fn imm(value: Int) -> Operand { :constant(u16(value)) }
+
+fn Draft.emit(edit self, op: Op, d: Register, a: Register, b: Operand) {
+  @code.push(Instruction { op, d, a, b })
+}
+
+fn Draft.scratch(edit self) -> Register {
+  @next_scratch += 1
+  @next_scratch - 1
+}
+
+// Emits an instruction whose result goes to a new scratch register, and returns that.
+fn Draft.compute(edit self, op: Op, a: Register, b: Operand) -> Register {
+  d = @scratch()
+  @emit(op, d, a, b)
+  d
+}
+
+fn Draft.load(edit self, b: Operand) -> Register { @compute(:mov, 0, b) }
+
+// Emits a jump to the place where `land` is later called with the result.
+fn Draft.jump(edit self, op: Op) -> Size {
+  @code.push(Instruction { op })
+  @code.size - 1
+}
+
+fn Draft.land(edit self, jump: Size) { @code[jump].target = u32(@code.size) }
