@@ -1,0 +1,85 @@
+// Chooses, for one core, the cheapest way to perform an instruction with what still works there.
+import ./chip { Core }
+import ./isa { Instruction, Register }
+import ./recipes
+import ./splice
+
+// Returns the instruction itself if the core can take it directly, or else its cheapest substitute,
+// or none if the core can't perform it. Scratch values are in the registers from r16 up.
+pub fn perform_on(core: Core, instruction: Instruction) -> List<Instruction>? {
+  expand(core, instruction, isa.job_register_count)
+}
+
+pub fn can_perform(core: Core, instruction: Instruction) -> Bool {
+  perform_on(core, instruction) is not none
+}
+
+// Values can wait in memory, so it doesn't matter which registers work, only how many.
+pub fn is_direct(core: Core, instruction: Instruction) -> Bool {
+  core.has_unit_for(instruction.op)
+    and registers_needed(instruction) <= core.working_register_count()
+}
+
+// The result can go to the register that an operand came in.
+pub fn registers_needed(instruction: Instruction) -> Int {
+  form = instruction.op.form
+  if form.reads_a and form.reads_b and instruction.b is :register(b) and b != instruction.a {
+    2
+  } else {
+    Int(form.writes_d or form.reads_a or form.reads_b)
+  }
+}
+
+// A substitute may use any instruction that the core takes directly, but may use the substitute of
+// another only if that has a lower level. This is what rules out a circle, such as multiplying by
+// shifts that are themselves done by multiplying.
+fn level(instruction: Instruction) -> Size {
+  by_op = match instruction.op {
+    :shl => 1
+    :shr => 2
+    :sar => 3
+    :mul => 4
+    :mulh => 5
+    else => 0
+  }
+
+  if instruction.b is :register(_) { by_op + 5 } else { by_op }
+}
+
+fn expand(core: Core, instruction: Instruction, first_scratch: Register) -> List<Instruction>? {
+  decreases level(instruction)
+
+  if is_direct(core, instruction) { return [instruction] }
+
+  var best: List<Instruction>? = none
+  for recipe in recipes.recipes_for(instruction, first_scratch) {
+    next_scratch = first_free(recipe, first_scratch)
+    var parts = List<List<Instruction>>()
+    for step in recipe {
+      if is_direct(core, step) {
+        parts.push([step])
+      } else if level(step) < level(instruction)
+          and expand(core, step, next_scratch) is some(part) {
+        parts.push(part)
+      } else {
+        break
+      }
+    }
+
+    if parts.size < recipe.size { continue }
+    code = splice.join(recipe, parts)
+    if best is some(earlier) and splice.cycles(earlier) <= splice.cycles(code) { continue }
+    best = code
+  }
+
+  best
+}
+
+fn first_free(recipe: [Instruction], first_scratch: Register) -> Register {
+  var free = first_scratch
+  for step in recipe {
+    if step.op.form.writes_d and step.d >= free { free = step.d + 1 }
+  }
+
+  free
+}

@@ -1,0 +1,57 @@
+import random
+import ./assembler
+import ./exactness { breakable_ops, each_form, is_exact }
+import ./isa { Op }
+
+fn listing(dead: Str, source: Str) -> Text {
+  core = chip.parse("core 0: {dead}")[0]
+  code = perform_on(core, assembler.assemble(source)[0]) else return "impossible"
+  code.map(instruction => "{instruction}").join("; ")
+}
+
+test listing {
+  "multipliers", "shl r1, r2, 9" => "shl r1, r2, 9"
+  "shl", "shl r1, r2, 2"         => "add r1, r2, r2; add r1, r1, r1; or r1, r1, 0"
+  "shl", "shl r1, r2, 9"         => "mul r1, r2, 0x0100; add r1, r1, r1; or r1, r1, 0"
+  "mul", "mul r1, r2, 9"         => "mov r16, r2; shl r16, r16, 3; add r16, r16, r2; add r17, r2, 0xe38e; or r1, r16, 0"
+  "r1-r19", "add r1, r2, r2"     => "add r1, r2, r2"
+  "r1-r19", "add r1, r2, r3"     => "impossible"
+  "r0-r19", "mov r1, 0"          => "impossible"
+  "r0-r19", "halt"               => "halt"
+}
+
+test "where two recipes would make a circle, one falls back on adding" {
+  expect listing("mul shl", "mul r1, r2, 4")
+    == "mov r16, r2; add r16, r16, r16; add r16, r16, r16; or r16, r16, 0; add r17, r2, 0xc000; or r1, r16, 0"
+  expect listing("mul shl", "shl r1, r2, 9").count("add") == 9
+}
+
+fn core_with(unit_bits: Int, register_count: Int) -> Core {
+  var core = Core {}
+  for unit in 0..4 { core.dead_units[unit] = ((unit_bits >> unit) & 1) == 1 }
+  for register in register_count..20 { core.dead_registers[register] = true }
+  core
+}
+
+test "with two registers, every instruction has an exact substitute, whatever is dead" (seed: u64) {
+  var rng = random.new(seed)
+  for unit_bits in 0..16 {
+    core = core_with(unit_bits, 2)
+    (a, b) = (u16(rng.below(65536)), u16(rng.below(65536)))
+    for original in each_form(breakable_ops[rng.below(5)], b) {
+      code = perform_on(core, original) else panic("{core} can't perform {original}")
+      expect is_exact(original, code, a, b, seed)
+      expect code.all(step => core.has_unit_for(step.op))
+    }
+  }
+}
+
+test "with one register, every shift can still be done" {
+  core = core_with(each(0..16), 1)
+  for op in [Op.shl, :shr, :sar] {
+    for original in each_form(op, 5) {
+      code = perform_on(core, original) else panic("{core} can't perform {original}")
+      expect is_exact(original, code, 0x9abc, 13, 1)
+    }
+  }
+}
