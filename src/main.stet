@@ -3,10 +3,13 @@ import cli
 import io
 import system
 import ./assembler
-import ./isa
+import ./chip { Chip }
+import ./isa { Instruction }
+import ./translation { Translation }
 
 // Emulates a multiprocessor that has different units broken on each core.
 type Command =
+  | show(chip: cli.File, core: Size, program: cli.File)  // list what a program becomes on one core
   | assemble(source: cli.File)  // write the program bytes for an assembly file to standard output
 
 Command is cli.Cli
@@ -21,6 +24,24 @@ fn read_text(file: cli.File) -> Text {
   io.read_text(file.path()) catch e { fail BadInput { message: "{e.unquoted()}" } }
 }
 
+fn read_chip(file: cli.File) -> Chip {
+  text = read_text(file)
+  chip.parse(text) catch e { fail bad_input(file, "{e}") }
+}
+
+fn read_program(file: cli.File) -> List<Instruction> {
+  bytes = io.read(file.path()) catch e { fail BadInput { message: "{e.unquoted()}" } }
+  isa.decode(bytes) catch e { fail bad_input(file, "{e}") }
+}
+
+fn show(chip_file: cli.File, number: Size, program_file: cli.File) -> u8 {
+  cores = read_chip(chip_file)
+  core = cores.get(number) else fail bad_input(chip_file, "there's no core {number}")
+  program = read_program(program_file)
+  io.write_stdout("core {number}: {core}\n" + Translation(program, core).listing(program))
+  0
+}
+
 fn assemble(file: cli.File) -> u8 {
   source = read_text(file)
   program = assembler.assemble(source) catch e { fail bad_input(file, "{e}") }
@@ -30,6 +51,7 @@ fn assemble(file: cli.File) -> u8 {
 
 fn perform(command: Command) -> u8 {
   match command {
+    :show(chip_file, core, program) => show(chip_file, core, program)
     :assemble(source) => assemble(source)
   }
 }

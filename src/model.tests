@@ -1,6 +1,7 @@
 // A slow and plain model of a healthy machine, written from README.md's table of instructions. It
 // uses exact arithmetic where the emulator uses bit tricks, and calls none of the emulator's code.
 import random
+import ./chip { Core }
 import ./isa { Instruction, Op, Operand }
 import ./processor { Context, Flags }
 
@@ -139,4 +140,14 @@ pub const edge_words: [u16; 12] = [0, 1, 2, 15, 16, 255, 256, 257, 0x5555, 0x7ff
 
 pub fn random_word(edit rng: random.Rng) -> u16 {
   if rng.below(3) == 0 { edge_words[rng.below(edge_words.size)] } else { u16(rng.below(65536)) }
+}
+
+// Half of these have only a few registers left, since that's where translating is hardest.
+pub fn random_core(edit rng: random.Rng) -> Core {
+  var core = Core {}
+  for edit is_dead in core.dead_units { is_dead = rng.below(2) == 0 }
+  working = if rng.below(2) == 0 { rng.below(4) } else { rng.below(21) }
+  core.dead_registers[working..].fill(true)
+  rng.shuffle(edit core.dead_registers)
+  core
 }

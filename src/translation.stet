@@ -1,0 +1,108 @@
+// A program rewritten for one core: substitutes first, then registers, then one list of steps.
+import ./chip { Core }
+import ./isa { Instruction }
+import ./processor { Context, Processor, Step }
+import ./registers { RegisterMap }
+import ./splice
+import ./substitutes
+
+pub type Translation {
+  map: RegisterMap,
+  code: List<Step>,
+  // These have an item for each of the program's instructions, and one for the trap at its end.
+  starts: List<u32>,
+  costs: List<u16?>,  // The most cycles that it can take, or none if the core can't perform it.
+}
+
+const trap = Instruction { op: :trap }
+
+pub fn Translation.new(program: [Instruction], core: Core) -> Translation {
+  var sequences = program.map(instruction => substitutes.perform_on(core, instruction))
+  sequences.push(none)
+  map = RegisterMap(core, count_uses(sequences))
+
+  var parts = List<List<Instruction>>(), costs = List<u16?>()
+  for sequence in sequences {
+    if sequence is some(steps) {
+      part = place(steps, map)
+      costs.push(u16(splice.cycles(part)))
+      parts.push(part)
+    } else {
+      costs.push(none)
+      parts.push([trap])
+    }
+  }
+
+  starts = splice.starts_of(parts)
+  var code =
+    splice.join(program + [trap], parts).map(instruction => Step { instruction, begins: none })
+  for pc in 0..parts.size { code[starts[pc]].begins = u32(pc) }
+  Translation { map, code, starts, costs }
+}
+
+fn place(steps: [Instruction], map: RegisterMap) -> List<Instruction> {
+  // A lone step may be one of the job's own jumps, whose target isn't in `steps`.
+  if steps is [only] {
+    map.place(only)
+  } else {
+    splice.join(steps, steps.map(step => map.place(step)))
+  }
+}
+
+fn count_uses(sequences: [List<Instruction>?]) -> [Int; isa.register_numbers] {
+  var counts = [0; isa.register_numbers]
+  for sequence in sequences {
+    steps = sequence else continue
+    for step in steps {
+      for register in step.registers() { counts[register] += 1 }
+    }
+  }
+
+  counts
+}
+
+pub fn Translation.can_perform(self, pc: u32) -> Bool { @costs[pc] is not none }
+
+// Runs the job as `Processor.execute` does. Its registers come from its save area and go back
+// there, so that it can go on with any other translation of its program.
+pub fn Translation.run(
+  self,
+  edit processor: Processor,
+  edit job: Context,
+  clock_limit: Int,
+  trace_limit: Int,
+) -> Bool {
+  homes = @map.homes[..isa.job_register_count]
+  for register, home in homes {
+    if home is some(at) { processor.registers[at] = job.save_area[register] }
+  }
+
+  has_halted = processor.execute(@code, @starts[job.pc], edit job, clock_limit, trace_limit)
+  for register, home in homes {
+    if home is some(at) { job.save_area[register] = processor.registers[at] }
+  }
+
+  has_halted
+}
+
+// Shows which of the job's registers were moved, and what each instruction became.
+pub fn Translation.listing(self, program: [Instruction]) -> Text {
+  var text = ""
+  used = Set.of(program.flat_map(instruction => instruction.registers()))
+  for register in used.keys().sorted() {
+    match @map.homes[register] {
+      some(home) => if home != register { text.add("r{register} is kept in r{home}\n") }
+      none => text.add("r{register} is kept in memory\n")
+    }
+  }
+
+  for pc, original in program {
+    for at in @starts[pc]..@starts[pc + 1] {
+      left = if at == @starts[pc] { "{"{pc}".pad_start(5)}  {original}" } else { "" }
+      right = if @can_perform(u32(pc)) { "{@code[at].instruction}" } else { "(can't be performed)" }
+      text.add("{left.pad_end(30)} {"{at}".pad_start(5)}  {right}\n")
+    }
+  }
+
+  text
+}

@@ -1,0 +1,56 @@
+import random
+import ./assembler
+import ./model { Model }
+
+fn listing(dead: Str, source: Str) -> Text {
+  program = assembler.assemble(source)
+  text = Translation(program, chip.parse("core 0: {dead}")[0]).listing(program)
+  text.lines().map(line => line.words().list().join(" ")).join("; ")
+}
+
+test "a dead register goes to a spare, then to an unused register, then to memory" {
+  source = "add r1, r2, r1"
+  expect listing("r1", source) == "r1 is kept in r16; 0 add r1, r2, r1 0 add r16, r2, r16"
+  expect listing("r1 r16-r19", source) == "r1 is kept in r0; 0 add r1, r2, r1 0 add r0, r2, r0"
+  expect listing("r0-r17", "add r1, r2, r3")
+    == "r1 is kept in memory; r2 is kept in memory; r3 is kept in memory; "
+      + "0 add r1, r2, r3 0 fill r18, 2; 1 fill r19, 3; 2 add r18, r18, r19; 3 spill r18, 1"
+}
+
+test "jumps follow their targets when the code grows" {
+  expect listing("shl", "shl r0, r0, 1\nx: jc x")
+    == "0 shl r0, r0, 1 0 add r0, r0, r0; 1 or r0, r0, 0; 1 jc 1 2 jc 2"
+}
+
+test "a job that changes cores at any instruction still matches the model" (seed: u64) {
+  var rng = random.new(seed)
+  program = model.random_program(edit rng)
+  var expected = Model {}, job = Context {}
+  for _ in 0..12 {
+    core = model.random_core(edit rng)
+    translation = Translation(program, core)
+
+    // Each register starts with junk, and the dead ones have to keep theirs.
+    var processor = Processor {}
+    for edit register in processor.registers { register = u16(rng.below(65536)) }
+    junk = processor.registers
+    limit = 1 + rng.below(15)
+    has_halted = translation.run(edit processor, edit job, 100_000, limit)
+    for register, is_dead in core.dead_registers {
+      if is_dead { expect processor.registers[register] == junk[register] }
+    }
+
+    expected.run(program, expected.steps + processor.trace.size)
+    expect expected.matches(job) and has_halted == expected.has_halted
+    if has_halted or job.pc == program.size { break }
+    if processor.trace.size < limit { expect core.working_register_count() < 2 }
+  }
+}
+
+test "no step names a dead unit or register" (seed: u64) {
+  var rng = random.new(seed)
+  core = model.random_core(edit rng)
+  for step in Translation(model.random_program(edit rng), core).code {
+    expect core.can_execute(step.instruction)
+  }
+}
