@@ -25,6 +25,10 @@ pub fn Core.has_register(self, register: Register) -> Bool {
 
 pub fn Core.working_register_count(self) -> Int { @dead_registers.count(is_dead => not is_dead) }
 
+pub fn Core.dead_part_count(self) -> Int {
+  @dead_units.count(is_dead => is_dead) + @dead_registers.count(is_dead => is_dead)
+}
+
 // Whether the instruction, just as it's written, avoids everything that's dead.
 pub fn Core.can_execute(self, instruction: Instruction) -> Bool {
   form = instruction.op.form

@@ -1,0 +1,48 @@
+// A job on its way through the machine, and the rule for when it can't go on.
+import ./chip { Core }
+import ./isa { Instruction }
+import ./processor { Context, Flags }
+import ./substitutes
+
+pub type Ending = finished | impossible | ran_off_end | out_of_steps
+
+pub data Progress {
+  steps: Int = 0,   // The job's own instructions, however many each became.
+  cycles: Int = 0,  // The time spent executing them.
+  moves: Int = 0,
+  first_core: Size? = none,
+  last_core: Size? = none,
+}
+
+pub data Job {
+  id: Size,
+  program: Size,
+  context: Context = Context {},
+  progress: Progress = Progress {},
+}
+
+// What's kept of a job's state when it ends. Its memory could be 128 KB, so that's only a hash.
+pub data FinalState {
+  pc: u32,
+  registers: [u16; isa.job_register_count],
+  flags: Flags,
+  memory_hash: u64,
+}
+
+pub data Outcome { program: Size, ending: Ending, time: Int, progress: Progress, state: FinalState }
+
+pub fn Job.outcome(self, ending: Ending, time: Int) -> Outcome {
+  var registers = [u16(0); isa.job_register_count], memory_hash: u64 = 0xcbf29ce484222325
+  registers[..].copy_from(@context.save_area[..isa.job_register_count])
+  for word in @context.memory { memory_hash = (memory_hash ^ u64(word)) *% 0x100000001b3 }
+
+  state = FinalState { pc: @context.pc, registers, flags: @context.flags, memory_hash }
+  Outcome { program: @program, ending, time, progress: @progress, state }
+}
+
+// Says why a job that hasn't halted can't go on, or none if some core can take it further.
+pub fn why_it_ends(cores: [Core], program: [Instruction], pc: u32, steps_left: Int) -> Ending? {
+  next = program.get(pc) else return :ran_off_end
+  if steps_left <= 0 { return :out_of_steps }
+  if cores.any(core => substitutes.can_perform(core, next)) { none } else { :impossible }
+}

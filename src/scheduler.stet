@@ -1,0 +1,190 @@
+// Runs jobs on a chip, in rounds of simulated time. Jobs wait in one queue, and a free core takes
+// the first one whose next instruction it can perform.
+import ./chip { Chip, Core }
+import ./isa { Instruction }
+import ./jobs { Ending, Job, Outcome }
+import ./processor { Processor }
+import ./substitutes
+import ./translation { Translation }
+
+const round_cycles = 1000
+
+// There are `copies` jobs for each program. Job n runs program n % programs.size.
+pub data Workload { programs: List<List<Instruction>>, copies: Size }
+
+pub data Policy { move_cost: u32, max_steps: Int }
+
+pub data CoreUse { steps: Int = 0, cycles: Int = 0 }
+
+pub data Run { outcomes: List<Outcome>, core_uses: List<CoreUse> }
+
+data Tenant { job: Job, translation: Frozen<Translation> }
+
+// A core, and what it's doing.
+data Seat {
+  kind: Size,  // The first core with the same defects. They share translations.
+  processor: Processor = Processor {},
+  tenant: Tenant? = none,
+  next_in_queue: Size = 0,  // It has taken or passed over all the entries before this one.
+  use: CoreUse = CoreUse {},
+}
+
+data Waiting { job: Job, ready_at: Int }
+
+type Simulation {
+  cores: [Core],
+  programs: [List<Instruction>],
+  policy: Policy,
+  seats: List<Seat>,
+  queue: List<Waiting?> = [],
+  outcomes: List<Outcome?>,
+  // For each program, its jobs that haven't ended, and its translation for each kind of core so
+  // far.
+  live_jobs: List<Size>,
+  translations: List<Map<Size, Frozen<Translation>>>,
+}
+
+pub fn run(cores: Chip, workload: Workload, policy: Policy) -> Run {
+  programs = workload.programs
+  job_count = programs.size * workload.copies
+  var simulation = Simulation {
+    cores,
+    programs,
+    policy,
+    seats: cores.map(core => Seat { kind: cores.find(core) else panic("it's one of them") }),
+    outcomes: List.filled(job_count, none),
+    live_jobs: List.filled(programs.size, workload.copies),
+    translations: List.filled(programs.size, Map()),
+  }
+
+  for id in 0..job_count {
+    simulation.queue_or_end(Job { id, program: id % programs.size }, 0, 0)
+  }
+
+  var now = 0
+  while simulation.live_jobs.any(count => count > 0) {
+    now = max(now, simulation.earliest_busy_clock() else now) + round_cycles
+    simulation.run_round(now)
+  }
+
+  Run {
+    outcomes: simulation.outcomes.map(outcome => outcome else panic("every job has ended")),
+    core_uses: simulation.seats.map(seat => seat.use),
+  }
+}
+
+fn Simulation.earliest_busy_clock(self) -> Int? {
+  @seats.filter_map(seat => if seat.tenant is not none { seat.processor.clock } else { none }).min()
+}
+
+// Jobs share nothing, so only the order in which cores come to the queue matters. They come in
+// order of time, and the healthier first in a tie.
+fn Simulation.run_round(edit self, end: Int) {
+  var free = Heap<(Int, Int, Size)>()
+  for core in 0..@seats.size {
+    @advance(core, end)
+    if @seats[core].tenant is none { free.push(@turn_of(core), (a, b) => a < b) }
+  }
+
+  while free.pop((a, b) => a < b) is some((_, _, core)) {
+    if not @take_from_queue(core) { continue }
+    @advance(core, end)
+    if @seats[core].tenant is none { free.push(@turn_of(core), (a, b) => a < b) }
+  }
+}
+
+fn Simulation.turn_of(self, core: Size) -> (Int, Int, Size) {
+  (@seats[core].processor.clock, @cores[core].dead_part_count(), core)
+}
+
+fn Simulation.take_from_queue(edit self, core: Size) -> Bool {
+  while @seats[core].next_in_queue < @queue.size {
+    at = @seats[core].next_in_queue
+    @seats[core].next_in_queue += 1
+    if @queue[at] is some(waiting) and @can_take(core, waiting.job) {
+      Waiting { job, ready_at } = @queue[at].take() else panic("it was just there")
+      @seat(core, job, ready_at)
+      return true
+    }
+  }
+
+  false
+}
+
+fn Simulation.can_take(self, core: Size, job: Job) -> Bool {
+  substitutes.can_perform(@cores[core], @programs[job.program][job.context.pc])
+}
+
+fn Simulation.seat(edit self, core: Size, take job: Job, ready_at: Int) {
+  require @seats[core].tenant is none
+
+  if job.progress.last_core is none {
+    job.progress.first_core = core
+  } else {
+    job.progress.moves += 1
+  }
+
+  job.progress.last_core = core
+  translation = @translation_for(job.program, core)
+  edit seat = @seats[core]
+  seat.tenant = Tenant { job, translation }
+  seat.processor.clock = max(seat.processor.clock, ready_at)
+}
+
+fn Simulation.unseat(edit self, core: Size) -> Job {
+  tenant = @seats[core].tenant.take() else panic("the core has a job")
+  take tenant.job
+}
+
+fn Simulation.translation_for(edit self, program: Size, core: Size) -> Frozen<Translation> {
+  @translations[program].get_or_insert_by(
+    @seats[core].kind,
+    () => Frozen.of(Translation(@programs[program], @cores[core])),
+  )
+}
+
+// Runs the core's job, if it has one, until the round ends or the job has to leave.
+fn Simulation.advance(edit self, core: Size, end: Int) {
+  edit seat = @seats[core]
+  edit tenant = seat.tenant else return
+  edit job = tenant.job
+
+  start = seat.processor.clock
+  seat.processor.trace.clear()
+  steps_left = @policy.max_steps - job.progress.steps
+  has_halted = tenant.translation.run(edit seat.processor, edit job.context, end, steps_left)
+
+  now = seat.processor.clock
+  steps = seat.processor.trace.size
+  job.progress.steps += steps
+  job.progress.cycles += now - start
+  seat.use.steps += steps
+  seat.use.cycles += now - start
+
+  if has_halted {
+    @end(@unseat(core), :finished, now)
+  } else if steps == steps_left or not tenant.translation.can_perform(job.context.pc) {
+    arrival = now + @policy.move_cost
+    if @queue_or_end(@unseat(core), now, arrival) { @seats[core].processor.clock = arrival }
+  }
+}
+
+// Returns whether the job was queued. Since some core can then take it, the queue always empties.
+fn Simulation.queue_or_end(edit self, take job: Job, now: Int, ready_at: Int) -> ignorable Bool {
+  steps_left = @policy.max_steps - job.progress.steps
+  if jobs.why_it_ends(@cores, @programs[job.program], job.context.pc, steps_left) is some(ending) {
+    @end(job, ending, now)
+    return false
+  }
+
+  @queue.push(Waiting { job, ready_at })
+  true
+}
+
+fn Simulation.end(edit self, take job: Job, ending: Ending, now: Int) {
+  require @outcomes[job.id] is none
+
+  @outcomes[job.id] = job.outcome(ending, now)
+  @live_jobs[job.program] -= 1
+  if @live_jobs[job.program] == 0 { @translations[job.program].clear() }
+}
