@@ -5,14 +5,28 @@ import system
 import ./assembler
 import ./chip { Chip }
 import ./isa { Instruction }
+import ./report
+import ./scheduler { Policy, Workload }
 import ./translation { Translation }
 
 // Emulates a multiprocessor that has different units broken on each core.
 type Command =
+  | run(chip: cli.File, programs: Programs, RunOptions)  // compare the chip with a healthy one
   | show(chip: cli.File, core: Size, program: cli.File)  // list what a program becomes on one core
   | assemble(source: cli.File)  // write the program bytes for an assembly file to standard output
 
+type Programs = List<cli.File> where it.size > 0, "name at least one program"
+type Positive = u32 where it > 0, "has to be at least 1"
+type StepLimit = Int where it > 0, "has to be at least 1"
+
+data RunOptions {
+  copies: Positive = 1,                // how many jobs to make of each program
+  move_cost: u32 = 200,                // the cycles that it takes to move a job to another core
+  max_steps: StepLimit = 100_000_000,  // stop a job after this many of its own instructions
+}
+
 Command is cli.Cli
+RunOptions is cli.Cli
 
 data BadInput { message: Text }
 
@@ -34,6 +48,15 @@ fn read_program(file: cli.File) -> List<Instruction> {
   isa.decode(bytes) catch e { fail bad_input(file, "{e}") }
 }
 
+fn run(chip_file: cli.File, program_files: Programs, options: RunOptions) -> u8 {
+  cores = read_chip(chip_file)
+  workload = Workload { programs: program_files.map(read_program), copies: options.copies }
+  policy = Policy { move_cost: options.move_cost, max_steps: options.max_steps }
+  comparison = report.compare(cores, workload, policy)
+  io.write_stdout(comparison.text(cores, workload, program_files.map(file => "{file.text()}")))
+  if comparison.has_all_finished() { 0 } else { 1 }
+}
+
 fn show(chip_file: cli.File, number: Size, program_file: cli.File) -> u8 {
   cores = read_chip(chip_file)
   core = cores.get(number) else fail bad_input(chip_file, "there's no core {number}")
@@ -51,6 +74,7 @@ fn assemble(file: cli.File) -> u8 {
 
 fn perform(command: Command) -> u8 {
   match command {
+    :run(chip_file, programs, options) => run(chip_file, programs, options)
     :show(chip_file, core, program) => show(chip_file, core, program)
     :assemble(source) => assemble(source)
   }

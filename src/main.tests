@@ -39,3 +39,61 @@ test "show lists what a program becomes on one core" with scenarios {
       == refusal("chip: instruction 7, at byte 28, is cut short")
   })
 }
+
+test "run reports each core, each job and the throughput" with scenarios {
+  with_tool(() => {
+    write_file("chip", "core 0: shifters r0\ncore 1: healthy\n")
+    write_program("job", "mov r0, 5\nshl r0, r0, 3\nhalt")
+    expect run_command("run chip job --copies 2") == CommandResult {
+      stdout: """
+        core  dead parts  instructions  busy cycles
+           0  shl shr r0             3            6
+           1  -                      3            3
+
+        job  program  r0  instructions  cycles  if healthy  ran on
+          0  job      40             3       3           3  1
+          1  job      40             3       6           3  0
+
+        chip     jobs finished  instructions  cycles  per cycle
+        broken          2 of 2             6       6      1.000
+        healthy         2 of 2             6       3      2.000
+
+        throughput: 50.0% of a healthy chip
+
+        """,
+    }
+  })
+}
+
+test "run names each job that can't finish, and exits with 1" with scenarios {
+  with_tool(() => {
+    write_file("chip", "core 0: r1-r19\n")
+    write_program("sum", "mov r1, 1\nadd r0, r1, r2\nhalt")
+    write_program("spin", "x: jmp x")
+    write_program("empty", "")
+    result = run_command("run chip sum spin empty --max-steps 50")
+    expect result.exit_code == 1
+    expect result.stdout.contains("""
+      job 0 (sum) is impossible: no core can perform instruction 1, add r0, r1, r2
+      job 1 (spin) was stopped by --max-steps, at instruction 0
+      job 2 (empty) ran off the end of its program without a halt
+      """)
+    expect result.stdout.ends_with("throughput: 0.0% of a healthy chip\n")
+  })
+}
+
+test "run refuses bad input" with scenarios {
+  with_tool(() => {
+    write_file("chip", "core 0: healthy\n")
+    write_file("odd", "core 1: healthy\n")
+    write_file("junk", "junk")
+    write_program("job", "halt")
+    expect run_command("run odd job")
+      == refusal("odd: line 1: expected the line to begin with 'core 0:'")
+    expect run_command("run chip job junk")
+      == refusal("junk: instruction 0, at byte 0, has an unknown opcode")
+    for rest in ["", "job --copies 0", "job --max-steps 0", "job --move-cost -1"] {
+      expect run_command("run chip {rest}").exit_code == 2
+    }
+  })
+}

@@ -1,0 +1,148 @@
+// Runs a workload on a broken chip and on a healthy one, and compares them.
+import printf
+import unicode
+import ./chip { Chip, Core }
+import ./jobs { Outcome, Progress }
+import ./scheduler { Policy, Run, Workload }
+
+pub data Comparison { broken: Run, healthy: Run }
+
+pub fn compare(cores: Chip, workload: Workload, policy: Policy) -> Comparison {
+  broken = scheduler.run(cores, workload, policy)
+  healthy = scheduler.run(List.filled(cores.size, Core {}), workload, policy)
+  for id, outcome in broken.outcomes {
+    if outcome.ending != :impossible and not ends_alike(outcome, healthy.outcomes[id]) {
+      panic("job {id} didn't end as it does on a healthy chip")
+    }
+  }
+
+  Comparison { broken, healthy }
+}
+
+fn ends_alike(a: Outcome, b: Outcome) -> Bool {
+  a.ending == b.ending and a.state == b.state and a.progress.steps == b.progress.steps
+}
+
+pub fn Comparison.has_all_finished(self) -> Bool {
+  @broken.outcomes.all(outcome => outcome.ending == :finished)
+}
+
+// The useful work of a run: the jobs that finished, their own instructions, and when the last
+// ended.
+data Work { jobs: Size = 0, steps: Size = 0, cycles: Size = 0 }
+
+fn work_of(run: Run) -> Work {
+  var work = Work {}
+  for outcome in run.outcomes {
+    if outcome.ending != :finished { continue }
+    work.jobs += 1
+    work.steps += outcome.progress.steps
+    work.cycles = max(work.cycles, outcome.time)
+  }
+
+  work
+}
+
+// Returns the broken chip's throughput in thousandths of the healthy one's. A chip that loses its
+// longest job is done early, so it's charged at least the healthy chip's time.
+fn share_of_healthy(broken: Work, healthy: Work) -> Int {
+  require healthy.steps > 0, healthy.cycles > 0, broken.steps <= healthy.steps
+
+  done = i128(broken.steps) * i128(healthy.cycles)
+  possible = i128(healthy.steps) * i128(max(broken.cycles, healthy.cycles))
+  Int(1000 * done / possible)
+}
+
+// `names` has a name for each of the workload's programs.
+pub fn Comparison.text(self, cores: [Core], workload: Workload, names: [Text]) -> Text {
+  var sections: List<Text> = [@core_table(cores), @job_table(names)]
+  if not @has_all_finished() { sections.push(@unfinished_jobs(workload, names)) }
+  sections.push(@totals())
+  sections.join("\n")
+}
+
+fn Comparison.core_table(self, cores: [Core]) -> Text {
+  var rows: List<List<Text>> = [["core", "dead parts", "instructions", "busy cycles"]]
+  for number, use in @broken.core_uses {
+    dead = if cores[number].dead_part_count() == 0 { "-" } else { "{cores[number]}" }
+    rows.push(["{number}", dead, use.steps.with_commas(), use.cycles.with_commas()])
+  }
+
+  unicode.format_table(rows, [:right, :left, :right, :right])
+}
+
+fn Comparison.job_table(self, names: [Text]) -> Text {
+  var rows: List<List<Text>> = [
+    ["job", "program", "r0", "instructions", "cycles", "if healthy", "ran on"],
+  ]
+  for id, outcome in @broken.outcomes {
+    rows.push([
+      "{id}",
+      names[outcome.program],
+      if outcome.ending == :finished { "{outcome.state.registers[0]}" } else { "-" },
+      outcome.progress.steps.with_commas(),
+      outcome.progress.cycles.with_commas(),
+      @healthy.outcomes[id].progress.cycles.with_commas(),
+      route(outcome.progress),
+    ])
+  }
+
+  unicode.format_table(rows, [:right, :left, :right, :right, :right, :right, :left])
+}
+
+fn route(progress: Progress) -> Text {
+  (some(first), some(last)) = (progress.first_core, progress.last_core) else return "-"
+  match progress.moves {
+    0 => "{first}"
+    1 => "{first} > {last}"
+    else => "{first} > {last} ({progress.moves.with_commas()} moves)"
+  }
+}
+
+fn Comparison.unfinished_jobs(self, workload: Workload, names: [Text]) -> Text {
+  var text = ""
+  for id, outcome in @broken.outcomes {
+    pc = outcome.state.pc
+    reason = match outcome.ending {
+      :finished => continue
+      :impossible => {
+        instruction = workload.programs[outcome.program][pc]
+        "is impossible: no core can perform instruction {pc}, {instruction}"
+      }
+      :ran_off_end => "ran off the end of its program without a halt"
+      :out_of_steps => "was stopped by --max-steps, at instruction {pc}"
+    }
+
+    text.add("job {id} ({printf.replace_control_chars(names[outcome.program])}) {reason}\n")
+  }
+
+  text
+}
+
+fn Comparison.totals(self) -> Text {
+  (broken, healthy) = (work_of(@broken), work_of(@healthy))
+  var rows: List<List<Text>> = [["chip", "jobs finished", "instructions", "cycles", "per cycle"]]
+  for (name, work) in [("broken", broken), ("healthy", healthy)] {
+    rows.push([
+      name,
+      "{work.jobs} of {@broken.outcomes.size}",
+      work.steps.with_commas(),
+      work.cycles.with_commas(),
+      if work.jobs == 0 { "-" } else { (F64(work.steps) / F64(work.cycles)).to_fixed(3) },
+    ])
+  }
+
+  table_text = unicode.format_table(rows, [:left, :right, :right, :right, :right])
+  "{table_text}\nthroughput: {verdict(broken, healthy)}\n"
+}
+
+fn verdict(broken: Work, healthy: Work) -> Text {
+  if healthy.jobs == 0 {
+    return "unknown, since no job finishes on a healthy chip either"
+  }
+
+  share = share_of_healthy(broken, healthy)
+  is_early = broken.jobs > 0 and broken.cycles < healthy.cycles
+  note = if is_early { ", over the time that the healthy one takes" } else { "" }
+  "{share / 10}.{share % 10}% of a healthy chip{note}"
+}
