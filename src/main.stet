@@ -20,9 +20,10 @@ type Positive = u32 where it > 0, "has to be at least 1"
 type StepLimit = Int where it > 0, "has to be at least 1"
 
 data RunOptions {
-  copies: Positive = 1,                // how many jobs to make of each program
-  move_cost: u32 = 200,                // the cycles that it takes to move a job to another core
+  copies: Positive = 1,  // how many jobs to make of each program
+  move_cost: u32 = 200,  // the cycles that it takes to move a job to another core
   max_steps: StepLimit = 100_000_000,  // stop a job after this many of its own instructions
+  no_swaps: Bool,  // move a job only when its core can't perform its next instruction
 }
 
 Command is cli.Cli
@@ -51,7 +52,12 @@ fn read_program(file: cli.File) -> List<Instruction> {
 fn run(chip_file: cli.File, program_files: Programs, options: RunOptions) -> u8 {
   cores = read_chip(chip_file)
   workload = Workload { programs: program_files.map(read_program), copies: options.copies }
-  policy = Policy { move_cost: options.move_cost, max_steps: options.max_steps }
+  policy = Policy {
+    move_cost: options.move_cost,
+    max_steps: options.max_steps,
+    may_swap: not options.no_swaps,
+  }
+
   comparison = report.compare(cores, workload, policy)
   io.write_stdout(comparison.text(cores, workload, program_files.map(file => "{file.text()}")))
   if comparison.has_all_finished() { 0 } else { 1 }

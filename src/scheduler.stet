@@ -1,5 +1,7 @@
 // Runs jobs on a chip, in rounds of simulated time. Jobs wait in one queue, and a free core takes
-// the first one whose next instruction it can perform.
+// the first one whose next instruction it can perform. After each round, jobs that are slowed by
+// their core may swap with a neighbor on the ring, or move to an idle core.
+import ./balance { Offer, Profile }
 import ./chip { Chip, Core }
 import ./isa { Instruction }
 import ./jobs { Ending, Job, Outcome }
@@ -12,13 +14,18 @@ const round_cycles = 1000
 // There are `copies` jobs for each program. Job n runs program n % programs.size.
 pub data Workload { programs: List<List<Instruction>>, copies: Size }
 
-pub data Policy { move_cost: u32, max_steps: Int }
+pub data Policy { move_cost: u32, max_steps: Int, may_swap: Bool }
 
 pub data CoreUse { steps: Int = 0, cycles: Int = 0 }
 
 pub data Run { outcomes: List<Outcome>, core_uses: List<CoreUse> }
 
-data Tenant { job: Job, translation: Frozen<Translation> }
+data Tenant {
+  job: Job,
+  translation: Frozen<Translation>,
+  recent_cycles: Int = 0,  // How long it ran here in the last round.
+  lost_work: Int = 0,  // What it would have gained by moving, since a move began to look better.
+}
 
 // A core, and what it's doing.
 data Seat {
@@ -38,6 +45,7 @@ type Simulation {
   seats: List<Seat>,
   queue: List<Waiting?> = [],
   outcomes: List<Outcome?>,
+  tally: List<Size> = [],
   // For each program, its jobs that haven't ended, and its translation for each kind of core so
   // far.
   live_jobs: List<Size>,
@@ -65,6 +73,7 @@ pub fn run(cores: Chip, workload: Workload, policy: Policy) -> Run {
   while simulation.live_jobs.any(count => count > 0) {
     now = max(now, simulation.earliest_busy_clock() else now) + round_cycles
     simulation.run_round(now)
+    if policy.may_swap { simulation.rebalance() }
   }
 
   Run {
@@ -156,6 +165,7 @@ fn Simulation.advance(edit self, core: Size, end: Int) {
 
   now = seat.processor.clock
   steps = seat.processor.trace.size
+  tenant.recent_cycles = now - start
   job.progress.steps += steps
   job.progress.cycles += now - start
   seat.use.steps += steps
@@ -187,4 +197,95 @@ fn Simulation.end(edit self, take job: Job, ending: Ending, now: Int) {
   @outcomes[job.id] = job.outcome(ending, now)
   @live_jobs[job.program] -= 1
   if @live_jobs[job.program] == 0 { @translations[job.program].clear() }
+}
+
+fn Simulation.rebalance(edit self) {
+  // Idle cores of one kind are as good as each other, so a job needs to consider only one of each.
+  var idle = Map<Size, List<Size>>()
+  for core, seat in reverse @seats {
+    if seat.tenant is none { idle.get_or_insert(seat.kind, []).push(core) }
+  }
+
+  count = @seats.size
+  for core in 0..count {
+    if @cores[core].dead_part_count() == 0 or not @has_just_run(core) { continue }
+
+    neighbors = [Size((core + count - 1) % count), Size((core + 1) % count)]
+    var others = neighbors.filter(other => @has_just_run(other))
+    for _, alike in idle {
+      if alike.last() is some(other) { others.push(other) }
+    }
+
+    other = @choose_move(core, others) else continue
+    if @seats[other].tenant is none { _ = idle[@seats[other].kind].pop() }
+    @exchange(core, other)
+  }
+}
+
+// A job that has moved has to run before it can move again, so moving can't go on forever.
+fn Simulation.has_just_run(self, core: Size) -> Bool {
+  @seats[core].tenant is some(tenant) and tenant.recent_cycles > 0
+}
+
+// Counts the work that the core's job lost in the last round, and returns where it should go now.
+fn Simulation.choose_move(edit self, core: Size, others: [Size]) -> Size? {
+  best = @best_offer(core, others)
+  partner_cycles = if best is some(offer) { @seats[offer.core].tenant?.recent_cycles } else { none }
+  edit tenant = @seats[core].tenant else panic("the core has a job")
+  offer = best else {
+    tenant.lost_work = 0
+    return none
+  }
+
+  tenant.lost_work += offer.gain()
+    * min(tenant.recent_cycles, partner_cycles else tenant.recent_cycles)
+  if offer.is_worth_it(tenant.lost_work, @policy.move_cost) { offer.core } else { none }
+}
+
+fn Simulation.best_offer(edit self, core: Size, others: [Size]) -> Offer? {
+  if others.all(other => @seats[other].kind == @seats[core].kind) { return none }
+
+  profile = @profile_of(core)
+  speed = @speed_if_moved(core, profile, core) else panic("it has just run there")
+  if speed >= balance.full_speed { return none }
+
+  var best: Offer? = none
+  for other in others {
+    speed_there = @speed_if_moved(core, profile, other) else continue
+    if speed_there <= speed { continue }
+
+    var offer = Offer { core: other, speed_before: speed, speed_after: speed_there }
+    if @seats[other].tenant is not none {
+      theirs = @profile_of(other)
+      offer.speed_before += @speed_if_moved(other, theirs, other)
+        else panic("it has just run there")
+      offer.speed_after += @speed_if_moved(other, theirs, core) else continue
+    }
+
+    if offer.gain() > (best?.gain() else 0) { best = offer }
+  }
+
+  best
+}
+
+fn Simulation.profile_of(edit self, core: Size) -> Profile {
+  tenant = @seats[core].tenant else panic("the core has a job")
+  Profile(@seats[core].processor.trace, @programs[tenant.job.program], edit @tally)
+}
+
+// Returns none if the job on `core` couldn't go on at `to`.
+fn Simulation.speed_if_moved(edit self, core: Size, profile: Profile, to: Size) -> Int? {
+  tenant = @seats[core].tenant else panic("the core has a job")
+  (program, pc) = (tenant.job.program, tenant.job.context.pc)
+  translation = @translation_for(program, to)
+  if translation.can_perform(pc) { profile.speed_with(translation) } else { none }
+}
+
+// Moves the core's job to the other core, and that one's job, if it has one, the other way.
+fn Simulation.exchange(edit self, core: Size, other: Size) {
+  arrival = max(@seats[core].processor.clock, @seats[other].processor.clock) + @policy.move_cost
+  job = @unseat(core)
+  if @seats[other].tenant is not none { @seat(core, @unseat(other), arrival) }
+  @seats[core].processor.clock = arrival
+  @seat(other, job, arrival)
 }

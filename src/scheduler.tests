@@ -2,7 +2,7 @@ import random
 import ./assembler
 import ./model { Model }
 
-const usual = Policy { move_cost: 200, max_steps: 1_000_000 }
+const usual = Policy { move_cost: 200, max_steps: 1_000_000, may_swap: true }
 
 fn run_sources(defects: [Str], sources: [Str], policy: Policy = usual) -> Run {
   cores = defects.map(dead => chip.parse("core 0: {dead}")[0])
@@ -52,10 +52,72 @@ test "an instruction that's never reached doesn't make a job impossible" {
   expect outcomes[0].ending == :finished
 }
 
+const multiplying = "mul r0, r1, r1"
+const adding = "add r0, r1, r1"
+
+fn last_cores(result: Run) -> List<Size?> { result.outcomes.map(job => job.progress.last_core) }
+fn moves(result: Run) -> Int { result.outcomes.sum(job => job.progress.moves) }
+
+test "a job that multiplies swaps with a neighbor that doesn't" {
+  defects = ["healthy", "multipliers"]
+  sources = [repeated(9000, adding), repeated(5000, multiplying)]
+  result = run_sources(defects, sources)
+  expect last_cores(result) == [1, 0] and moves(result) == 2
+  expect result.outcomes.all(outcome => outcome.time < 27_002 + 1000 + 300)
+
+  // Without swaps, or if they cost more than the whole job loses, it makes do with substitutes.
+  for policy in [Policy { ..usual, may_swap: false }, Policy { ..usual, move_cost: 1_000_000 }] {
+    stayed = run_sources(defects, sources, policy)
+    expect moves(stayed) == 0 and stayed.outcomes[1].time > 250_000
+  }
+}
+
+test "a cheap substitute is put up with in a short job, but not in a long one" {
+  body = "shl r0, r1, 1\n" + "add r0, r0, r1\n".repeat(20)
+  for (times, expected_moves) in [(100, 0), (1000, 2)] {
+    sources = [repeated(50_000, adding), repeated(times, body)]
+    expect moves(run_sources(["healthy", "shl"], sources)) == expected_moves
+  }
+}
+
+test "two jobs that need the same core don't take it from each other" {
+  result = run_sources(["healthy", "multipliers"], [repeated(5000, multiplying); 2])
+  expect result.outcomes[0].progress.moves == 0 and result.outcomes[0].time == 25_002
+
+  // The second takes it over once it's idle.
+  expect result.outcomes[1].progress.moves == 1 and result.outcomes[1].time < 50_000
+}
+
+test "only neighbors swap, but a job can go to any idle core" {
+  defects = ["healthy", "multipliers", "multipliers", "multipliers"]
+  (long, short, needy) =
+    (repeated(60_000, adding), repeated(9000, adding), repeated(999, multiplying))
+  expect moves(run_sources(defects, [long, long, needy, long])) == 0
+  expect last_cores(run_sources(defects, [long, long, long, needy])) == [3, 1, 2, 0]
+  expect last_cores(run_sources(defects, [short, long, needy, long])) == [0, 1, 0, 3]
+}
+
+test "two slow jobs don't both get the one idle core" {
+  needy = repeated(999, multiplying)
+  result = run_sources(["healthy", "multipliers", "multipliers"], ["halt", needy, needy])
+  expect last_cores(result) == [0, 0, 0] and moves(result) == 2
+  expect result.outcomes[2].time > result.outcomes[1].time + 4000
+}
+
+test "a job follows its needs from one unit to another" {
+  source = repeated(5000, multiplying).replace("halt", "")
+    + repeated(5000, "shr r0, r0, r1").replace("top", "again")
+  result = run_sources(["shifters", "multipliers"], [source])
+  expect last_cores(result) == [1] and moves(result) == 1
+}
+
 test "on any chip, every job ends as it does on the model, or is truly impossible" (seed: u64) {
   var rng = random.new(seed)
   cores = List.filled_by(1 + rng.below(5), _ => model.random_core(edit rng))
-  programs = List.filled_by(1 + rng.below(4), _ => model.random_program(edit rng))
+  var programs = List.filled_by(1 + rng.below(4), _ => model.random_program(edit rng))
+
+  // Most random programs end within a round, so one is made to go on long enough to be swapped.
+  programs[0][programs[0].size - 1] = Instruction { op: :jmp }
   policy = Policy { ..usual, move_cost: u32([0, 5, 200, 5000][rng.below(4)]), max_steps: 1200 }
   result = run(cores, Workload { programs, copies: 2 }, policy)
   expect result.outcomes.size == 2 * programs.size

@@ -61,6 +61,7 @@ fn count_uses(sequences: [List<Instruction>?]) -> [Int; isa.register_numbers] {
   counts
 }
 
+pub fn Translation.cost(self, pc: u32) -> u16? { @costs[pc] }
 pub fn Translation.can_perform(self, pc: u32) -> Bool { @costs[pc] is not none }
 
 // Runs the job as `Processor.execute` does. Its registers come from its save area and go back

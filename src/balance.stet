@@ -1,0 +1,50 @@
+// Weighs staying on a core, with its substitutes, against moving.
+//
+// Nobody knows what a job will do next, so this is the rent-or-buy rule: a job moves once the work
+// that it has lost by not moving is more than the move would cost.
+import ./isa { Instruction }
+import ./translation { Translation }
+
+// A speed is a job's work per cycle, where this is its speed on a healthy core.
+pub const full_speed = 1 << 16
+
+// What a job did in the last round: each instruction that it ran, and how often.
+pub type Profile { counts: List<(u32, Size)>, healthy_cycles: Int }
+
+// `tally` is scratch space. It holds only zeros, before and after.
+pub fn Profile.new(trace: [u32], program: [Instruction], edit tally: List<Size>) -> Profile {
+  require trace.size > 0
+
+  if tally.size < program.size { tally.grow_to(program.size, 0) }
+  var counts = List<(u32, Size)>(), healthy_cycles = 0
+  for pc in trace {
+    if tally[pc] == 0 { counts.push((pc, 0)) }
+    tally[pc] += 1
+  }
+
+  for edit entry in counts {
+    entry.1 = replace(edit tally[entry.0], 0)
+    healthy_cycles += entry.1 * program[entry.0].op.cycles
+  }
+
+  Profile { counts, healthy_cycles }
+}
+
+// Estimates the job's speed on a core, or returns none if that core couldn't have done the same
+// work. The job's own core is estimated too, and not measured, so that a swap and its reverse can't
+// both look like gains.
+pub fn Profile.speed_with(self, translation: Translation) -> Int? {
+  var cycles = 0
+  for (pc, count) in @counts { cycles += count * (try translation.cost(pc)) }
+  full_speed * @healthy_cycles / cycles
+}
+
+// A move that a job could make. The speeds are totals over the one or two jobs that would move.
+pub data Offer { core: Size, speed_before: Int, speed_after: Int }
+
+pub fn Offer.gain(self) -> Int { @speed_after - @speed_before }
+
+// Whether the work lost so far, as speed times cycles, is more than would be lost in moving.
+pub fn Offer.is_worth_it(self, lost_work: Int, move_cost: u32) -> Bool {
+  @gain() > 0 and lost_work > @speed_after * move_cost
+}
