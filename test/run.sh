@@ -27,3 +27,19 @@ expect_text err 'no such file or folder'
 
 expect_exit 0 "$PROGRAM" --help
 expect_text out usage
+
+# The answers below were worked out apart from the emulator.
+examples=$(dirname "$0")/../examples
+for name in primes crc digits circle; do "$PROGRAM" assemble "$examples/$name.s" > $name.bin; done
+
+for option in --no-swaps --move-cost=0 --move-cost=200; do
+  expect_exit 0 "$PROGRAM" run "$examples/chip.txt" primes.bin crc.bin digits.bin circle.bin $option
+  expect_text out 'primes.bin   3245'
+  expect_text out 'crc.bin     24007'
+  expect_text out 'digits.bin  48928'
+  expect_text out 'circle.bin  31602'
+done
+expect_text out 'throughput: 97.5% of a healthy chip'
+
+expect_exit 1 "$PROGRAM" run "$examples/wreck.txt" primes.bin
+expect_text out 'job 0 (primes.bin) is impossible: no core can perform instruction 7, store r1, r3'
