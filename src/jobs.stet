@@ -34,7 +34,11 @@ pub data Outcome { program: Size, ending: Ending, time: Int, progress: Progress,
 pub fn Job.outcome(self, ending: Ending, time: Int) -> Outcome {
   var registers = [u16(0); isa.job_register_count], memory_hash: u64 = 0xcbf29ce484222325
   registers[..].copy_from(@context.save_area[..isa.job_register_count])
-  for word in @context.memory { memory_hash = (memory_hash ^ u64(word)) *% 0x100000001b3 }
+  for address, word in @context.memory {
+    if word != 0 {
+      memory_hash = (memory_hash ^ u64((address << 16) | word)) *% 0x100000001b3
+    }
+  }
 
   state = FinalState { pc: @context.pc, registers, flags: @context.flags, memory_hash }
   Outcome { program: @program, ending, time, progress: @progress, state }
