@@ -7,12 +7,20 @@ import ./chip { Core }
 import ./isa { Instruction, Register }
 
 pub type RegisterMap {
+  pub readonly core: Core,
   pub readonly homes: [Register?; isa.register_numbers],
   shuttles: List<Register>,
 }
+  // Nothing is kept in a dead register.
+  claim every home in @homes {
+    if home is some(register) { @core.has_register(register) }
+  }
+  claim every shuttle in @shuttles { @core.has_register(shuttle) }
 
 // `uses_of` says how often the code names each register.
 pub fn RegisterMap.new(core: Core, uses_of: [Int; isa.register_numbers]) -> RegisterMap {
+  claim result.core == core
+
   var wanted = List<Register>(), working = List<Register>()
   for number in 0..isa.register_numbers {
     if uses_of[number] > 0 { wanted.push(u8(number)) }
@@ -40,12 +48,16 @@ pub fn RegisterMap.new(core: Core, uses_of: [Int; isa.register_numbers]) -> Regi
     if homes[register] is none { homes[register] = free.remove(0) }
   }
 
-  RegisterMap { homes, shuttles: free }
+  RegisterMap { core, homes, shuttles: free }
 }
 
 // Rewrites the instruction for the core's own registers. Filling and spilling leave the flags
 // alone.
 pub fn RegisterMap.place(self, instruction: Instruction) -> List<Instruction> {
+  claim if @core.has_unit_for(instruction.op) {
+    every step in result { @core.can_execute(step) }
+  }
+
   form = instruction.op.form
   var code = List<Instruction>(), placed = instruction
   if form.reads_a { placed.a = @fetch(instruction.a, edit code) }

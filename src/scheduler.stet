@@ -135,6 +135,8 @@ fn Simulation.seat(edit self, core: Size, take job: Job, ready_at: Int) {
 
   job.progress.last_core = core
   translation = @translation_for(job.program, core)
+  if translation.core() != @cores[core] { panic("the translation is for another core") }
+
   edit seat = @seats[core]
   seat.tenant = Tenant { job, translation }
   seat.processor.clock = max(seat.processor.clock, ready_at)

@@ -13,6 +13,13 @@ pub fn starts_of(parts: [List<Instruction>]) -> List<u32> {
 pub fn join(outer: [Instruction], parts: [List<Instruction>]) -> List<Instruction> {
   require parts.size == outer.size
 
+  // Joining changes only targets.
+  claim every joined in result {
+    any part in parts {
+      any instruction in part { is_same_but_for_target(joined, instruction) }
+    }
+  }
+
   starts = starts_of(parts)
   var code = List<Instruction>()
   for index, part in parts {
@@ -30,6 +37,10 @@ pub fn join(outer: [Instruction], parts: [List<Instruction>]) -> List<Instructio
   }
 
   code
+}
+
+pub spec fn is_same_but_for_target(x: Instruction, y: Instruction) -> Bool {
+  x.op == y.op and x.d == y.d and x.a == y.a and x.b == y.b
 }
 
 // No part jumps backward, so this is the most that one can take.

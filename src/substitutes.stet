@@ -7,6 +7,10 @@ import ./splice
 // Returns the instruction itself if the core can take it directly, or else its cheapest substitute,
 // or none if the core can't perform it. Scratch values are in the registers from r16 up.
 pub fn perform_on(core: Core, instruction: Instruction) -> List<Instruction>? {
+  claim if result is some(code) {
+    every step in code { core.has_unit_for(step.op) }
+  }
+
   expand(core, instruction, isa.job_register_count)
 }
 
@@ -47,15 +51,27 @@ fn level(instruction: Instruction) -> Size {
 }
 
 fn expand(core: Core, instruction: Instruction, first_scratch: Register) -> List<Instruction>? {
+  claim if result is some(code) {
+    every step in code { core.has_unit_for(step.op) }
+  }
+
   decreases level(instruction)
 
   if is_direct(core, instruction) { return [instruction] }
 
   var best: List<Instruction>? = none
   for recipe in recipes.recipes_for(instruction, first_scratch) {
+    invariant if best is some(code) {
+      every step in code { core.has_unit_for(step.op) }
+    }
+
     next_scratch = first_free(recipe, first_scratch)
     var parts = List<List<Instruction>>()
     for step in recipe {
+      invariant every part in parts {
+        every inner in part { core.has_unit_for(inner.op) }
+      }
+
       if is_direct(core, step) {
         parts.push([step])
       } else if level(step) < level(instruction)

@@ -13,16 +13,24 @@ pub type Translation {
   starts: List<u32>,
   costs: List<u16?>,  // The most cycles that it can take, or none if the core can't perform it.
 }
+  // No step uses a unit or a register that's dead on its core.
+  claim every step in @code { @map.core.can_execute(step.instruction) }
 
 const trap = Instruction { op: :trap }
 
 pub fn Translation.new(program: [Instruction], core: Core) -> Translation {
+  claim result.core() == core
+
   var sequences = program.map(instruction => substitutes.perform_on(core, instruction))
   sequences.push(none)
   map = RegisterMap(core, count_uses(sequences))
 
   var parts = List<List<Instruction>>(), costs = List<u16?>()
   for sequence in sequences {
+    invariant every part in parts {
+      every step in part { core.can_execute(step) }
+    }
+
     if sequence is some(steps) {
       part = place(steps, map)
       costs.push(u16(splice.cycles(part)))
@@ -36,11 +44,20 @@ pub fn Translation.new(program: [Instruction], core: Core) -> Translation {
   starts = splice.starts_of(parts)
   var code =
     splice.join(program + [trap], parts).map(instruction => Step { instruction, begins: none })
-  for pc in 0..parts.size { code[starts[pc]].begins = u32(pc) }
+  for pc in 0..parts.size {
+    invariant every step in code { core.can_execute(step.instruction) }
+
+    code[starts[pc]].begins = u32(pc)
+  }
+
   Translation { map, code, starts, costs }
 }
 
 fn place(steps: [Instruction], map: RegisterMap) -> List<Instruction> {
+  claim if every step in steps { map.core.has_unit_for(step.op) } {
+    every step in result { map.core.can_execute(step) }
+  }
+
   // A lone step may be one of the job's own jumps, whose target isn't in `steps`.
   if steps is [only] {
     map.place(only)
@@ -61,6 +78,7 @@ fn count_uses(sequences: [List<Instruction>?]) -> [Int; isa.register_numbers] {
   counts
 }
 
+pub fn Translation.core(self) -> Core { @map.core }
 pub fn Translation.cost(self, pc: u32) -> u16? { @costs[pc] }
 pub fn Translation.can_perform(self, pc: u32) -> Bool { @costs[pc] is not none }
 
