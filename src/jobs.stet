@@ -44,8 +44,22 @@ pub fn Job.outcome(self, ending: Ending, time: Int) -> Outcome {
   Outcome { program: @program, ending, time, progress: @progress, state }
 }
 
+pub spec fn is_stuck_everywhere(cores: [Core], program: [Instruction], pc: u32) -> Bool {
+  pc < program.size and every core in cores { not substitutes.can_perform(core, program[pc]) }
+}
+
 // Says why a job that hasn't halted can't go on, or none if some core can take it further.
 pub fn why_it_ends(cores: [Core], program: [Instruction], pc: u32, steps_left: Int) -> Ending? {
+  // A job that has steps left is impossible exactly when no core can perform its next instruction.
+  claim (result == :impossible) == (steps_left > 0 and is_stuck_everywhere(cores, program, pc))
+
+  // It's never given up while some core has that instruction's unit and two working registers.
+  claim if result == :impossible {
+    every core in cores {
+      not core.has_unit_for(program[pc].op) or core.working_register_count() < 2
+    }
+  }
+
   next = program.get(pc) else return :ran_off_end
   if steps_left <= 0 { return :out_of_steps }
   if cores.any(core => substitutes.can_perform(core, next)) { none } else { :impossible }

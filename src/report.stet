@@ -48,6 +48,10 @@ fn work_of(run: Run) -> Work {
 fn share_of_healthy(broken: Work, healthy: Work) -> Int {
   require healthy.steps > 0, healthy.cycles > 0, broken.steps <= healthy.steps
 
+  // No chip beats a healthy one, and none scores more than its share of the work.
+  claim 0 <= result <= 1000 and result * healthy.steps <= 1000 * broken.steps
+  claim if broken == healthy { result == 1000 }
+
   done = i128(broken.steps) * i128(healthy.cycles)
   possible = i128(healthy.steps) * i128(max(broken.cycles, healthy.cycles))
   Int(1000 * done / possible)

@@ -196,6 +196,12 @@ fn Simulation.queue_or_end(edit self, take job: Job, now: Int, ready_at: Int) ->
 fn Simulation.end(edit self, take job: Job, ending: Ending, now: Int) {
   require @outcomes[job.id] is none
 
+  // Every job ends here, so none is declared impossible while a core could go on with it.
+  proved require if ending == :impossible {
+    job.program < @programs.size
+      and jobs.is_stuck_everywhere(@cores, @programs[job.program], job.context.pc)
+  }
+
   @outcomes[job.id] = job.outcome(ending, now)
   @live_jobs[job.program] -= 1
   if @live_jobs[job.program] == 0 { @translations[job.program].clear() }

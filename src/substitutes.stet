@@ -15,6 +15,9 @@ pub fn perform_on(core: Core, instruction: Instruction) -> List<Instruction>? {
 }
 
 pub fn can_perform(core: Core, instruction: Instruction) -> Bool {
+  // A core is never said to lack the means if it has the unit and two registers.
+  claim if core.has_unit_for(instruction.op) and core.working_register_count() >= 2 { result }
+
   perform_on(core, instruction) is not none
 }
 
@@ -55,6 +58,11 @@ fn expand(core: Core, instruction: Instruction, first_scratch: Register) -> List
     every step in code { core.has_unit_for(step.op) }
   }
 
+  claim if is_direct(core, instruction) { result is not none }
+
+  // Each substitute inside another is of a lower level, so following them always comes to an end.
+  claim before expand(_, inner, _) { level(inner) < level(instruction) }
+  claim terminates
   decreases level(instruction)
 
   if is_direct(core, instruction) { return [instruction] }
