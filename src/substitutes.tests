@@ -55,3 +55,15 @@ test "with one register, every shift can still be done" {
     }
   }
 }
+
+test "no set of dead units leaves a form or a shift count without an exact substitute" {
+  core = core_with(each(0..16), 2)
+  op = each(breakable_ops)
+  for b in List.filled_by(17, count => u16(count)) + [u16(0x100), 0x8001, 0xffff] {
+    for operand in [isa.Operand.register(3), :constant(b)] {
+      original = Instruction { op, d: 1, a: 2, b: operand }
+      code = perform_on(core, original) else panic("{core} can't perform {original}")
+      expect is_exact(original, code, 0xb6d9, b, u64(b))
+    }
+  }
+}
