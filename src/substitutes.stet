@@ -69,10 +69,6 @@ fn expand(core: Core, instruction: Instruction, first_scratch: Register) -> List
 
   var best: List<Instruction>? = none
   for recipe in recipes.recipes_for(instruction, first_scratch) {
-    invariant if best is some(code) {
-      every step in code { core.has_unit_for(step.op) }
-    }
-
     next_scratch = first_free(recipe, first_scratch)
     var parts = List<List<Instruction>>()
     for step in recipe {

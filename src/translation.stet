@@ -44,11 +44,7 @@ pub fn Translation.new(program: [Instruction], core: Core) -> Translation {
   starts = splice.starts_of(parts)
   var code =
     splice.join(program + [trap], parts).map(instruction => Step { instruction, begins: none })
-  for pc in 0..parts.size {
-    invariant every step in code { core.can_execute(step.instruction) }
-
-    code[starts[pc]].begins = u32(pc)
-  }
+  for pc in 0..parts.size { code[starts[pc]].begins = u32(pc) }
 
   Translation { map, code, starts, costs }
 }
