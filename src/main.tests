@@ -97,3 +97,17 @@ test "run refuses bad input" with scenarios {
     }
   })
 }
+
+test "a report shows a job's moves, and lists only the jobs that can't finish" with scenarios {
+  with_tool(() => {
+    write_file("chip", "core 0: mulh r1-r19\ncore 1: mul r1-r19\n")
+    write_program("twice", "mul r0, r0, r0\nmulh r0, r0, r0\nmul r0, r0, r0\nhalt")
+    write_program("once", "mulh r0, r0, r0\nmul r0, r0, r0\nhalt")
+    write_program("never", "add r0, r1, r2")
+    report = run_command("run chip twice once never").stdout
+    expect report.contains("  0 > 0 (2 moves)\n") and report.contains("  1 > 0\n")
+    expect report.contains("  -\n\njob 2 (never) is impossible") and report.count("\njob ") == 2
+    expect run_command("show chip 0 never").stdout.ends_with("0  (can't be performed)\n")
+    expect run_command("run chip gone") == refusal("gone: no such file or folder")
+  })
+}

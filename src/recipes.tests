@@ -39,3 +39,11 @@ test "recipes jump only forward, and stay inside themselves" (constant: u16) {
     }
   }
 }
+
+test "the check itself rejects a wrong flag, and a change to another register" {
+  double = Instruction { op: :shl, d: 1, a: 1, b: :constant(1) }
+  add = Instruction { op: :add, d: 1, a: 1, b: :register(1) }
+  expect is_exact(double, [add], 1, 0, 0)
+  expect not is_exact(double, [add], 0x4000, 0, 0)
+  expect not is_exact(double, [add, Instruction { op: :mov, d: 2 }], 1, 0, 0)
+}
