@@ -33,3 +33,16 @@ test "a core refuses only what uses a dead part" {
   expect core.can_execute(Instruction { op: :shl, d: 19, a: 1 })
   expect core.can_execute(Instruction { op: :mov, d: 1 })
 }
+
+fn lost_instructions(dead: Str) -> Text {
+  core = parse("core 0: {dead}")[0]
+  Op.all.filter(op => not core.has_unit_for(op)).map(op => op.mnemonic).join(" ")
+}
+
+test lost_instructions {
+  "healthy" => ""
+  "mul"     => "mul"
+  "mulh"    => "mulh"
+  "shl"     => "shl"
+  "shr"     => "shr sar"
+}
