@@ -17,3 +17,20 @@
 5. No job is lost or changed by being moved: each is reported once, and one that finishes ends just as
    it would on a healthy machine.
 6. Losing jobs never makes a chip look faster than a healthy one.
+
+## Other rules that a user would notice
+- Jobs queue in the order given, and `--copies` repeats the whole list. The core that's free first takes
+  the first job that it can start, and in a tie, the core with the fewest dead parts does.
+- A core uses a substitute only where it can't take the instruction directly, and picks the one whose
+  worst case has the fewest cycles.
+- A dead register goes to a spare, or else to a register that the program doesn't name. If too few are
+  left, the values that are named least often stay in memory, at 2 cycles for each read or write.
+- Swaps are considered every 1,000 cycles, from what each job did in that time. A job moves once the
+  work lost by staying is more than the move would cost. Only the total counts, so a swap may slow one
+  job to speed another up by more.
+- A job that its core can't take further goes to the back of the queue, even with `--no-swaps`.
+- A move stops the job, and the core that it leaves, for `--move-cost` cycles. Starting a job is free.
+- A broken chip is charged at least the healthy chip's time, and the report says when that applies. The
+  percentage is rounded down.
+- A program with bytes that aren't an instruction, or a jump outside itself, is refused before anything
+  runs. One that runs past its last instruction can't finish.
