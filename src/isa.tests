@@ -31,3 +31,13 @@ test "a damaged program is refused, with where and why" {
   expect decode([1, 0x01, 0, 0]) fails BadProgram { index: 0, damage: :stray_bits }
   expect decode([0x11, 0, 1, 0]) fails BadProgram { index: 0, damage: :bad_target }
 }
+
+test "each operation takes the cycles that README.md and NOTES.md give" {
+  op = each(Op.all)
+  expect op.cycles == match op {
+    :mul | :mulh => 3
+    :load | :store | :fill | :spill => 2
+    :trap => 0
+    else => 1
+  }
+}

@@ -111,6 +111,45 @@ test "a job follows its needs from one unit to another" {
   expect last_cores(result) == [1] and moves(result) == 1
 }
 
+test "a value in memory costs 2 cycles for each read or write" {
+  [outcome] = run_sources(["r2-r19"], ["add r0, r1, r2\nhalt"]).outcomes else panic("one job")
+  expect outcome.progress.cycles == 2 + 2 + 1 + 2 + 1
+}
+
+test "swaps are considered every 1,000 cycles" {
+  // On core 0 the shift becomes two steps, so the job is between instructions at cycle 1,000.
+  result = run_sources(["shl", "multipliers"], [repeated(5000, "shl r0, r1, 1")], Policy {
+    ..usual,
+    move_cost: 7,
+  })
+
+  expect result.core_uses[0].cycles == 1000 and moves(result) == 1
+  expect result.outcomes[0].time == result.outcomes[0].progress.cycles + 7
+}
+
+test "a core that a job leaves for an idle one is stopped for the move" {
+  // Only core 0 can perform the second job, which waits for it.
+  sources = [repeated(5000, "mulh r0, r0, r0"), "add r0, r1, r2\nhalt"]
+  result = run_sources(["multipliers", "r1-r19"], sources)
+  expect last_cores(result) == [1, 0]
+  expect result.outcomes[1].time == result.core_uses[0].cycles + 200
+}
+
+test "a core that a job leaves for the queue is stopped for the move" {
+  sources = [repeated(5000, "mov r0, 1"), "mov r0, 1\nadd r0, r1, r2\nhalt", "halt"]
+  result = run_sources(["healthy", "r1-r19"], sources)
+  expect last_cores(result) == [0, 0, 1]
+  expect result.outcomes[2].time == result.core_uses[1].cycles + 200
+}
+
+test "a swap stops both jobs, from when the later core is ready" {
+  sources = [repeated(9000, adding), repeated(5000, multiplying)]
+  result = run_sources(["healthy", "multipliers"], sources)
+  [on_time, late] =
+    result.outcomes.map(job => job.time - job.progress.cycles) else panic("two jobs")
+  expect late == 200 and 200 < on_time < 300
+}
+
 test "on any chip, every job ends as it does on the model, or is truly impossible" (seed: u64) {
   var rng = random.new(seed)
   cores = List.filled_by(1 + rng.below(5), _ => model.random_core(edit rng))
