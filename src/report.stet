@@ -8,6 +8,14 @@ import ./scheduler { Policy, Run, Workload }
 pub data Comparison { broken: Run, healthy: Run }
 
 pub fn compare(cores: Chip, workload: Workload, policy: Policy) -> Comparison {
+  // This holds because it's checked below, on every run.
+  claim every id, ours in result.broken.outcomes {
+    ours.ending == :impossible
+      or (result.healthy.outcomes.get(id) is some(theirs)
+        and (ours.ending, ours.state, ours.progress.steps)
+          == (theirs.ending, theirs.state, theirs.progress.steps))
+  }
+
   broken = scheduler.run(cores, workload, policy)
   healthy = scheduler.run(List.filled(cores.size, Core {}), workload, policy)
   for id, outcome in broken.outcomes {
@@ -31,7 +39,28 @@ pub fn Comparison.has_all_finished(self) -> Bool {
 // ended.
 data Work { jobs: Size = 0, steps: Size = 0, cycles: Size = 0 }
 
+spec fn finished_steps(outcomes: [Outcome]) -> Int {
+  outcomes.sum(outcome => if outcome.ending == :finished { outcome.progress.steps } else { 0 })
+}
+
+// Whether the last job to finish did so at this time, which is 0 if none did.
+spec fn is_last_finish(outcomes: [Outcome], time: Int) -> Bool {
+  (every outcome in outcomes {
+    if outcome.ending == :finished { outcome.time <= time }
+  })
+    and (time == 0
+      or any outcome in outcomes { outcome.ending == :finished and outcome.time == time })
+}
+
+spec fn is_work_of(run: Run, work: Work) -> Bool {
+  work.jobs == run.outcomes.count(outcome => outcome.ending == :finished)
+    and work.steps == finished_steps(run.outcomes)
+    and is_last_finish(run.outcomes, work.cycles)
+}
+
 fn work_of(run: Run) -> Work {
+  claim is_work_of(run, result)
+
   var work = Work {}
   for outcome in run.outcomes {
     if outcome.ending != :finished { continue }
@@ -51,6 +80,12 @@ fn share_of_healthy(broken: Work, healthy: Work) -> Int {
   // No chip beats a healthy one, and none scores more than its share of the work.
   claim 0 <= result <= 1000 and result * healthy.steps <= 1000 * broken.steps
   claim if broken == healthy { result == 1000 }
+
+  // It's the ratio of the two throughputs, rounded down.
+  spec charged = max(broken.cycles, healthy.cycles)
+  claim result * (healthy.steps * charged)
+    <= 1000 * broken.steps * healthy.cycles
+    < (result + 1) * (healthy.steps * charged)
 
   done = i128(broken.steps) * i128(healthy.cycles)
   possible = i128(healthy.steps) * i128(max(broken.cycles, healthy.cycles))
@@ -124,6 +159,11 @@ fn Comparison.unfinished_jobs(self, workload: Workload, names: [Text]) -> Text {
 }
 
 fn Comparison.totals(self) -> Text {
+  // The percentage is worked out from the two runs' sums, each in its own place.
+  claim before share_of_healthy(ours, theirs) {
+    is_work_of(@broken, ours) and is_work_of(@healthy, theirs)
+  }
+
   (broken, healthy) = (work_of(@broken), work_of(@healthy))
   var rows: List<List<Text>> = [["chip", "jobs finished", "instructions", "cycles", "per cycle"]]
   for (name, work) in [("broken", broken), ("healthy", healthy)] {
