@@ -53,10 +53,11 @@ pub fn why_it_ends(cores: [Core], program: [Instruction], pc: u32, steps_left: I
   // A job that has steps left is impossible exactly when no core can perform its next instruction.
   claim (result == :impossible) == (steps_left > 0 and is_stuck_everywhere(cores, program, pc))
 
-  // It's never given up while some core has that instruction's unit and two working registers.
+  // It's never given up while some core has two working registers, whichever units are dead, or
+  // while one has a single register and the instruction is a shift.
   claim if result == :impossible {
     every core in cores {
-      not core.has_unit_for(program[pc].op) or core.working_register_count() < 2
+      core.working_register_count() < if program[pc].op is :shl | :shr | :sar { 1 } else { 2 }
     }
   }
 

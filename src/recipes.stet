@@ -10,11 +10,41 @@ import ./isa { Instruction, Op, Operand, Register }
 // Returns each sequence that does what the instruction does, or none if it uses no unit that can
 // die. They keep their own values in the registers from `first_scratch` up.
 pub fn recipes_for(instruction: Instruction, first_scratch: Register) -> List<List<Instruction>> {
+  // The first recipe is the one to fall back on, whatever is dead.
+  claim if instruction.op.unit is not none {
+    result.size > 0 and is_fallback(result[0], instruction)
+  }
+
   methods_for(instruction.op, instruction.b).map(method => {
     var draft = Draft { next_scratch: first_scratch }
     draft.write(method, instruction)
     draft.code
   })
+}
+
+// Whether the code needs no unit but for shifts by a constant that are simpler than the original. A
+// shift's fallback needs only one register, too.
+pub spec fn is_fallback(code: [Instruction], original: Instruction) -> Bool {
+  match (original.op, original.b) {
+    (:shl | :shr | :sar, :register(_)) => needs_only(code, original.op) and is_narrow(code)
+    (:sar, :constant(_)) => needs_only(code, :shr) and is_narrow(code)
+    (:shl | :shr, :constant(_)) => needs_only(code, none) and is_narrow(code)
+    (:mul, :constant(_)) => needs_only(code, :shl)
+    else => needs_only(code, none)
+  }
+}
+
+spec fn needs_only(code: [Instruction], shift: Op?) -> Bool {
+  every step in code {
+    step.op.unit is none or (step.op == shift and step.b is :constant(_))
+  }
+}
+
+// Whether no step reads two different registers.
+spec fn is_narrow(code: [Instruction]) -> Bool {
+  every step in code {
+    not (step.op.form.reads_a and step.b is :register(b) and b != step.a)
+  }
 }
 
 // A case's number is the constant count or factor.
@@ -52,6 +82,9 @@ fn methods_for(op: Op, b: Operand) -> List<Method> {
 type Draft { code: List<Instruction> = [], next_scratch: Register }
 
 fn Draft.write(edit self, method: Method, original: Instruction) {
+  proved require @code.is_empty()
+  claim if methods_for(original.op, original.b).first() == method { is_fallback(@code, original) }
+
   Instruction { op, d, a, b, .. } = original
   match method {
     :no_shift => @emit(:add, d, a, imm(0))
@@ -71,6 +104,9 @@ fn Draft.write(edit self, method: Method, original: Instruction) {
 }
 
 fn Draft.shl_by_adding(edit self, d: Register, a: Register, count: Int) {
+  proved require @code.is_empty()
+  claim needs_only(@code, none), is_narrow(@code)
+
   @emit(:add, d, a, reg(a))
   for _ in 1..count { @emit(:add, d, d, reg(d)) }
   @emit(:bit_or, d, d, imm(0))
@@ -79,11 +115,15 @@ fn Draft.shl_by_adding(edit self, d: Register, a: Register, count: Int) {
 // The last doubling is an addition, for its carry.
 fn Draft.shl_by_constant_mul(edit self, d: Register, a: Register, count: Int) {
   @emit(:mul, d, a, imm(1 << (count - 1)))
-  @shl_by_adding(d, d, 1)
+  @emit(:add, d, d, reg(d))
+  @emit(:bit_or, d, d, imm(0))
 }
 
 // The word and the carry form a ring of 17 bits, so 17 - count turns left are count turns right.
 fn Draft.shr_by_rotating(edit self, d: Register, a: Register, count: Int) {
+  proved require @code.is_empty()
+  claim needs_only(@code, none), is_narrow(@code)
+
   @emit(:add, d, a, reg(a))
   for _ in count..16 { @emit(:adc, d, d, reg(d)) }
   @emit(:bit_and, d, d, imm(0xffff >> count))
@@ -97,6 +137,9 @@ fn Draft.shr_by_constant_mulh(edit self, d: Register, a: Register, count: Int) {
 
 // The logical instructions keep the carry that shr left.
 fn Draft.sar_by_shr(edit self, d: Register, a: Register, count: Int) {
+  proved require @code.is_empty()
+  claim needs_only(@code, :shr), is_narrow(@code)
+
   @emit(:shr, d, a, imm(count))
   _ = @compute(:bit_and, d, imm(0x8000 >> count))
   if_positive = @jump(:jz)
@@ -108,6 +151,9 @@ fn Draft.sar_by_shr(edit self, d: Register, a: Register, count: Int) {
 // Shifts by 1, 2, 4 and 8, for each of those bits that the count has. The last one leaves the
 // carry.
 fn Draft.shift_in_stages(edit self, op: Op, d: Register, a: Register, b: Operand) {
+  proved require @code.is_empty()
+  claim needs_only(@code, op), is_narrow(@code)
+
   count = @load(b)
   @emit(:add, d, a, imm(0))
   bit = @scratch()
@@ -149,6 +195,9 @@ fn Draft.shr_by_multiplying(edit self, d: Register, a: Register, b: Operand) {
 
 // Horner's rule on the factor's bits. The product overflows just when a is above 0xffff / factor.
 fn Draft.mul_by_shifting(edit self, d: Register, a: Register, factor: u16) {
+  proved require @code.is_empty()
+  claim needs_only(@code, :shl)
+
   if factor == 0 {
     @emit(:sub, d, a, reg(a))
     return
@@ -178,6 +227,9 @@ fn Draft.mul_by_shifting(edit self, d: Register, a: Register, factor: u16) {
 // Builds the whole 32-bit product from additions alone. A factor that's in a register starts in the
 // high word, and leaves through the carry a bit at a time as the product moves in.
 fn Draft.long_multiplication(edit self, op: Op, d: Register, a: Register, b: Operand) {
+  proved require @code.is_empty()
+  claim needs_only(@code, none)
+
   low = @load(imm(0))
   high = @load(if b is :register(_) { b } else { imm(0) })
   match b {

@@ -15,10 +15,15 @@ pub fn perform_on(core: Core, instruction: Instruction) -> List<Instruction>? {
 }
 
 pub fn can_perform(core: Core, instruction: Instruction) -> Bool {
-  // A core is never said to lack the means if it has the unit and two registers.
-  claim if core.has_unit_for(instruction.op) and core.working_register_count() >= 2 { result }
+  // Whichever units are dead, two registers are enough for anything, and one for any shift.
+  claim if is_direct(core, instruction) { result }
+  claim if core.working_register_count() >= registers_enough(instruction) { result }
 
   perform_on(core, instruction) is not none
+}
+
+pub spec fn registers_enough(instruction: Instruction) -> Int {
+  if instruction.op is :shl | :shr | :sar { 1 } else { 2 }
 }
 
 // Values can wait in memory, so it doesn't matter which registers work, only how many.
@@ -59,6 +64,7 @@ fn expand(core: Core, instruction: Instruction, first_scratch: Register) -> List
   }
 
   claim if is_direct(core, instruction) { result is not none }
+  claim if core.working_register_count() >= registers_enough(instruction) { result is not none }
 
   // Each substitute inside another is of a lower level, so following them always comes to an end.
   claim before expand(_, inner, _) { level(inner) < level(instruction) }
@@ -68,10 +74,15 @@ fn expand(core: Core, instruction: Instruction, first_scratch: Register) -> List
   if is_direct(core, instruction) { return [instruction] }
 
   var best: List<Instruction>? = none
-  for recipe in recipes.recipes_for(instruction, first_scratch) {
+  for tried, recipe in recipes.recipes_for(instruction, first_scratch) {
+    spec has_enough = core.working_register_count() >= registers_enough(instruction)
+
+    invariant if has_enough and tried > 0 { best is not none }
+
     next_scratch = first_free(recipe, first_scratch)
     var parts = List<List<Instruction>>()
-    for step in recipe {
+    for done, step in recipe {
+      invariant parts.size == done
       invariant every part in parts {
         every inner in part { core.has_unit_for(inner.op) }
       }
