@@ -7,6 +7,7 @@ import ./splice
 import ./substitutes
 
 pub type Translation {
+  pub readonly program: ProofOnly<List<Instruction>>,
   map: RegisterMap,
   code: List<Step>,
   // These have an item for each of the program's instructions, and one for the trap at its end.
@@ -15,18 +16,25 @@ pub type Translation {
 }
   // No step uses a unit or a register that's dead on its core.
   claim every step in @code { @map.core.can_execute(step.instruction) }
+  // It can perform just the instructions that the scheduler expects of its core.
+  claim @costs.size == @program.size + 1 and @costs[@program.size] is none
+  claim every pc, instruction in @program {
+    (@costs[pc] is none) == (substitutes.perform_on(@map.core, instruction) is none)
+  }
 
 const trap = Instruction { op: :trap }
 
 pub fn Translation.new(program: [Instruction], core: Core) -> Translation {
-  claim result.core() == core
+  claim result.core() == core and result.program == program
 
   var sequences = program.map(instruction => substitutes.perform_on(core, instruction))
   sequences.push(none)
   map = RegisterMap(core, count_uses(sequences))
 
   var parts = List<List<Instruction>>(), costs = List<u16?>()
-  for sequence in sequences {
+  for done, sequence in sequences {
+    invariant costs.size == done
+    invariant every pc in 0..done { (costs[pc] is none) == (sequences[pc] is none) }
     invariant every part in parts {
       every step in part { core.can_execute(step) }
     }
@@ -46,7 +54,7 @@ pub fn Translation.new(program: [Instruction], core: Core) -> Translation {
     splice.join(program + [trap], parts).map(instruction => Step { instruction, begins: none })
   for pc in 0..parts.size { code[starts[pc]].begins = u32(pc) }
 
-  Translation { map, code, starts, costs }
+  Translation { program: proof_only(program), map, code, starts, costs }
 }
 
 fn place(steps: [Instruction], map: RegisterMap) -> List<Instruction> {
@@ -76,7 +84,13 @@ fn count_uses(sequences: [List<Instruction>?]) -> [Int; isa.register_numbers] {
 
 pub fn Translation.core(self) -> Core { @map.core }
 pub fn Translation.cost(self, pc: u32) -> u16? { @costs[pc] }
-pub fn Translation.can_perform(self, pc: u32) -> Bool { @costs[pc] is not none }
+
+pub fn Translation.can_perform(self, pc: u32) -> Bool {
+  // The scheduler asks both, and would pass a job around forever if they disagreed.
+  claim result == (pc < @program.size and substitutes.can_perform(@core(), @program[pc]))
+
+  @costs[pc] is not none
+}
 
 // Runs the job as `Processor.execute` does. Its registers come from its save area and go back
 // there, so that it can go on with any other translation of its program.
