@@ -1,4 +1,6 @@
 // Executes translated code, cycle by cycle. This is the emulator's hot loop.
+import ./chip { Core }
+import ./hardware { Hardware, Words }
 import ./isa { Instruction, Operand }
 
 pub data Flags {
@@ -7,8 +9,6 @@ pub data Flags {
   carry: Bool = false,
   overflow: Bool = false,
 }
-
-pub type Words = [u16; isa.register_numbers]
 
 // All that goes with a job from core to core.
 pub data Context {
@@ -22,10 +22,12 @@ pub data Context {
 pub data Step { instruction: Instruction, begins: u32? }
 
 pub data Processor {
-  registers: Words = [0; isa.register_numbers],
+  hardware: Hardware,
   clock: Int = 0,
   trace: List<u32> = [],  // The index of each job instruction that it has executed.
 }
+
+pub fn Processor.new(core: Core) -> Processor { Processor { hardware: Hardware(core) } }
 
 // Runs from `code[start]` until a halt or a trap, or until the clock or the trace's size reaches
 // its limit. It stops only between two of the job's instructions. Returns whether the job halted.
@@ -37,8 +39,11 @@ pub fn Processor.execute(
   clock_limit: Int,
   trace_limit: Int,
 ) -> Bool {
+  proved require every step in code { @hardware.core.can_execute(step.instruction) }
+  claim @hardware.core == old @hardware.core
+
   var at: Int = start, clock = @clock, flags = job.flags, has_halted = false
-  edit r = @registers
+  edit r = @hardware
   loop {
     step = code[at]
     Instruction { op, d, a, b, target } = step.instruction
@@ -55,22 +60,22 @@ pub fn Processor.execute(
         has_halted = true
         break
       }
-      :mov => r[d] = value(r, b)
-      :load => r[d] = job.memory.get(value(r, b)) else 0
-      :store => store(edit job.memory, value(r, b), r[a])
-      :add => r[d] = flags.add(r[a], value(r, b), false)
-      :adc => r[d] = flags.add(r[a], value(r, b), flags.carry)
-      :sub => r[d] = flags.subtract(r[a], value(r, b), false)
-      :sbb => r[d] = flags.subtract(r[a], value(r, b), flags.carry)
-      :cmp => _ = flags.subtract(r[a], value(r, b), false)
-      :bit_and => r[d] = flags.set(r[a] & value(r, b), flags.carry)
-      :bit_or => r[d] = flags.set(r[a] | value(r, b), flags.carry)
-      :bit_xor => r[d] = flags.set(r[a] ^ value(r, b), flags.carry)
-      :mul => r[d] = flags.set_low(u32(r[a]) * u32(value(r, b)))
-      :mulh => r[d] = flags.set(u16((u32(r[a]) * u32(value(r, b))) >> 16), false)
-      :shl => r[d] = flags.shift_left(r[a], value(r, b))
-      :shr => r[d] = flags.shift_right(Int(r[a]), value(r, b))
-      :sar => r[d] = flags.shift_right(Int(i16.wrap(r[a])), value(r, b))
+      :mov => r.write(d, value(r, b))
+      :load => r.write(d, job.memory.get(value(r, b)) else 0)
+      :store => store(edit job.memory, value(r, b), r.read(a))
+      :add => r.write(d, flags.add(r.read(a), value(r, b), false))
+      :adc => r.write(d, flags.add(r.read(a), value(r, b), flags.carry))
+      :sub => r.write(d, flags.subtract(r.read(a), value(r, b), false))
+      :sbb => r.write(d, flags.subtract(r.read(a), value(r, b), flags.carry))
+      :cmp => _ = flags.subtract(r.read(a), value(r, b), false)
+      :bit_and => r.write(d, flags.set(r.read(a) & value(r, b), flags.carry))
+      :bit_or => r.write(d, flags.set(r.read(a) | value(r, b), flags.carry))
+      :bit_xor => r.write(d, flags.set(r.read(a) ^ value(r, b), flags.carry))
+      :mul => r.write(d, flags.set_from_unit(r.multiply_low(r.read(a), value(r, b))))
+      :mulh => r.write(d, flags.set_from_unit(r.multiply_high(r.read(a), value(r, b))))
+      :shl => r.write(d, flags.set_from_unit(r.shift_left(r.read(a), value(r, b))))
+      :shr => r.write(d, flags.set_from_unit(r.shift_right(r.read(a), value(r, b))))
+      :sar => r.write(d, flags.set_from_unit(r.shift_right(i16.wrap(r.read(a)), value(r, b))))
       :jmp => at = target
       :jz => if flags.zero { at = target }
       :jnz => if not flags.zero { at = target }
@@ -80,8 +85,8 @@ pub fn Processor.execute(
       :jv => if flags.overflow { at = target }
       :jlt => if flags.negative != flags.overflow { at = target }
       :jge => if flags.negative == flags.overflow { at = target }
-      :fill => r[d] = job.save_area[value(r, b)]
-      :spill => job.save_area[value(r, b)] = r[a]
+      :fill => r.write(d, job.save_area[value(r, b)])
+      :spill => job.save_area[value(r, b)] = r.read(a)
       :trap => panic("a trap stands for a whole instruction")
     }
   }
@@ -91,9 +96,11 @@ pub fn Processor.execute(
   has_halted
 }
 
-inline fn value(registers: Words, operand: Operand) -> u16 {
+inline fn value(registers: Hardware, operand: Operand) -> u16 {
+  proved require if operand is :register(register) { registers.core.has_register(register) }
+
   match operand {
-    :register(register) => registers[register]
+    :register(register) => registers.read(register)
     :constant(constant) => constant
   }
 }
@@ -121,17 +128,4 @@ inline fn Flags.subtract(edit self, a: u16, b: u16, borrow: Bool) -> u16 {
   @set(word, exact < 0, ((a ^ b) & (a ^ word)) >= 0x8000)
 }
 
-inline fn Flags.set_low(edit self, product: u32) -> u16 {
-  @set(u16.wrap(product), product > 0xffff)
-}
-
-// A shifter sees only the count's low four bits. The carry is the last bit shifted out, if any.
-inline fn Flags.shift_left(edit self, a: u16, count: u16) -> u16 {
-  shifted = u32(a) << (count & 15)
-  @set(u16.wrap(shifted), (shifted & 0x10000) != 0)
-}
-
-inline fn Flags.shift_right(edit self, a: Int, count: u16) -> u16 {
-  with_carry = (a * 2) >> (count & 15)
-  @set(u16.wrap(with_carry >> 1), (with_carry & 1) != 0)
-}
+inline fn Flags.set_from_unit(edit self, output: (u16, Bool)) -> u16 { @set(output.0, output.1) }

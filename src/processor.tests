@@ -1,5 +1,6 @@
 import random
 import ./assembler
+import ./exactness { words_in }
 import ./model { Model }
 
 fn untranslated(program: [Instruction]) -> List<Step> {
@@ -10,10 +11,10 @@ fn untranslated(program: [Instruction]) -> List<Step> {
 test "any program runs as it does on the model" (seed: u64) {
   var rng = random.new(seed)
   program = model.random_program(edit rng)
-  var expected = Model {}, processor = Processor {}, job = Context {}
+  var expected = Model {}, processor = Processor(Core {}), job = Context {}
   expected.run(program, 200)
   expect processor.execute(untranslated(program), 0, edit job, 10_000, 200) == expected.has_halted
-  job.save_area = processor.registers
+  job.save_area = words_in(processor)
   expect expected.matches(job) and processor.trace.size == expected.steps
 }
 
@@ -22,8 +23,9 @@ test "each calculation agrees with the model at the edges" {
     for a in model.edge_words {
       for b in model.edge_words {
         for carry in [false, true] {
-          var processor = Processor {}, job = Context { flags: Flags { carry, overflow: true } }
-          processor.registers[0] = a
+          var processor = Processor(Core {})
+          var job = Context { flags: Flags { carry, overflow: true } }
+          processor.hardware.write(0, a)
           _ = processor.execute(
             untranslated([Instruction { op, b: :constant(b) }]),
             0,
@@ -31,7 +33,7 @@ test "each calculation agrees with the model at the edges" {
             9,
             9,
           )
-          expect (processor.registers[0], job.flags) == model.calculate(op, a, b, carry)
+          expect (processor.hardware.read(0), job.flags) == model.calculate(op, a, b, carry)
         }
       }
     }
@@ -40,7 +42,7 @@ test "each calculation agrees with the model at the edges" {
 
 test "the clock counts cycles, and a paused job goes on where it stopped" {
   code = untranslated(assembler.assemble("mov r0, 6\nmul r0, r0, 7\nstore r0, 9\nhalt"))
-  var processor = Processor {}, job = Context {}
+  var processor = Processor(Core {}), job = Context {}
   expect not processor.execute(code, 0, edit job, 2, 100)
   expect processor.clock == 4 and job.pc == 2
   expect processor.execute(code, job.pc, edit job, 100, 100)

@@ -30,7 +30,7 @@ data Tenant {
 // A core, and what it's doing.
 data Seat {
   kind: Size,  // The first core with the same defects. They share translations.
-  processor: Processor = Processor {},
+  processor: Processor,
   tenant: Tenant? = none,
   next_in_queue: Size = 0,  // It has taken or passed over all the entries before this one.
   use: CoreUse = CoreUse {},
@@ -51,6 +51,22 @@ type Simulation {
   live_jobs: List<Size>,
   translations: List<Map<Size, Frozen<Translation>>>,
 }
+  claim @seats.size == @cores.size and @translations.size == @programs.size
+  claim every core, seat in @seats {
+    seat.processor.hardware.core == @cores[core] and @cores.get(seat.kind) == @cores[core]
+  }
+  // A core runs only its own translation of its job's program.
+  claim every core, seat in @seats {
+    if seat.tenant is some(tenant) {
+      tenant.translation.core() == @cores[core]
+        and @programs.get(tenant.job.program) == tenant.translation.program
+    }
+  }
+  claim every program, by_kind in @translations {
+    every kind, translation in by_kind {
+      @cores.get(kind) == translation.core() and translation.program == @programs[program]
+    }
+  }
 
 pub fn run(cores: Chip, workload: Workload, policy: Policy) -> Run {
   programs = workload.programs
@@ -59,7 +75,10 @@ pub fn run(cores: Chip, workload: Workload, policy: Policy) -> Run {
     cores,
     programs,
     policy,
-    seats: cores.map(core => Seat { kind: cores.find(core) else panic("it's one of them") }),
+    seats: cores.map(core => Seat {
+      kind: cores.find(core) else panic("it's one of them"),
+      processor: Processor(core),
+    }),
     outcomes: List.filled(job_count, none),
     live_jobs: List.filled(programs.size, workload.copies),
     translations: List.filled(programs.size, Map()),
@@ -135,7 +154,6 @@ fn Simulation.seat(edit self, core: Size, take job: Job, ready_at: Int) {
 
   job.progress.last_core = core
   translation = @translation_for(job.program, core)
-  if translation.core() != @cores[core] { panic("the translation is for another core") }
 
   edit seat = @seats[core]
   seat.tenant = Tenant { job, translation }
@@ -148,6 +166,8 @@ fn Simulation.unseat(edit self, core: Size) -> Job {
 }
 
 fn Simulation.translation_for(edit self, program: Size, core: Size) -> Frozen<Translation> {
+  claim result.core() == @cores[core] and result.program == @programs[program]
+
   @translations[program].get_or_insert_by(
     @seats[core].kind,
     () => Frozen.of(Translation(@programs[program], @cores[core])),

@@ -101,14 +101,17 @@ pub fn Translation.run(
   clock_limit: Int,
   trace_limit: Int,
 ) -> Bool {
+  proved require processor.hardware.core == @core()
+  claim processor.hardware.core == @core()
+
   homes = @map.homes[..isa.job_register_count]
   for register, home in homes {
-    if home is some(at) { processor.registers[at] = job.save_area[register] }
+    if home is some(at) { processor.hardware.write(at, job.save_area[register]) }
   }
 
   has_halted = processor.execute(@code, @starts[job.pc], edit job, clock_limit, trace_limit)
   for register, home in homes {
-    if home is some(at) { job.save_area[register] = processor.registers[at] }
+    if home is some(at) { job.save_area[register] = processor.hardware.read(at) }
   }
 
   has_halted

@@ -1,5 +1,6 @@
 import random
 import ./assembler
+import ./exactness { processor_with, words_in }
 import ./model { Model }
 
 fn listing(dead: Str, source: Str) -> Text {
@@ -31,13 +32,12 @@ test "a job that changes cores at any instruction still matches the model" (seed
     translation = Translation(program, core)
 
     // Each register starts with junk, and the dead ones have to keep theirs.
-    var processor = Processor {}
-    for edit register in processor.registers { register = u16(rng.below(65536)) }
-    junk = processor.registers
+    junk = exactness.junk(edit rng)
+    var processor = processor_with(core, junk)
     limit = 1 + rng.below(15)
     has_halted = translation.run(edit processor, edit job, 100_000, limit)
     for register, is_dead in core.dead_registers {
-      if is_dead { expect processor.registers[register] == junk[register] }
+      if is_dead { expect words_in(processor)[register] == junk[register] }
     }
 
     expected.run(program, expected.steps + processor.trace.size)
