@@ -29,9 +29,19 @@ pub data FinalState {
   memory_hash: u64,
 }
 
-pub data Outcome { program: Size, ending: Ending, time: Int, progress: Progress, state: FinalState }
+pub data Outcome {
+  id: Size,
+  program: Size,
+  ending: Ending,
+  time: Int,
+  progress: Progress,
+  state: FinalState,
+}
 
 pub fn Job.outcome(self, ending: Ending, time: Int) -> Outcome {
+  claim result.id == @id and result.program == @program and result.progress == @progress
+  claim result.ending == ending and result.time == time
+
   var registers = [u16(0); isa.job_register_count], memory_hash: u64 = 0xcbf29ce484222325
   registers[..].copy_from(@context.save_area[..isa.job_register_count])
   for address, word in @context.memory {
@@ -41,7 +51,7 @@ pub fn Job.outcome(self, ending: Ending, time: Int) -> Outcome {
   }
 
   state = FinalState { pc: @context.pc, registers, flags: @context.flags, memory_hash }
-  Outcome { program: @program, ending, time, progress: @progress, state }
+  Outcome { id: @id, program: @program, ending, time, progress: @progress, state }
 }
 
 pub spec fn is_stuck_everywhere(cores: [Core], program: [Instruction], pc: u32) -> Bool {

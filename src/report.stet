@@ -111,6 +111,12 @@ fn Comparison.core_table(self, cores: [Core]) -> Text {
 }
 
 fn Comparison.job_table(self, names: [Text]) -> Text {
+  // Below the heading, each job has one row.
+  claim before unicode.format_table(rows, _) {
+    rows.size == @broken.outcomes.size + 1
+      and every id in 0..@broken.outcomes.size { rows[id + 1].first() == "{id}" }
+  }
+
   var rows: List<List<Text>> = [
     ["job", "program", "r0", "instructions", "cycles", "if healthy", "ran on"],
   ]

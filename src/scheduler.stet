@@ -1,6 +1,8 @@
 // Runs jobs on a chip, in rounds of simulated time. Jobs wait in one queue, and a free core takes
 // the first one whose next instruction it can perform. After each round, jobs that are slowed by
 // their core may swap with a neighbor on the ring, or move to an idle core.
+part proofs/scheduler
+
 import ./balance { Offer, Profile }
 import ./chip { Chip, Core }
 import ./isa { Instruction }
@@ -67,10 +69,67 @@ type Simulation {
       @cores.get(kind) == translation.core() and translation.program == @programs[program]
     }
   }
+  // Each job keeps its own number and program, wherever it is.
+  claim every entry in @queue {
+    if entry is some(waiting) { @is_one_of_ours(waiting.job) }
+  }
+  claim every seat in @seats {
+    if seat.tenant is some(tenant) { @is_one_of_ours(tenant.job) }
+  }
+  claim every id, entry in @outcomes {
+    if entry is some(outcome) {
+      outcome.id == id and outcome.program == program_of(id, @programs.size)
+    }
+  }
+  claim @live_jobs.size == @programs.size
+  claim every program, count in @live_jobs { count == unended(@outcomes, program, @programs.size) }
+
+spec fn unended(outcomes: [Outcome?], program: Int, program_count: Int) -> Int {
+  range_list(0, outcomes.size)
+    .count(id => program_of(id, program_count) == program and outcomes[id] is none)
+}
+
+spec fn program_of(id: Int, program_count: Int) -> Int {
+  if program_count > 0 { id % program_count } else { 0 }
+}
+
+spec fn Simulation.is_one_of_ours(self, job: Job) -> Bool {
+  job.id < @outcomes.size and job.program == program_of(job.id, @programs.size)
+}
+
+// How many times the job is in the queue, on a core or among the outcomes.
+spec fn Simulation.places(self, id: Int) -> Int {
+  @queue.count(entry => entry is some(waiting) and waiting.job.id == id)
+    + @seats.count(seat => seat.tenant is some(tenant) and tenant.job.id == id)
+    + Int(@outcomes.get(id) is some(some(_)))
+}
+
+spec fn Simulation.has_each_job_once(self) -> Bool {
+  every id in 0..@outcomes.size { @places(id) == 1 }
+}
+
+spec fn Simulation.differs_by(self, before: Simulation, job_id: Int, change: Int) -> Bool {
+  @outcomes.size == before.outcomes.size and every id in 0..@outcomes.size {
+    @places(id) == before.places(id) + if id == job_id { change } else { 0 }
+  }
+}
 
 pub fn run(cores: Chip, workload: Workload, policy: Policy) -> Run {
+  // Each job is reported once, in its own place.
+  claim result.outcomes.size == workload.programs.size * workload.copies
+  claim every id, outcome in result.outcomes {
+    outcome.id == id and outcome.program == program_of(id, workload.programs.size)
+  }
+
   programs = workload.programs
   job_count = programs.size * workload.copies
+  prove every program in 0..programs.size {
+    range_list(0, job_count).count(id => program_of(id, programs.size) == program)
+      == workload.copies
+  } by {
+    each_program_has_its_copies(programs.size, workload.copies, program)
+  }
+
   var simulation = Simulation {
     cores,
     programs,
@@ -85,19 +144,39 @@ pub fn run(cores: Chip, workload: Workload, policy: Policy) -> Run {
   }
 
   for id in 0..job_count {
+    invariant simulation.outcomes.size == job_count
+    invariant every other in 0..job_count { simulation.places(other) == Int(other < id) }
+
     simulation.queue_or_end(Job { id, program: id % programs.size }, 0, 0)
   }
 
   var now = 0
   while simulation.live_jobs.any(count => count > 0) {
+    // No job is ever lost or doubled.
+    invariant simulation.has_each_job_once()
+
     now = max(now, simulation.earliest_busy_clock() else now) + round_cycles
     simulation.run_round(now)
     if policy.may_swap { simulation.rebalance() }
   }
 
+  prove every id in 0..job_count { simulation.outcomes[id] is not none } by {
+    prove 0 <= program_of(id, programs.size) < programs.size
+    prove simulation.live_jobs[program_of(id, programs.size)] == 0
+    prove unended(simulation.outcomes, program_of(id, programs.size), programs.size) == 0
+    prove range_list(0, job_count)[id] == id
+  }
+
+  simulation.results()
+}
+
+fn Simulation.results(self) -> Run {
+  // The run goes on until every job has ended.
+  proved require every outcome in @outcomes { outcome is not none }
+
   Run {
-    outcomes: simulation.outcomes.map(outcome => outcome else panic("every job has ended")),
-    core_uses: simulation.seats.map(seat => seat.use),
+    outcomes: @outcomes.map(outcome => outcome else panic("every job has ended")),
+    core_uses: @seats.map(seat => seat.use),
   }
 }
 
@@ -108,6 +187,9 @@ fn Simulation.earliest_busy_clock(self) -> Int? {
 // Jobs share nothing, so only the order in which cores come to the queue matters. They come in
 // order of time, and the healthier first in a tie.
 fn Simulation.run_round(edit self, end: Int) {
+  proved require @has_each_job_once()
+  claim @has_each_job_once()
+
   var free = Heap<(Int, Int, Size)>()
   for core in 0..@seats.size {
     @advance(core, end)
@@ -126,6 +208,9 @@ fn Simulation.turn_of(self, core: Size) -> (Int, Int, Size) {
 }
 
 fn Simulation.take_from_queue(edit self, core: Size) -> Bool {
+  proved require @has_each_job_once()
+  claim @has_each_job_once()
+
   while @seats[core].next_in_queue < @queue.size {
     at = @seats[core].next_in_queue
     @seats[core].next_in_queue += 1
@@ -145,6 +230,8 @@ fn Simulation.can_take(self, core: Size, job: Job) -> Bool {
 
 fn Simulation.seat(edit self, core: Size, take job: Job, ready_at: Int) {
   require @seats[core].tenant is none
+  proved require @is_one_of_ours(job)
+  claim @differs_by(old self, job.id, 1)
 
   if job.progress.last_core is none {
     job.progress.first_core = core
@@ -161,6 +248,8 @@ fn Simulation.seat(edit self, core: Size, take job: Job, ready_at: Int) {
 }
 
 fn Simulation.unseat(edit self, core: Size) -> Job {
+  claim @is_one_of_ours(result) and @differs_by(old self, result.id, -1)
+
   tenant = @seats[core].tenant.take() else panic("the core has a job")
   take tenant.job
 }
@@ -176,6 +265,9 @@ fn Simulation.translation_for(edit self, program: Size, core: Size) -> Frozen<Tr
 
 // Runs the core's job, if it has one, until the round ends or the job has to leave.
 fn Simulation.advance(edit self, core: Size, end: Int) {
+  proved require @has_each_job_once()
+  claim @has_each_job_once()
+
   edit seat = @seats[core]
   edit tenant = seat.tenant else return
   edit job = tenant.job
@@ -203,6 +295,9 @@ fn Simulation.advance(edit self, core: Size, end: Int) {
 
 // Returns whether the job was queued. Since some core can then take it, the queue always empties.
 fn Simulation.queue_or_end(edit self, take job: Job, now: Int, ready_at: Int) -> ignorable Bool {
+  proved require @is_one_of_ours(job) and @places(job.id) == 0
+  claim @differs_by(old self, job.id, 1)
+
   steps_left = @policy.max_steps - job.progress.steps
   if jobs.why_it_ends(@cores, @programs[job.program], job.context.pc, steps_left) is some(ending) {
     @end(job, ending, now)
@@ -214,7 +309,9 @@ fn Simulation.queue_or_end(edit self, take job: Job, now: Int, ready_at: Int) ->
 }
 
 fn Simulation.end(edit self, take job: Job, ending: Ending, now: Int) {
-  require @outcomes[job.id] is none
+  // No job ends twice.
+  proved require @is_one_of_ours(job) and @places(job.id) == 0
+  claim @differs_by(old self, job.id, 1)
 
   // Every job ends here, so none is declared impossible while a core could go on with it.
   proved require if ending == :impossible {
@@ -222,12 +319,23 @@ fn Simulation.end(edit self, take job: Job, ending: Ending, now: Int) {
       and jobs.is_stuck_everywhere(@cores, @programs[job.program], job.context.pc)
   }
 
-  @outcomes[job.id] = job.outcome(ending, now)
+  outcome = job.outcome(ending, now)
+  prove every program in 0..@programs.size {
+    unended(@outcomes.with_item_at(job.id, some(outcome)), program, @programs.size)
+      == @live_jobs[program] - Int(program == job.program)
+  } by {
+    one_more_has_ended(@outcomes, job.id, outcome, program, @programs.size)
+  }
+
+  @outcomes[job.id] = outcome
   @live_jobs[job.program] -= 1
   if @live_jobs[job.program] == 0 { @translations[job.program].clear() }
 }
 
 fn Simulation.rebalance(edit self) {
+  proved require @has_each_job_once()
+  claim @has_each_job_once()
+
   // Idle cores of one kind are as good as each other, so a job needs to consider only one of each.
   var idle = Map<Size, List<Size>>()
   for core, seat in reverse @seats {
@@ -257,6 +365,9 @@ fn Simulation.has_just_run(self, core: Size) -> Bool {
 
 // Counts the work that the core's job lost in the last round, and returns where it should go now.
 fn Simulation.choose_move(edit self, core: Size, others: [Size]) -> Size? {
+  proved require @has_each_job_once()
+  claim @has_each_job_once()
+
   best = @best_offer(core, others)
   partner_cycles = if best is some(offer) { @seats[offer.core].tenant?.recent_cycles } else { none }
   edit tenant = @seats[core].tenant else panic("the core has a job")
@@ -311,6 +422,9 @@ fn Simulation.speed_if_moved(edit self, core: Size, profile: Profile, to: Size) 
 
 // Moves the core's job to the other core, and that one's job, if it has one, the other way.
 fn Simulation.exchange(edit self, core: Size, other: Size) {
+  proved require @has_each_job_once()
+  claim @has_each_job_once()
+
   arrival = max(@seats[core].processor.clock, @seats[other].processor.clock) + @policy.move_cost
   job = @unseat(core)
   if @seats[other].tenant is not none { @seat(core, @unseat(other), arrival) }
