@@ -63,6 +63,10 @@ pub fn why_it_ends(cores: [Core], program: [Instruction], pc: u32, steps_left: I
   // A job that has steps left is impossible exactly when no core can perform its next instruction.
   claim (result == :impossible) == (steps_left > 0 and is_stuck_everywhere(cores, program, pc))
 
+  claim if result is none {
+    pc < program.size and any core in cores { substitutes.can_perform(core, program[pc]) }
+  }
+
   // It's never given up while some core has two working registers, whichever units are dead, or
   // while one has a single register and the instruction is a shift.
   claim if result == :impossible {

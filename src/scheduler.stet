@@ -81,8 +81,26 @@ type Simulation {
       outcome.id == id and outcome.program == program_of(id, @programs.size)
     }
   }
+  // No job is forgotten in the queue: some core can take it, and no such core has passed it over.
+  claim every seat in @seats { seat.next_in_queue <= @queue.size }
+  claim every entry in @queue {
+    if entry is some(waiting) {
+      any core in @cores { can_go_on(core, @programs, waiting.job) }
+    }
+  }
+  claim every core, seat in @seats {
+    every at in 0..seat.next_in_queue {
+      if @queue[at] is some(waiting) { not can_go_on(@cores[core], @programs, waiting.job) }
+    }
+  }
   claim @live_jobs.size == @programs.size
   claim every program, count in @live_jobs { count == unended(@outcomes, program, @programs.size) }
+
+spec fn can_go_on(core: Core, programs: [List<Instruction>], job: Job) -> Bool {
+  programs.get(job.program) is some(program)
+    and program.get(job.context.pc) is some(next)
+    and substitutes.perform_on(core, next) is not none
+}
 
 spec fn unended(outcomes: [Outcome?], program: Int, program_count: Int) -> Int {
   range_list(0, outcomes.size)
@@ -91,6 +109,17 @@ spec fn unended(outcomes: [Outcome?], program: Int, program_count: Int) -> Int {
 
 spec fn program_of(id: Int, program_count: Int) -> Int {
   if program_count > 0 { id % program_count } else { 0 }
+}
+
+// Whether each of the two cores could go on with the other's job, if it has one.
+spec fn Simulation.can_exchange(self, core: Size, other: Size) -> Bool {
+  @could_move(core, other) and @could_move(other, core)
+}
+
+spec fn Simulation.could_move(self, from: Size, to: Size) -> Bool {
+  from < @seats.size
+    and to < @seats.size
+    and if @seats[from].tenant is some(tenant) { can_go_on(@cores[to], @programs, tenant.job) }
 }
 
 spec fn Simulation.is_one_of_ours(self, job: Job) -> Bool {
@@ -213,8 +242,9 @@ fn Simulation.take_from_queue(edit self, core: Size) -> Bool {
 
   while @seats[core].next_in_queue < @queue.size {
     at = @seats[core].next_in_queue
+    is_suitable = @queue[at] is some(waiting) and @can_take(core, waiting.job)
     @seats[core].next_in_queue += 1
-    if @queue[at] is some(waiting) and @can_take(core, waiting.job) {
+    if is_suitable {
       Waiting { job, ready_at } = @queue[at].take() else panic("it was just there")
       @seat(core, job, ready_at)
       return true
@@ -231,6 +261,9 @@ fn Simulation.can_take(self, core: Size, job: Job) -> Bool {
 fn Simulation.seat(edit self, core: Size, take job: Job, ready_at: Int) {
   require @seats[core].tenant is none
   proved require @is_one_of_ours(job)
+
+  // A job is never given to a core that can't take it further.
+  proved require can_go_on(@cores[core], @programs, job)
   claim @differs_by(old self, job.id, 1)
 
   if job.progress.last_core is none {
@@ -365,6 +398,8 @@ fn Simulation.has_just_run(self, core: Size) -> Bool {
 
 // Counts the work that the core's job lost in the last round, and returns where it should go now.
 fn Simulation.choose_move(edit self, core: Size, others: [Size]) -> Size? {
+  claim if result is some(other) { @can_exchange(core, other) }
+
   proved require @has_each_job_once()
   claim @has_each_job_once()
 
@@ -382,6 +417,8 @@ fn Simulation.choose_move(edit self, core: Size, others: [Size]) -> Size? {
 }
 
 fn Simulation.best_offer(edit self, core: Size, others: [Size]) -> Offer? {
+  claim if result is some(offer) { @can_exchange(core, offer.core) }
+
   if others.all(other => @seats[other].kind == @seats[core].kind) { return none }
 
   profile = @profile_of(core)
@@ -414,6 +451,8 @@ fn Simulation.profile_of(edit self, core: Size) -> Profile {
 
 // Returns none if the job on `core` couldn't go on at `to`.
 fn Simulation.speed_if_moved(edit self, core: Size, profile: Profile, to: Size) -> Int? {
+  claim if result is not none { @could_move(core, to) }
+
   tenant = @seats[core].tenant else panic("the core has a job")
   (program, pc) = (tenant.job.program, tenant.job.context.pc)
   translation = @translation_for(program, to)
@@ -422,6 +461,8 @@ fn Simulation.speed_if_moved(edit self, core: Size, profile: Profile, to: Size) 
 
 // Moves the core's job to the other core, and that one's job, if it has one, the other way.
 fn Simulation.exchange(edit self, core: Size, other: Size) {
+  proved require @can_exchange(core, other)
+
   proved require @has_each_job_once()
   claim @has_each_job_once()
 
