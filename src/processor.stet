@@ -2,6 +2,7 @@
 import ./chip { Core }
 import ./hardware { Hardware, Words }
 import ./isa { Instruction, Operand }
+import ./meaning { Place, State }
 
 pub data Flags {
   zero: Bool = false,
@@ -43,57 +44,85 @@ pub fn Processor.execute(
   claim @hardware.core == old @hardware.core
 
   var at: Int = start, clock = @clock, flags = job.flags, has_halted = false
-  edit r = @hardware
   loop {
     step = code[at]
-    Instruction { op, d, a, b, target } = step.instruction
     if step.begins is some(pc) {
       job.pc = pc
-      if clock >= clock_limit or @trace.size >= trace_limit or op == :trap { break }
+      if clock >= clock_limit or @trace.size >= trace_limit or step.instruction.op == :trap {
+        break
+      }
+
       @trace.push(pc)
     }
 
-    at += 1
-    clock += op.cycles
-    match op {
-      :halt => {
-        has_halted = true
-        break
-      }
-      :mov => r.write(d, value(r, b))
-      :load => r.write(d, job.memory.get(value(r, b)) else 0)
-      :store => store(edit job.memory, value(r, b), r.read(a))
-      :add => r.write(d, flags.add(r.read(a), value(r, b), false))
-      :adc => r.write(d, flags.add(r.read(a), value(r, b), flags.carry))
-      :sub => r.write(d, flags.subtract(r.read(a), value(r, b), false))
-      :sbb => r.write(d, flags.subtract(r.read(a), value(r, b), flags.carry))
-      :cmp => _ = flags.subtract(r.read(a), value(r, b), false)
-      :bit_and => r.write(d, flags.set(r.read(a) & value(r, b), flags.carry))
-      :bit_or => r.write(d, flags.set(r.read(a) | value(r, b), flags.carry))
-      :bit_xor => r.write(d, flags.set(r.read(a) ^ value(r, b), flags.carry))
-      :mul => r.write(d, flags.set_from_unit(r.multiply_low(r.read(a), value(r, b))))
-      :mulh => r.write(d, flags.set_from_unit(r.multiply_high(r.read(a), value(r, b))))
-      :shl => r.write(d, flags.set_from_unit(r.shift_left(r.read(a), value(r, b))))
-      :shr => r.write(d, flags.set_from_unit(r.shift_right(r.read(a), value(r, b))))
-      :sar => r.write(d, flags.set_from_unit(r.shift_right(i16.wrap(r.read(a)), value(r, b))))
-      :jmp => at = target
-      :jz => if flags.zero { at = target }
-      :jnz => if not flags.zero { at = target }
-      :jc => if flags.carry { at = target }
-      :jnc => if not flags.carry { at = target }
-      :jn => if flags.negative { at = target }
-      :jv => if flags.overflow { at = target }
-      :jlt => if flags.negative != flags.overflow { at = target }
-      :jge => if flags.negative == flags.overflow { at = target }
-      :fill => r.write(d, job.save_area[value(r, b)])
-      :spill => job.save_area[value(r, b)] = r.read(a)
-      :trap => panic("a trap stands for a whole instruction")
-    }
+    clock += step.instruction.op.cycles
+    has_halted = perform(step.instruction, edit at, edit @hardware, edit flags, edit job)
+    if has_halted { break }
   }
 
   @clock = clock
   job.flags = flags
   has_halted
+}
+
+pub spec fn state_of(hardware: Hardware, flags: Flags, job: Context) -> State {
+  State { registers: hardware.contents(), flags, save_area: job.save_area, memory: job.memory }
+}
+
+// Executes one step, and returns whether it was a halt.
+inline fn perform(
+  instruction: Instruction,
+  edit at: Int,
+  edit r: Hardware,
+  edit flags: Flags,
+  edit job: Context,
+) -> Bool {
+  proved require r.core.can_execute(instruction)
+  claim r.core == old r.core and job.pc == old job.pc
+
+  // It does just what the table of instructions says.
+  spec expected =
+    Place { at: old at, state: state_of(old r, old flags, old job) }.after(instruction)
+  claim state_of(r, flags, job) == expected.state
+  claim result == expected.has_halted and (result or at == expected.at)
+  claim instruction.op != :trap
+
+  Instruction { op, d, a, b, target } = instruction
+  at += 1
+  match op {
+    :halt => return true
+    :mov => r.write(d, value(r, b))
+    :load => r.write(d, job.memory.get(value(r, b)) else 0)
+    :store => store(edit job.memory, value(r, b), r.read(a))
+    :add => r.write(d, flags.add(r.read(a), value(r, b), false))
+    :adc => r.write(d, flags.add(r.read(a), value(r, b), flags.carry))
+    :sub => r.write(d, flags.subtract(r.read(a), value(r, b), false))
+    :sbb => r.write(d, flags.subtract(r.read(a), value(r, b), flags.carry))
+    :cmp => _ = flags.subtract(r.read(a), value(r, b), false)
+    :bit_and => r.write(d, flags.set(r.read(a) & value(r, b), flags.carry))
+    :bit_or => r.write(d, flags.set(r.read(a) | value(r, b), flags.carry))
+    :bit_xor => r.write(d, flags.set(r.read(a) ^ value(r, b), flags.carry))
+    :mul => r.write(d, flags.set_from_unit(r.multiply_low(r.read(a), value(r, b))))
+    :mulh => r.write(d, flags.set_from_unit(r.multiply_high(r.read(a), value(r, b))))
+    :shl => r.write(d, flags.set_from_unit(r.shift_left(r.read(a), value(r, b))))
+    :shr =>
+      r.write(d, flags.set_from_unit(r.shift_right(r.read(a), value(r, b), keeps_sign: false)))
+    :sar => r.write(d, flags.set_from_unit(r.shift_right(r.read(a), value(r, b), keeps_sign: true)))
+    :jmp => at = target
+    :jz => if flags.zero { at = target }
+    :jnz => if not flags.zero { at = target }
+    :jc => if flags.carry { at = target }
+    :jnc => if not flags.carry { at = target }
+    :jn => if flags.negative { at = target }
+    :jv => if flags.overflow { at = target }
+    :jlt => if flags.negative != flags.overflow { at = target }
+    :jge => if flags.negative == flags.overflow { at = target }
+    :fill => r.write(d, job.save_area[value(r, b)])
+    :spill => job.save_area[value(r, b)] = r.read(a)
+    :trap => panic("a trap stands for a whole instruction")
+  }
+
+  false
 }
 
 inline fn value(registers: Hardware, operand: Operand) -> u16 {
@@ -106,6 +135,8 @@ inline fn value(registers: Hardware, operand: Operand) -> u16 {
 }
 
 inline fn store(edit memory: List<u16>, address: u16, word: u16) {
+  claim memory == meaning.stored(old memory, address, word)
+
   if address >= memory.size { memory.grow_to(Int(address) + 1, 0) }
   memory[address] = word
 }
@@ -117,12 +148,16 @@ inline fn Flags.set(edit self, word: u16, carry: Bool, overflow: Bool = false) -
 }
 
 inline fn Flags.add(edit self, a: u16, b: u16, carry: Bool) -> u16 {
+  claim (result, self) == meaning.calculate(:adc, a, b, carry)
+
   exact = Int(a) + Int(b) + Int(carry)
   word = u16.wrap(exact)
   @set(word, exact > 0xffff, ((a ^ word) & (b ^ word)) >= 0x8000)
 }
 
 inline fn Flags.subtract(edit self, a: u16, b: u16, borrow: Bool) -> u16 {
+  claim (result, self) == meaning.calculate(:sbb, a, b, borrow)
+
   exact = Int(a) - Int(b) - Int(borrow)
   word = u16.wrap(exact)
   @set(word, exact < 0, ((a ^ b) & (a ^ word)) >= 0x8000)
