@@ -81,6 +81,13 @@ pub fn Instruction.registers(self) -> List<Register> {
   registers
 }
 
+// Whether all of those have lower numbers than this.
+pub fn Instruction.names_only_below(self, limit: Register) -> Bool {
+  (not @op.form.writes_d or @d < limit)
+    and (not @op.form.reads_a or @a < limit)
+    and not (@op.form.reads_b and @b is :register(b) and b >= limit)
+}
+
 pub Instruction is Shown {
   fn text(self) -> Text {
     b = match @b {

@@ -5,11 +5,21 @@
 // the carry, and then `or d, x, 0`, which sets the other three and keeps the carry. Since d may be
 // the same register as a or b, a recipe never reads those after it has written d. It jumps only
 // forward, so it always ends.
+part proofs/recipes
+
 import ./isa { Instruction, Op, Operand, Register }
+import ./meaning { State }
+import ./sequences { stands_in_for, is_plain, run }
 
 // Returns each sequence that does what the instruction does, or none if it uses no unit that can
 // die. They keep their own values in the registers from `first_scratch` up.
 pub fn recipes_for(instruction: Instruction, first_scratch: Register) -> List<List<Instruction>> {
+  require instruction.names_only_below(first_scratch)
+
+  claim if instruction.op is :shl | :shr | :sar {
+    every recipe in result { stands_in_for(recipe, instruction, first_scratch) }
+  }
+
   // The first recipe is the one to fall back on, whatever is dead.
   claim if instruction.op.unit is not none {
     result.size > 0 and is_fallback(result[0], instruction)
@@ -80,9 +90,38 @@ fn methods_for(op: Op, b: Operand) -> List<Method> {
 }
 
 type Draft { code: List<Instruction> = [], next_scratch: Register }
+  claim is_plain(@code)
+
+spec fn Draft.end(self, start: State) -> State { run(@code, 0, start) }
+
+spec fn Draft.matches(self, start: State, original: Instruction, first_scratch: Register) -> Bool {
+  sequences.agree(@end(start), start.after(original), first_scratch)
+}
+
+// Whether the draft has changed nothing below the scratch values but the flags, and perhaps d.
+spec fn Draft.spares(self, first_scratch: Register, d: Register?) -> Bool {
+  every start: State {
+    end = @end(start)
+    end.memory == start.memory
+      and end.save_area == start.save_area
+      and every register in 0..first_scratch {
+        register == d or end.registers[register] == start.registers[register]
+      }
+  }
+}
+
+// Whether the draft is empty, and its scratch values can't be mistaken for the operands.
+spec fn Draft.is_blank_for(self, d: Register, a: Register, b: Operand) -> Bool {
+  @code.is_empty()
+    and d < @next_scratch
+    and a < @next_scratch
+    and if b is :register(register) { register < @next_scratch }
+}
 
 fn Draft.write(edit self, method: Method, original: Instruction) {
-  proved require @code.is_empty()
+  proved require @code.is_empty() and original.names_only_below(@next_scratch)
+  proved require methods_for(original.op, original.b).has(method)
+  claim if original.op is :shl | :shr | :sar { stands_in_for(@code, original, old @next_scratch) }
   claim if methods_for(original.op, original.b).first() == method { is_fallback(@code, original) }
 
   Instruction { op, d, a, b, .. } = original
@@ -104,70 +143,148 @@ fn Draft.write(edit self, method: Method, original: Instruction) {
 }
 
 fn Draft.shl_by_adding(edit self, d: Register, a: Register, count: Int) {
-  proved require @code.is_empty()
+  proved require @is_blank_for(d, a, imm(count)), 1 <= count <= 15
+  claim stands_in_for(@code, Instruction { op: :shl, d, a, b: imm(count) }, old @next_scratch)
   claim needs_only(@code, none), is_narrow(@code)
 
   @emit(:add, d, a, reg(a))
-  for _ in 1..count { @emit(:add, d, d, reg(d)) }
+  for done in 1..count {
+    invariant @spares(old @next_scratch, d) and needs_only(@code, none) and is_narrow(@code)
+    invariant every start: State {
+      has_shifted(@end(start), d, :shl, start.registers[a], u16(done))
+    }
+
+    @emit(:add, d, d, reg(d))
+    prove every start: State {
+      has_shifted(@end(start), d, :shl, start.registers[a], u16(done + 1))
+    } by {
+      adding_shifts_once_more(start.registers[a], u16(done))
+    }
+  }
+
   @emit(:bit_or, d, d, imm(0))
 }
 
 // The last doubling is an addition, for its carry.
 fn Draft.shl_by_constant_mul(edit self, d: Register, a: Register, count: Int) {
+  proved require @is_blank_for(d, a, imm(count)), 1 <= count <= 15
+  claim stands_in_for(@code, Instruction { op: :shl, d, a, b: imm(count) }, old @next_scratch)
+
   @emit(:mul, d, a, imm(1 << (count - 1)))
   @emit(:add, d, d, reg(d))
   @emit(:bit_or, d, d, imm(0))
+
+  prove every start: State {
+    @matches(start, Instruction { op: :shl, d, a, b: imm(count) }, old @next_scratch)
+  } by {
+    shl_is_mul_then_add(start.registers[a], u16(count))
+    adding_shifts_once_more(start.registers[a], u16(count - 1))
+  }
 }
 
 // The word and the carry form a ring of 17 bits, so 17 - count turns left are count turns right.
 fn Draft.shr_by_rotating(edit self, d: Register, a: Register, count: Int) {
-  proved require @code.is_empty()
+  proved require @is_blank_for(d, a, imm(count)), 1 <= count <= 15
+  claim stands_in_for(@code, Instruction { op: :shr, d, a, b: imm(count) }, old @next_scratch)
   claim needs_only(@code, none), is_narrow(@code)
 
   @emit(:add, d, a, reg(a))
-  for _ in count..16 { @emit(:adc, d, d, reg(d)) }
+  for turn in count..16 {
+    invariant @spares(old @next_scratch, d) and needs_only(@code, none) and is_narrow(@code)
+    invariant every start: State {
+      ring(@end(start), d) == turned(start.registers[a], 1 + turn - count)
+    }
+
+    @emit(:adc, d, d, reg(d))
+    prove every start: State {
+      ring(@end(start), d) == turned(start.registers[a], 2 + turn - count)
+    } by {
+      adc_turns_once_more(start.registers[a], 1 + turn - count)
+    }
+  }
+
+  spec rotated = self
   @emit(:bit_and, d, d, imm(0xffff >> count))
+  prove every start: State {
+    @matches(start, Instruction { op: :shr, d, a, b: imm(count) }, old @next_scratch)
+  } by {
+    turning_shifts_right(
+      start.registers[a],
+      u16(count),
+      rotated.end(start).registers[d],
+      rotated.end(start).flags.carry,
+    )
+  }
 }
 
 fn Draft.shr_by_constant_mulh(edit self, d: Register, a: Register, count: Int) {
+  proved require @is_blank_for(d, a, imm(count)), 1 <= count <= 15
+  claim stands_in_for(@code, Instruction { op: :shr, d, a, b: imm(count) }, old @next_scratch)
+
   last_out = @compute(:bit_and, a, imm(1 << (count - 1)))
   @emit(:mulh, d, a, imm(1 << (16 - count)))
   @finish(d, d, carry_if_nonzero: last_out)
+
+  prove every start: State {
+    @matches(start, Instruction { op: :shr, d, a, b: imm(count) }, old @next_scratch)
+  } by {
+    shr_is_mulh(start.registers[a], u16(count))
+  }
 }
 
 // The logical instructions keep the carry that shr left.
 fn Draft.sar_by_shr(edit self, d: Register, a: Register, count: Int) {
-  proved require @code.is_empty()
+  proved require @is_blank_for(d, a, imm(count)), 1 <= count <= 15
+  claim stands_in_for(@code, Instruction { op: :sar, d, a, b: imm(count) }, old @next_scratch)
   claim needs_only(@code, :shr), is_narrow(@code)
 
   @emit(:shr, d, a, imm(count))
   _ = @compute(:bit_and, d, imm(0x8000 >> count))
-  if_positive = @jump(:jz)
-  @emit(:bit_or, d, d, imm(0xffff ^ (0xffff >> count)))
-  @land(if_positive)
+  @emit_unless(:jz, [Instruction { op: :bit_or, d, a: d, b: imm(0xffff ^ (0xffff >> count)) }])
   @emit(:bit_or, d, d, imm(0))
+
+  prove every start: State {
+    @matches(start, Instruction { op: :sar, d, a, b: imm(count) }, old @next_scratch)
+  } by {
+    sar_is_shr_with_sign(start.registers[a], u16(count))
+  }
 }
 
 // Shifts by 1, 2, 4 and 8, for each of those bits that the count has. The last one leaves the
 // carry.
 fn Draft.shift_in_stages(edit self, op: Op, d: Register, a: Register, b: Operand) {
-  proved require @code.is_empty()
+  proved require @is_blank_for(d, a, b), op is :shl | :shr | :sar
+  claim stands_in_for(@code, Instruction { op, d, a, b }, old @next_scratch)
   claim needs_only(@code, op), is_narrow(@code)
 
   count = @load(b)
   @emit(:add, d, a, imm(0))
   bit = @scratch()
-  for stage in [1, 2, 4, 8] {
+  for done in 0..4 {
+    invariant @spares(old @next_scratch, d) and needs_only(@code, op) and is_narrow(@code)
+    invariant every start: State {
+      @end(start).registers[count] == start.value(b)
+        and has_shifted(@end(start), d, op, start.registers[a], u16(start.value(b) % (1 << done)))
+    }
+
+    stage = 1 << done
     @emit(:bit_and, bit, count, imm(stage))
-    if_clear = @jump(:jz)
-    @emit(op, d, d, imm(stage))
-    @land(if_clear)
+    @emit_unless(:jz, [Instruction { op, d, a: d, b: imm(stage) }])
+    prove every start: State {
+      has_shifted(@end(start), d, op, start.registers[a], u16(start.value(b) % (2 * stage)))
+    } by {
+      stage_is_a_bit(start.value(b), u16(stage))
+      shifts_add_up(op, start.registers[a], u16(start.value(b) % stage), u16(stage))
+    }
   }
 
   @emit(:bit_or, d, d, imm(0))
 }
 
 fn Draft.shl_by_multiplying(edit self, d: Register, a: Register, b: Operand) {
+  proved require @is_blank_for(d, a, b)
+  claim stands_in_for(@code, Instruction { op: :shl, d, a, b }, old @next_scratch)
+
   x = @load(b)
   @emit(:bit_xor, x, x, imm(15))
   power = @load(imm(0x8000))
@@ -177,10 +294,19 @@ fn Draft.shl_by_multiplying(edit self, d: Register, a: Register, b: Operand) {
   @emit(:bit_and, x, x, imm(1))
   @emit(:mul, d, a, reg(power))
   @finish(d, d, carry_if_nonzero: x)
+
+  prove every start: State {
+    @matches(start, Instruction { op: :shl, d, a, b }, old @next_scratch)
+  } by {
+    shl_is_mul(start.registers[a], start.value(b))
+  }
 }
 
 // 2^(16 - count) may not fit a word, so this takes the product with half of it, and doubles that.
 fn Draft.shr_by_multiplying(edit self, d: Register, a: Register, b: Operand) {
+  proved require @is_blank_for(d, a, b)
+  claim stands_in_for(@code, Instruction { op: :shr, d, a, b }, old @next_scratch)
+
   low = @load(b)
   @emit(:bit_xor, low, low, imm(15))
   high = @load(imm(1))
@@ -191,6 +317,12 @@ fn Draft.shr_by_multiplying(edit self, d: Register, a: Register, b: Operand) {
   @double(high, low)
   @emit(:add, low, low, reg(low))
   @emit(:bit_or, d, high, imm(0))
+
+  prove every start: State {
+    @matches(start, Instruction { op: :shr, d, a, b }, old @next_scratch)
+  } by {
+    shr_is_doubled_product(start.registers[a], start.value(b))
+  }
 }
 
 // Horner's rule on the factor's bits. The product overflows just when a is above 0xffff / factor.
@@ -235,13 +367,13 @@ fn Draft.long_multiplication(edit self, op: Op, d: Register, a: Register, b: Ope
   match b {
     :register(_) => for _ in 0..16 {
       @double(high, low)
-      if_clear = @jump(:jnc)
-      @accumulate(high, low, a)
-      @land(if_clear)
+      @emit_unless(:jnc, accumulation(high, low, a))
     }
     :constant(factor) => for bit in reverse 0..factor.bit_width() {
       @double(high, low)
-      if ((factor >> bit) & 1) == 1 { @accumulate(high, low, a) }
+      if ((factor >> bit) & 1) == 1 {
+        for step in accumulation(high, low, a) { @emit(step.op, step.d, step.a, step.b) }
+      }
     }
   }
 
@@ -297,9 +429,11 @@ fn Draft.double(edit self, high: Register, low: Register) {
   @emit(:adc, high, high, reg(high))
 }
 
-fn Draft.accumulate(edit self, high: Register, low: Register, addend: Register) {
-  @emit(:add, low, low, reg(addend))
-  @emit(:adc, high, high, imm(0))
+fn accumulation(high: Register, low: Register, addend: Register) -> [Instruction; 2] {
+  [
+    Instruction { op: :add, d: low, a: low, b: reg(addend) },
+    Instruction { op: :adc, d: high, a: high, b: imm(0) },
+  ]
 }
 
 fn Draft.finish(edit self, d: Register, word: Register, carry_if_nonzero: Register) {
@@ -311,6 +445,14 @@ fn reg(register: Register) -> Operand { :register(register) }
 fn imm(value: Int) -> Operand { :constant(u16(value)) }
 
 fn Draft.emit(edit self, op: Op, d: Register, a: Register, b: Operand) {
+  proved require op == :mov or op.form == :d_a_b
+  claim @code == old @code + [Instruction { op, d, a, b }] and @next_scratch == old @next_scratch
+  claim every start: State {
+    @end(start) == (old self).end(start).after(Instruction { op, d, a, b })
+  } by {
+    sequences.runs_in_place(@code, 0, old @code, 0, start)
+  }
+
   @code.push(Instruction { op, d, a, b })
 }
 
@@ -321,6 +463,8 @@ fn Draft.scratch(edit self) -> Register {
 
 // Emits an instruction whose result goes to a new scratch register, and returns that.
 fn Draft.compute(edit self, op: Op, a: Register, b: Operand) -> Register {
+  proved require op == :mov or op.form == :d_a_b
+
   d = @scratch()
   @emit(op, d, a, b)
   d
@@ -328,10 +472,19 @@ fn Draft.compute(edit self, op: Op, a: Register, b: Operand) -> Register {
 
 fn Draft.load(edit self, b: Operand) -> Register { @compute(:mov, 0, b) }
 
-// Emits a jump to the place where `land` is later called with the result.
-fn Draft.jump(edit self, op: Op) -> Size {
-  @code.push(Instruction { op })
-  @code.size - 1
-}
+// Emits the steps, behind a jump that passes over them.
+fn Draft.emit_unless(edit self, jump: Op, steps: [Instruction]) {
+  proved require jump.form == :jump and every step in steps { step.op.form == :d_a_b }
+  claim @code == old @code + [Instruction { op: jump, target: u32(@code.size) }] + steps
+    and @next_scratch == old @next_scratch
+  claim every start: State {
+    before = (old self).end(start)
+    @end(start) == if meaning.is_taken(jump, before.flags) { before } else { run(steps, 0, before) }
+  } by {
+    sequences.runs_in_place(@code, 0, old @code, 0, start)
+    sequences.runs_in_place(@code, old @code.size + 1, steps, 0, (old self).end(start))
+  }
 
-fn Draft.land(edit self, jump: Size) { @code[jump].target = u32(@code.size) }
+  @code.push(Instruction { op: jump, target: u32(@code.size + 1 + steps.size) })
+  @code.extend(steps)
+}
