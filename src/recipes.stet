@@ -16,9 +16,7 @@ import ./sequences { stands_in_for, is_plain, run }
 pub fn recipes_for(instruction: Instruction, first_scratch: Register) -> List<List<Instruction>> {
   require instruction.names_only_below(first_scratch)
 
-  claim if instruction.op is :shl | :shr | :sar {
-    every recipe in result { stands_in_for(recipe, instruction, first_scratch) }
-  }
+  claim every recipe in result { stands_in_for(recipe, instruction, first_scratch) }
 
   // The first recipe is the one to fall back on, whatever is dead.
   claim if instruction.op.unit is not none {
@@ -92,7 +90,23 @@ fn methods_for(op: Op, b: Operand) -> List<Method> {
 type Draft { code: List<Instruction> = [], next_scratch: Register }
   claim is_plain(@code)
 
-spec fn Draft.end(self, start: State) -> State { run(@code, 0, start) }
+spec fn Draft.end(self, start: State) -> State {
+  opaque
+  run(@code, 0, start)
+}
+
+// Whether the draft leaves a register with this function of the operands.
+spec fn Draft.holds(
+  self,
+  register: Register,
+  a: Register,
+  b: Operand,
+  value: fn(u16, u16) -> u16,
+) -> Bool {
+  every start: State {
+    @end(start).registers[register] == value(start.registers[a], start.value(b))
+  }
+}
 
 spec fn Draft.matches(self, start: State, original: Instruction, first_scratch: Register) -> Bool {
   sequences.agree(@end(start), start.after(original), first_scratch)
@@ -121,7 +135,7 @@ spec fn Draft.is_blank_for(self, d: Register, a: Register, b: Operand) -> Bool {
 fn Draft.write(edit self, method: Method, original: Instruction) {
   proved require @code.is_empty() and original.names_only_below(@next_scratch)
   proved require methods_for(original.op, original.b).has(method)
-  claim if original.op is :shl | :shr | :sar { stands_in_for(@code, original, old @next_scratch) }
+  claim stands_in_for(@code, original, old @next_scratch)
   claim if methods_for(original.op, original.b).first() == method { is_fallback(@code, original) }
 
   Instruction { op, d, a, b, .. } = original
@@ -327,7 +341,8 @@ fn Draft.shr_by_multiplying(edit self, d: Register, a: Register, b: Operand) {
 
 // Horner's rule on the factor's bits. The product overflows just when a is above 0xffff / factor.
 fn Draft.mul_by_shifting(edit self, d: Register, a: Register, factor: u16) {
-  proved require @code.is_empty()
+  proved require @is_blank_for(d, a, imm(factor))
+  claim stands_in_for(@code, Instruction { op: :mul, d, a, b: imm(factor) }, old @next_scratch)
   claim needs_only(@code, :shl)
 
   if factor == 0 {
@@ -337,7 +352,27 @@ fn Draft.mul_by_shifting(edit self, d: Register, a: Register, factor: u16) {
 
   product = @load(reg(a))
   var owed = 0
+  proof width_is_the_top(factor)
   for bit in reverse 0..factor.bit_width() - 1 {
+    invariant @spares(old @next_scratch, none) and needs_only(@code, :shl)
+    invariant 0 <= owed <= 15 - bit and (bit > 0 or owed == 0)
+    invariant every start: State {
+      is_owed(@end(start).registers[product], owed, start.registers[a] * top_of(factor, bit))
+    }
+
+    spec before = self
+    prove every start: State {
+      is_owed(
+        @end(start).registers[product],
+        owed + 1,
+        start.registers[a] * top_of(factor, bit)
+          - if ((factor >> bit) & 1) == 1 { Int(start.registers[a]) } else { 0 },
+      )
+    } by {
+      one_more_bit(start.registers[a], factor, bit)
+      shl_is_scaling(@end(start).registers[product], owed + 1)
+    }
+
     owed += 1
     is_set = ((factor >> bit) & 1) == 1
     if not is_set and bit > 0 { continue }
@@ -348,33 +383,74 @@ fn Draft.mul_by_shifting(edit self, d: Register, a: Register, factor: u16) {
       @emit(:shl, product, product, imm(owed))
     }
 
+    prove every start: State {
+      @end(start).registers[product] == (Int(before.end(start).registers[product]) << owed) % 65536
+    } by {
+      shl_is_scaling(before.end(start).registers[product], owed)
+    }
+
     if is_set { @emit(:add, product, product, reg(a)) }
     owed = 0
   }
 
   _ = @compute(:add, a, imm(0xffff - 0xffff / factor))
   @emit(:bit_or, d, product, imm(0))
+
+  prove every start: State {
+    @matches(start, Instruction { op: :mul, d, a, b: imm(factor) }, old @next_scratch)
+  } by {
+    overflow_by_dividing(start.registers[a], factor)
+  }
 }
 
 // Builds the whole 32-bit product from additions alone. A factor that's in a register starts in the
 // high word, and leaves through the carry a bit at a time as the product moves in.
 fn Draft.long_multiplication(edit self, op: Op, d: Register, a: Register, b: Operand) {
-  proved require @code.is_empty()
+  proved require @is_blank_for(d, a, b), op is :mul | :mulh
+  claim stands_in_for(@code, Instruction { op, d, a, b }, old @next_scratch)
   claim needs_only(@code, none)
 
   low = @load(imm(0))
   high = @load(if b is :register(_) { b } else { imm(0) })
   match b {
-    :register(_) => for _ in 0..16 {
+    :register(_) => for left in reverse 0..16 {
+      invariant @spares(old @next_scratch, none) and needs_only(@code, none)
+      invariant every start: State {
+        pair(@end(start), high, low) == partial_product(start.registers[a], start.value(b), left)
+      }
+
       @double(high, low)
       @emit_unless(:jnc, accumulation(high, low, a))
-    }
-    :constant(factor) => for bit in reverse 0..factor.bit_width() {
-      @double(high, low)
-      if ((factor >> bit) & 1) == 1 {
-        for step in accumulation(high, low, a) { @emit(step.op, step.d, step.a, step.b) }
+      prove every start: State {
+        pair(@end(start), high, low) == partial_product(start.registers[a], start.value(b), left)
+      } by {
+        doubling_takes_a_bit(start.registers[a], start.value(b), left + 1)
       }
     }
+    :constant(factor) => {
+      proof width_is_the_top(factor)
+      for bit in reverse 0..factor.bit_width() {
+        invariant @spares(old @next_scratch, none) and needs_only(@code, none)
+        invariant every start: State {
+          pair(@end(start), high, low) == start.registers[a] * top_of(factor, bit)
+        }
+
+        @double(high, low)
+        if ((factor >> bit) & 1) == 1 {
+          for step in accumulation(high, low, a) { @emit(step.op, step.d, step.a, step.b) }
+        }
+
+        prove every start: State {
+          pair(@end(start), high, low) == start.registers[a] * top_of(factor, bit)
+        } by {
+          one_more_bit(start.registers[a], factor, bit)
+        }
+      }
+    }
+  }
+
+  prove every start: State {
+    pair(@end(start), high, low) == start.registers[a] * start.value(b)
   }
 
   if op == :mul { @finish(d, low, carry_if_nonzero: high) } else { @emit(:add, d, high, imm(0)) }
@@ -382,44 +458,70 @@ fn Draft.long_multiplication(edit self, op: Op, d: Register, a: Register, b: Ope
 
 // With two bytes each in the top half of a word, mulh gives their whole product.
 fn Draft.mul_by_mulh(edit self, d: Register, a: Register, b: Operand) {
+  proved require @is_blank_for(d, a, b)
+  claim stands_in_for(@code, Instruction { op: :mul, d, a, b }, old @next_scratch)
+
   a_low = @compute(:shl, a, imm(8))
   x = @load(b)
   b_low = @compute(:shl, x, imm(8))
+  prove @spares(old @next_scratch, none), @holds(x, a, b, (_, n) => n)
+  prove @holds(a_low, a, b, (m, _) => raised(m)), @holds(b_low, a, b, (_, n) => raised(n))
 
   @emit(:bit_and, x, x, imm(0xff00))
   sum = @compute(:mulh, x, reg(a_low))
   @emit(:bit_and, x, a, imm(0xff00))
   @emit(:mulh, x, x, reg(b_low))
   @emit(:add, sum, sum, reg(x))
+  prove @spares(old @next_scratch, none), @holds(sum, a, b, (m, n) => crossed_by_mulh(m, n))
+  prove @holds(a_low, a, b, (m, _) => raised(m)), @holds(b_low, a, b, (_, n) => raised(n))
+
   @emit(:shl, sum, sum, imm(8))
   @emit(:mulh, x, a_low, reg(b_low))
   @emit(:add, sum, sum, reg(x))
+  prove @spares(old @next_scratch, none), @holds(sum, a, b, (m, n) => word_of(:mul, m, n))
 
   @emit(:mulh, x, a, b)
+  prove @spares(old @next_scratch, none), @holds(sum, a, b, (m, n) => word_of(:mul, m, n))
+  prove @holds(x, a, b, (m, n) => word_of(:mulh, m, n))
   @finish(d, sum, carry_if_nonzero: x)
 }
 
 // Adds up the four products of bytes, in an order in which no sum passes 16 bits.
 fn Draft.mulh_by_mul(edit self, d: Register, a: Register, b: Operand) {
+  proved require @is_blank_for(d, a, b)
+  claim stands_in_for(@code, Instruction { op: :mulh, d, a, b }, old @next_scratch)
+
   b_high = @load(b)
   x = @compute(:bit_and, b_high, imm(0xff))
   @emit(:shr, b_high, b_high, imm(8))
   a_low = @compute(:bit_and, a, imm(0xff))
   @emit(:shr, d, a, imm(8))
+  prove @spares(old @next_scratch, d)
+  prove @holds(d, a, b, (m, _) => lowered(m)), @holds(b_high, a, b, (_, n) => lowered(n))
+  prove @holds(a_low, a, b, (m, _) => m & 0xff), @holds(x, a, b, (_, n) => n & 0xff)
 
   middle = @compute(:mul, a_low, reg(x))
   @emit(:shr, middle, middle, imm(8))
   @emit(:mul, x, d, reg(x))
   @emit(:add, middle, middle, reg(x))
+  prove @spares(old @next_scratch, d)
+  prove @holds(d, a, b, (m, _) => lowered(m)), @holds(b_high, a, b, (_, n) => lowered(n))
+  prove @holds(a_low, a, b, (m, _) => m & 0xff), @holds(middle, a, b, (m, n) => first_middle(m, n))
+
   @emit(:mul, x, a_low, reg(b_high))
   @emit(:bit_and, a_low, middle, imm(0xff))
   @emit(:add, x, x, reg(a_low))
+  prove @spares(old @next_scratch, d), @holds(middle, a, b, (m, n) => first_middle(m, n))
+  prove @holds(d, a, b, (m, _) => lowered(m)), @holds(b_high, a, b, (_, n) => lowered(n))
+  prove @holds(x, a, b, (m, n) => second_middle(m, n))
 
   @emit(:mul, d, d, reg(b_high))
-  for part in [middle, x] {
-    @emit(:shr, part, part, imm(8))
-    @emit(:add, d, d, reg(part))
-  }
+  @emit(:shr, middle, middle, imm(8))
+  @emit(:add, d, d, reg(middle))
+  @emit(:shr, x, x, imm(8))
+  @emit(:add, d, d, reg(x))
+  prove @spares(old @next_scratch, d), @holds(d, a, b, (m, n) => high_by_mul(m, n))
+  prove @holds(d, a, b, (m, n) => word_of(:mulh, m, n))
 
   @emit(:add, d, d, imm(0))
 }

@@ -100,3 +100,139 @@ proof fn shr_is_doubled_product(a: u16, count: u16) {
   claim 2 * high + low / 32768 == word_of(:shr, a, count) by { cases count % 16 }
   claim (low / 16384 % 2 == 1) == carry_of(:shr, a, count) by { cases count % 16 }
 }
+
+// A factor's bits from `bit` up.
+spec fn top_of(factor: u16, bit: Int) -> Int {
+  require 0 <= bit <= 16
+
+  Int(factor) >> bit
+}
+
+proof fn one_more_bit(a: u16, factor: u16, bit: Int) {
+  require 0 <= bit < 16
+
+  spec is_set = ((factor >> bit) & 1) == 1
+  claim a * top_of(factor, bit)
+    == 2 * (a * top_of(factor, bit + 1)) + if is_set { Int(a) } else { 0 }
+  claim 0 <= a * top_of(factor, bit) < 1 << (32 - bit) by { cases bit }
+
+  prove top_of(factor, bit) == 2 * top_of(factor, bit + 1) + Int(is_set) by { cases bit }
+}
+
+proof fn width_is_the_top(factor: u16) {
+  claim top_of(factor, factor.bit_width()) == 0
+  claim if factor > 0 { top_of(factor, factor.bit_width() - 1) == 1 }
+}
+
+proof fn overflow_by_dividing(a: u16, factor: u16) {
+  require factor > 0
+  claim (a * factor > 0xffff) == (a > 0xffff / factor)
+}
+
+spec fn pair(state: State, high: Register, low: Register) -> Int {
+  65536 * state.registers[high] + state.registers[low]
+}
+
+// What long multiplication holds while `left` of b's bits are still in the high word.
+spec fn partial_product(a: u16, b: u16, left: Int) -> Int {
+  require 0 <= left <= 16
+
+  ((Int(b) % (1 << left)) << (32 - left)) + a * top_of(b, left)
+}
+
+proof fn doubling_takes_a_bit(a: u16, b: u16, left: Int) {
+  require 1 <= left <= 16
+
+  spec doubled = 2 * partial_product(a, b, left)
+  claim partial_product(a, b, left - 1)
+      == if doubled >= 1 << 32 { doubled - (1 << 32) + a } else { doubled } by {
+    cases left
+  }
+
+  claim partial_product(a, b, left - 1) < 1 << 32 by { cases left }
+
+  one_more_bit(a, b, left - 1)
+}
+
+proof fn product_by_bytes(a: u16, b: u16) {
+  claim a * b
+    == 65536 * ((a / 256) * (b / 256))
+      + 256 * ((a / 256) * (b % 256) + (a % 256) * (b / 256))
+      + (a % 256) * (b % 256)
+}
+
+proof fn mulh_of_top_bytes(x: u16, y: u16) {
+  require x < 256, y < 256
+  claim word_of(:mulh, 256 * x, 256 * y) == x * y
+}
+
+spec fn raised(word: u16) -> u16 { word_of(:shl, word, 8) }
+
+spec fn crossed_by_mulh(a: u16, b: u16) -> u16 {
+  word_of(:add, word_of(:mulh, b & 0xff00, raised(a)), word_of(:mulh, a & 0xff00, raised(b)))
+}
+
+proof fn mul_is_sum_of_mulhs(a: u16, b: u16) {
+  about crossed_by_mulh
+  claim word_of(:add, raised(crossed_by_mulh(a, b)), word_of(:mulh, raised(a), raised(b)))
+    == word_of(:mul, a, b)
+
+  prove raised(a) == 256 * (a % 256) and raised(b) == 256 * (b % 256)
+  prove (a & 0xff00) == 256 * (a / 256) and (b & 0xff00) == 256 * (b / 256)
+
+  mulh_of_top_bytes(b / 256, a % 256)
+  mulh_of_top_bytes(a / 256, b % 256)
+  mulh_of_top_bytes(a % 256, b % 256)
+  product_by_bytes(a, b)
+}
+
+proof fn mul_of_bytes(x: u16, y: u16) {
+  require x < 256, y < 256
+  claim word_of(:mul, x, y) == x * y and x * y <= 255 * 255
+}
+
+spec fn lowered(word: u16) -> u16 { word_of(:shr, word, 8) }
+
+spec fn first_middle(a: u16, b: u16) -> u16 {
+  word_of(:add, lowered(word_of(:mul, a & 0xff, b & 0xff)), word_of(:mul, lowered(a), b & 0xff))
+}
+
+spec fn second_middle(a: u16, b: u16) -> u16 {
+  word_of(:add, word_of(:mul, a & 0xff, lowered(b)), first_middle(a, b) & 0xff)
+}
+
+spec fn high_by_mul(a: u16, b: u16) -> u16 {
+  top = word_of(:add, word_of(:mul, lowered(a), lowered(b)), lowered(first_middle(a, b)))
+  word_of(:add, top, lowered(second_middle(a, b)))
+}
+
+proof fn mulh_is_sum_of_muls(a: u16, b: u16) {
+  about high_by_mul
+  spec middle = first_middle(a, b)
+  spec other = second_middle(a, b)
+  claim high_by_mul(a, b) == word_of(:mulh, a, b)
+
+  prove lowered(a) == a / 256
+    and lowered(b) == b / 256
+    and (a & 0xff) == a % 256
+    and (b & 0xff) == b % 256
+  mul_of_bytes(a % 256, b % 256)
+  mul_of_bytes(a / 256, b % 256)
+  mul_of_bytes(a % 256, b / 256)
+  mul_of_bytes(a / 256, b / 256)
+  prove middle == (a % 256) * (b % 256) / 256 + (a / 256) * (b % 256)
+  prove other == (a % 256) * (b / 256) + middle % 256
+  product_by_bytes(a, b)
+  prove a * b / 65536 == (a / 256) * (b / 256) + middle / 256 + other / 256
+}
+
+proof fn shl_is_scaling(x: u16, count: Int) {
+  require 1 <= count <= 15
+  claim word_of(:shl, x, u16(count)) == (Int(x) << count) % 65536
+  claim Int(x) << count == 2 * (Int(x) << (count - 1)) by { cases count }
+}
+
+// Whether the word would be the low word of the product, after the doublings that it's owed.
+spec fn is_owed(word: u16, owed: Int, product: Int) -> Bool {
+  0 <= owed <= 15 and (Int(word) << owed) % 65536 == product.floor_mod(65536)
+}
