@@ -18,6 +18,8 @@ pub fn recipes_for(instruction: Instruction, first_scratch: Register) -> List<Li
 
   claim every recipe in result { stands_in_for(recipe, instruction, first_scratch) }
 
+  claim (result.size > 0) == (instruction.op.unit is not none)
+
   // The first recipe is the one to fall back on, whatever is dead.
   claim if instruction.op.unit is not none {
     result.size > 0 and is_fallback(result[0], instruction)
@@ -327,6 +329,8 @@ fn Draft.shr_by_multiplying(edit self, d: Register, a: Register, b: Operand) {
   @emit(:shl, high, high, reg(low))
   @emit(:mulh, high, a, reg(high))
   @emit(:shl, low, a, reg(low))
+  prove @spares(old @next_scratch, none), @holds(low, a, b, (m, n) => word_of(:shl, m, n ^ 15))
+  prove @holds(high, a, b, (m, n) => word_of(:mulh, m, word_of(:shl, 1, n ^ 15)))
 
   @double(high, low)
   @emit(:add, low, low, reg(low))

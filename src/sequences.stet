@@ -1,6 +1,6 @@
 // What a short sequence of instructions does, and when it can stand in for a single one. Only
 // claims use this.
-import ./isa { Instruction }
+import ./isa { Instruction, Register }
 import ./meaning { State }
 
 // The state once the code has run from `at` to its end.
@@ -14,9 +14,13 @@ pub spec fn run(code: [Instruction], at: Int, state: State) -> State {
 
 // Whether the code always reaches its end: it has no halt, and jumps only forward, within itself.
 pub spec fn is_forward(code: [Instruction]) -> Bool {
-  every at, step in code {
-    step.op.form != :bare and (step.op.form != :jump or at < step.target <= code.size)
-  }
+  every at in 0..code.size { goes_forward(code, at) }
+}
+
+pub spec fn goes_forward(code: [Instruction], at: Int) -> Bool {
+  code.get(at) is some(step)
+    and step.op.form != :bare
+    and (step.op.form != :jump or at < step.target <= code.size)
 }
 
 // Whether the code also keeps to registers and flags.
@@ -72,4 +76,9 @@ pub proof fn runs_in_place(
     next: Int = if meaning.is_taken(step.op, state.flags) { step.target } else { at + 1 }
     runs_in_place(code, offset, part, next, state.after(step))
   }
+}
+
+pub proof fn scratch_is_ignored(step: Instruction, x: State, y: State, first_scratch: Register) {
+  require step.names_only_below(first_scratch), agree(x, y, first_scratch)
+  claim agree(x.after(step), y.after(step), first_scratch)
 }

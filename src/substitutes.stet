@@ -1,7 +1,11 @@
 // Chooses, for one core, the cheapest way to perform an instruction with what still works there.
+part proofs/substitutes
+
 import ./chip { Core }
 import ./isa { Instruction, Register }
+import ./meaning { State }
 import ./recipes
+import ./sequences { agree, is_plain, run, stands_in_for }
 import ./splice
 
 // Returns the instruction itself if the core can take it directly, or else its cheapest substitute,
@@ -11,7 +15,15 @@ pub fn perform_on(core: Core, instruction: Instruction) -> List<Instruction>? {
     every step in code { core.has_unit_for(step.op) }
   }
 
+  // A substitute gives exactly the original's result and flags, and changes nothing else of the
+  // job's, however deeply its recipes are nested.
+  claim if result is some(code) { is_performed_by(instruction, code, isa.job_register_count) }
+
   expand(core, instruction, isa.job_register_count)
+}
+
+pub spec fn is_performed_by(step: Instruction, code: [Instruction], first_scratch: Int) -> Bool {
+  code == [step] or (step.op.unit is not none and stands_in_for(code, step, first_scratch))
 }
 
 pub fn can_perform(core: Core, instruction: Instruction) -> Bool {
@@ -63,6 +75,7 @@ fn expand(core: Core, instruction: Instruction, first_scratch: Register) -> List
     every step in code { core.has_unit_for(step.op) }
   }
 
+  claim if result is some(code) { is_performed_by(instruction, code, first_scratch) }
   claim if is_direct(core, instruction) { result is not none }
   claim if core.working_register_count() >= registers_enough(instruction) { result is not none }
 
@@ -78,11 +91,13 @@ fn expand(core: Core, instruction: Instruction, first_scratch: Register) -> List
     spec has_enough = core.working_register_count() >= registers_enough(instruction)
 
     invariant if has_enough and tried > 0 { best is not none }
+    invariant if best is some(code) { is_performed_by(instruction, code, first_scratch) }
 
     next_scratch = first_free(recipe, first_scratch)
     var parts = List<List<Instruction>>()
     for done, step in recipe {
       invariant parts.size == done
+      invariant every index, part in parts { is_performed_by(recipe[index], part, next_scratch) }
       invariant every part in parts {
         every inner in part { core.has_unit_for(inner.op) }
       }
@@ -98,7 +113,15 @@ fn expand(core: Core, instruction: Instruction, first_scratch: Register) -> List
     }
 
     if parts.size < recipe.size { continue }
+    prove splice.are_forward(recipe, parts)
     code = splice.join(recipe, parts)
+    prove is_plain(code)
+    prove every start: State {
+      agree(run(code, 0, start), start.after(instruction), first_scratch)
+    } by {
+      parts_follow_recipe(recipe, parts, next_scratch, 0, start, start)
+    }
+
     if best is some(earlier) and splice.cycles(earlier) <= splice.cycles(code) { continue }
     best = code
   }
@@ -107,9 +130,13 @@ fn expand(core: Core, instruction: Instruction, first_scratch: Register) -> List
 }
 
 fn first_free(recipe: [Instruction], first_scratch: Register) -> Register {
+  claim result >= first_scratch and every step in recipe { step.names_only_below(result) }
+
   var free = first_scratch
   for step in recipe {
-    if step.op.form.writes_d and step.d >= free { free = step.d + 1 }
+    if step.op.form.writes_d { free = max(free, step.d + 1) }
+    if step.op.form.reads_a { free = max(free, step.a + 1) }
+    if step.op.form.reads_b and step.b is :register(b) { free = max(free, b + 1) }
   }
 
   free
