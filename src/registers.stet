@@ -5,6 +5,8 @@
 // kept as shuttles to bring them in and out around each instruction.
 import ./chip { Core }
 import ./isa { Instruction, Register }
+import ./meaning { State }
+import ./sequences { is_forward, run }
 
 pub type RegisterMap {
   pub readonly core: Core,
@@ -16,6 +18,50 @@ pub type RegisterMap {
     if home is some(register) { @core.has_register(register) }
   }
   claim every shuttle in @shuttles { @core.has_register(shuttle) }
+  // No register has two uses.
+  claim are_apart(@homes, @shuttles)
+
+spec fn are_distinct(registers: [Register]) -> Bool {
+  every j, register in registers {
+    every i in 0..j { registers[i] != register }
+  }
+}
+
+spec fn are_apart(homes: [Register?], free: [Register]) -> Bool {
+  (every j, home in homes {
+    every i in 0..j { home is none or homes[i] != home }
+  })
+    and are_distinct(free)
+    and every home in homes {
+      every register in free { home != register }
+    }
+}
+
+// The state as the code saw it before it was placed: each value is in the register of its own
+// number.
+pub spec fn RegisterMap.view(self, real: State) -> State {
+  opaque
+
+  claim result.flags == real.flags
+    and result.memory == real.memory
+    and result.save_area == [0; isa.register_numbers]
+  claim every number in 0..isa.register_numbers {
+    result.registers[number]
+      == if @homes[number] is some(home) { real.registers[home] } else { real.save_area[number] }
+  }
+
+  var registers = real.save_area
+  for number in 0..isa.register_numbers {
+    if @homes[number] is some(home) { registers[number] = real.registers[home] }
+  }
+
+  State { ..real, registers, save_area: [0; isa.register_numbers] }
+}
+
+// Whether the code does to the values in their homes just what the steps do to plain registers.
+pub spec fn RegisterMap.has_placed(self, code: [Instruction], steps: [Instruction]) -> Bool {
+  is_forward(code) and every real: State { @view(run(code, 0, real)) == run(steps, 0, @view(real)) }
+}
 
 // `uses_of` says how often the code names each register.
 pub fn RegisterMap.new(core: Core, uses_of: [Int; isa.register_numbers]) -> RegisterMap {
@@ -23,6 +69,8 @@ pub fn RegisterMap.new(core: Core, uses_of: [Int; isa.register_numbers]) -> Regi
 
   var wanted = List<Register>(), working = List<Register>()
   for number in 0..isa.register_numbers {
+    invariant are_distinct(working) and every register in working { register < number }
+
     if uses_of[number] > 0 { wanted.push(u8(number)) }
     if core.has_register(u8(number)) { working.push(u8(number)) }
   }
@@ -37,14 +85,20 @@ pub fn RegisterMap.new(core: Core, uses_of: [Int; isa.register_numbers]) -> Regi
   // whichever registers the job doesn't need.
   var homes: [Register?; isa.register_numbers] = [none; isa.register_numbers]
   for register in wanted {
+    invariant every number, home in homes { home is none or home == u8(number) }
+
     if register < isa.job_register_count and core.has_register(register) {
       homes[register] = register
     }
   }
 
   var free = working.filter(register => homes[register] is none)
+  prove are_distinct(free), every register in free { homes[register] is none }
   free.sort_by(register => register < isa.job_register_count)
+  prove are_distinct(free), every register in free { homes[register] is none }
   for register in wanted {
+    invariant are_apart(homes, free)
+
     if homes[register] is none { homes[register] = free.remove(0) }
   }
 
@@ -56,6 +110,12 @@ pub fn RegisterMap.new(core: Core, uses_of: [Int; isa.register_numbers]) -> Regi
 pub fn RegisterMap.place(self, instruction: Instruction) -> List<Instruction> {
   claim if @core.has_unit_for(instruction.op) {
     every step in result { @core.can_execute(step) }
+  }
+
+  claim if instruction.op.form is :bare | :jump {
+    result == [instruction]
+  } else {
+    if instruction.op.is_for_programs() { @has_placed(result, [instruction]) }
   }
 
   form = instruction.op.form

@@ -1,8 +1,12 @@
 // A program rewritten for one core: substitutes first, then registers, then one list of steps.
+part proofs/translation
+
 import ./chip { Core }
 import ./isa { Instruction }
+import ./meaning { State }
 import ./processor { Context, Processor, Step }
 import ./registers { RegisterMap }
+import ./sequences { is_forward, run }
 import ./splice
 import ./substitutes
 
@@ -62,12 +66,40 @@ fn place(steps: [Instruction], map: RegisterMap) -> List<Instruction> {
     every step in result { map.core.can_execute(step) }
   }
 
-  // A lone step may be one of the job's own jumps, whose target isn't in `steps`.
-  if steps is [only] {
-    map.place(only)
-  } else {
-    splice.join(steps, steps.map(step => map.place(step)))
+  // Wherever the values are kept, the steps do the same to them.
+  claim if is_forward(steps) and steps.all(step => step.op.is_for_programs()) {
+    map.has_placed(result, steps)
   }
+
+  claim if steps is [only] and only.op.form is :bare | :jump { result == steps }
+
+  // A lone step may be one of the job's own jumps, whose target isn't in `steps`.
+  if steps is [only] { return map.place(only) }
+
+  parts = steps.map(step => map.place(step))
+  spec is_proper = is_forward(steps) and steps.all(step => step.op.is_for_programs())
+  prove every index, step in steps {
+    if is_proper {
+      if step.op.form == :jump {
+        parts[index] == [step]
+      } else {
+        map.has_placed(parts[index], [step])
+      }
+    }
+  } by {
+    prove sequences.goes_forward(steps, index) or not is_proper
+  }
+
+  prove if is_proper { splice.are_forward(steps, parts) }
+  prove every real: State {
+    if is_proper {
+      map.view(splice.run_parts(steps, parts, 0, real)) == run(steps, 0, map.view(real))
+    }
+  } by {
+    parts_follow_steps(map, steps, parts, 0, real)
+  }
+
+  splice.join(steps, parts)
 }
 
 fn count_uses(sequences: [List<Instruction>?]) -> [Int; isa.register_numbers] {
