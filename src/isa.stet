@@ -164,8 +164,18 @@ fn decode_one(first: u8, registers: u8, last: u16) -> Instruction fails Damage {
   Instruction { op, d, a, b: :register(u8(last)) }
 }
 
+// Whether each instruction is one that a program may hold, and each jump stays inside the program.
+pub spec fn is_program(program: [Instruction]) -> Bool {
+  every instruction in program {
+    instruction.op.is_for_programs()
+      and instruction.names_only_below(job_register_count)
+      and instruction.target < program.size
+  }
+}
+
 pub fn decode(bytes: [u8]) -> List<Instruction> fails BadProgram {
   claim never panics
+  claim if succeeds { is_program(result) }
 
   count = bytes.size / 4
   if bytes.size % 4 != 0 { fail BadProgram { index: count, damage: :incomplete } }

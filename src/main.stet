@@ -45,6 +45,8 @@ fn read_chip(file: cli.File) -> Chip {
 }
 
 fn read_program(file: cli.File) -> List<Instruction> {
+  claim if succeeds { isa.is_program(result) }
+
   bytes = io.read(file.path()) catch e { fail BadInput { message: "{e.unquoted()}" } }
   isa.decode(bytes) catch e { fail bad_input(file, "{e}") }
 }

@@ -30,6 +30,35 @@ pub data Processor {
 
 pub fn Processor.new(core: Core) -> Processor { Processor { hardware: Hardware(core) } }
 
+pub spec fn begins_at(code: [Step], at: Int) -> u32? { code.get(at)?.begins }
+
+// Where the steps from here come to the job's next instruction, or halt. It's none if they'd trap,
+// leave the code, or go back to the middle of an instruction.
+pub spec fn finish_instruction(code: [Step], place: Place) -> Place? {
+  decreases max(code.size - place.at, 0)
+
+  step = try code.get(place.at)
+  next = place.after(step.instruction)
+  if step.instruction.op == :trap { return none }
+  if begins_at(code, next.at) is not none { return next }
+  if next.at > place.at { finish_instruction(code, next) } else { none }
+}
+
+pub spec fn after_instructions(code: [Step], first: Place, count: Int) -> Place? {
+  if count <= 0 { return first }
+  before = try after_instructions(code, first, count - 1)
+  if before.has_halted { none } else { finish_instruction(code, before) }
+}
+
+// Whether each of the job's instructions is a trap, or else always comes to its end.
+pub spec fn is_sound(code: [Step]) -> Bool {
+  every at, step in code {
+    step.begins is none
+      or step.instruction.op == :trap
+      or every state: State { finish_instruction(code, Place { at, state }) is not none }
+  }
+}
+
 // Runs from `code[start]` until a halt or a trap, or until the clock or the trace's size reaches
 // its limit. It stops only between two of the job's instructions. Returns whether the job halted.
 pub fn Processor.execute(
@@ -43,8 +72,33 @@ pub fn Processor.execute(
   proved require every step in code { @hardware.core.can_execute(step.instruction) }
   claim @hardware.core == old @hardware.core
 
+  // It stops after a whole number of the job's instructions, and the trace has an item for each.
+  spec first = Place { at: start, state: state_of(old @hardware, (old job).flags, old job) }
+  spec is_proper = is_sound(code) and begins_at(code, start) is not none
+  claim @trace.size >= old @trace.size
+  claim if is_proper {
+    after_instructions(code, first, @trace.size - old @trace.size) is some(last)
+      and last.state == state_of(@hardware, job.flags, job)
+      and last.has_halted == result
+      and begins_at(code, last.at) == job.pc
+  }
+
   var at: Int = start, clock = @clock, flags = job.flags, has_halted = false
   loop {
+    spec here = Place { at, state: state_of(@hardware, flags, job) }
+
+    invariant @hardware.core == old @hardware.core
+      and @trace.size >= old @trace.size
+      and not has_halted
+    invariant if is_proper {
+      after_instructions(code, first, @trace.size - old @trace.size) is some(goal)
+        and if begins_at(code, at) is none {
+          finish_instruction(code, here) == goal
+        } else {
+          here == goal
+        }
+    }
+
     step = code[at]
     if step.begins is some(pc) {
       job.pc = pc

@@ -112,6 +112,7 @@ pub fn RegisterMap.place(self, instruction: Instruction) -> List<Instruction> {
     every step in result { @core.can_execute(step) }
   }
 
+  claim result.size > 0
   claim if instruction.op.form is :bare | :jump {
     result == [instruction]
   } else {

@@ -2,12 +2,15 @@
 import printf
 import unicode
 import ./chip { Chip, Core }
+import ./isa
 import ./jobs { Outcome, Progress }
 import ./scheduler { Policy, Run, Workload }
 
 pub data Comparison { broken: Run, healthy: Run }
 
 pub fn compare(cores: Chip, workload: Workload, policy: Policy) -> Comparison {
+  proved require every program in workload.programs { isa.is_program(program) }
+
   // This holds because it's checked below, on every run.
   claim every id, ours in result.broken.outcomes {
     ours.ending == :impossible

@@ -53,6 +53,7 @@ type Simulation {
   live_jobs: List<Size>,
   translations: List<Map<Size, Frozen<Translation>>>,
 }
+  claim every program in @programs { isa.is_program(program) }
   claim @seats.size == @cores.size and @translations.size == @programs.size
   claim every core, seat in @seats {
     seat.processor.hardware.core == @cores[core] and @cores.get(seat.kind) == @cores[core]
@@ -144,6 +145,8 @@ spec fn Simulation.differs_by(self, before: Simulation, job_id: Int, change: Int
 }
 
 pub fn run(cores: Chip, workload: Workload, policy: Policy) -> Run {
+  proved require every program in workload.programs { isa.is_program(program) }
+
   // Each job is reported once, in its own place.
   claim result.outcomes.size == workload.programs.size * workload.copies
   claim every id, outcome in result.outcomes {

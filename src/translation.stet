@@ -3,10 +3,10 @@ part proofs/translation
 
 import ./chip { Core }
 import ./isa { Instruction }
-import ./meaning { State }
-import ./processor { Context, Processor, Step }
+import ./meaning { Place, State }
+import ./processor { Context, Processor, Step, begins_at, finish_instruction }
 import ./registers { RegisterMap }
-import ./sequences { is_forward, run }
+import ./sequences { agree, is_forward, run }
 import ./splice
 import ./substitutes
 
@@ -25,10 +25,50 @@ pub type Translation {
   claim every pc, instruction in @program {
     (@costs[pc] is none) == (substitutes.perform_on(@map.core, instruction) is none)
   }
+  // Each instruction's steps do just what it does, or else they're a trap.
+  claim isa.is_program(@program) and @starts.size == @program.size + 2 and is_marked(@code, @starts)
+  claim every pc, cost in @costs {
+    if cost is none {
+      @code[@starts[pc]].instruction.op == :trap
+    } else {
+      every state: State { follows(@map, @starts, @code, @program[pc], pc, state) }
+    }
+  }
+
+// Whether the steps that begin an instruction are just those in `starts`.
+spec fn is_marked(code: [Step], starts: [u32]) -> Bool {
+  (every pc in 0..starts.size - 1 { begins_at(code, starts[pc]) is some(mark) and mark == pc })
+    and every at, step in code {
+      if step.begins is some(pc) { pc < starts.size - 1 and starts[pc] == at }
+    }
+}
+
+// Whether a place in translated code stands for this place in the job's own program.
+spec fn stands_for(map: RegisterMap, starts: [u32], real: Place, ideal: Place) -> Bool {
+  0 <= ideal.at < starts.size - 1
+    and real.at == starts[ideal.at]
+    and real.has_halted == ideal.has_halted
+    and agree(map.view(real.state), ideal.state, isa.job_register_count)
+}
+
+// Whether the steps for the instruction at `pc` take this state where the instruction would.
+spec fn follows(
+  map: RegisterMap,
+  starts: [u32],
+  code: [Step],
+  instruction: Instruction,
+  pc: Int,
+  state: State,
+) -> Bool {
+  starts.get(pc) is some(start)
+    and finish_instruction(code, Place { at: start, state }) is some(end)
+    and stands_for(map, starts, end, Place { at: pc, state: map.view(state) }.after(instruction))
+}
 
 const trap = Instruction { op: :trap }
 
 pub fn Translation.new(program: [Instruction], core: Core) -> Translation {
+  proved require isa.is_program(program)
   claim result.core() == core and result.program == program
 
   var sequences = program.map(instruction => substitutes.perform_on(core, instruction))
@@ -37,7 +77,16 @@ pub fn Translation.new(program: [Instruction], core: Core) -> Translation {
 
   var parts = List<List<Instruction>>(), costs = List<u16?>()
   for done, sequence in sequences {
-    invariant costs.size == done
+    invariant costs.size == done and parts.size == done
+    invariant every pc, part in parts {
+      part.size > 0
+        and if costs[pc] is none {
+          part == [trap]
+        } else {
+          pc < program.size and is_part_for(map, program[pc], part)
+        }
+    }
+
     invariant every pc in 0..done { (costs[pc] is none) == (sequences[pc] is none) }
     invariant every part in parts {
       every step in part { core.can_execute(step) }
@@ -45,6 +94,9 @@ pub fn Translation.new(program: [Instruction], core: Core) -> Translation {
 
     if sequence is some(steps) {
       part = place(steps, map)
+      prove done < program.size
+        and substitutes.is_performed_by(program[done], steps, isa.job_register_count)
+      proof placed_substitute_is_a_part(map, program[done], steps, part)
       costs.push(u16(splice.cycles(part)))
       parts.push(part)
     } else {
@@ -54,17 +106,52 @@ pub fn Translation.new(program: [Instruction], core: Core) -> Translation {
   }
 
   starts = splice.starts_of(parts)
-  var code =
-    splice.join(program + [trap], parts).map(instruction => Step { instruction, begins: none })
-  for pc in 0..parts.size { code[starts[pc]].begins = u32(pc) }
+  joined = splice.join(program + [trap], parts)
+  prove every later in 0..starts.size {
+    every earlier in 0..later { starts[earlier] < starts[later] }
+  } by {
+    splice.offsets_grow(parts, earlier, later)
+  }
+
+  code = mark_starts(joined, starts)
+  prove every pc, cost in costs {
+    if cost is none {
+      code[starts[pc]].instruction.op == :trap
+    } else {
+      every state: State { follows(map, starts, code, program[pc], pc, state) }
+    }
+  } by {
+    prove splice.is_part_joined(joined, program + [trap], parts, pc)
+    if cost is not none {
+      prove every state: State { follows(map, starts, code, program[pc], pc, state) } by {
+        one_instruction_follows(map, program, parts, joined, starts, code, pc, state)
+      }
+    }
+  }
 
   Translation { program: proof_only(program), map, code, starts, costs }
+}
+
+// The last of `starts` is where the code ends.
+fn mark_starts(joined: [Instruction], starts: [u32]) -> List<Step> {
+  proved require every later in 0..starts.size {
+    every earlier in 0..later { starts[earlier] < starts[later] }
+  }
+
+  claim result.size == joined.size and every at, step in result { step.instruction == joined[at] }
+  claim is_marked(result, starts)
+
+  var code = joined.map(instruction => Step { instruction, begins: none })
+  for pc in 0..starts.size - 1 { code[starts[pc]].begins = u32(pc) }
+  code
 }
 
 fn place(steps: [Instruction], map: RegisterMap) -> List<Instruction> {
   claim if every step in steps { map.core.has_unit_for(step.op) } {
     every step in result { map.core.can_execute(step) }
   }
+
+  claim steps.is_empty() or result.size > 0
 
   // Wherever the values are kept, the steps do the same to them.
   claim if is_forward(steps) and steps.all(step => step.op.is_for_programs()) {

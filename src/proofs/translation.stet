@@ -29,3 +29,118 @@ proof fn parts_follow_steps(
     }
   }
 }
+
+// Whether the part does the instruction's work on the job's registers, wherever they're kept.
+spec fn is_part_for(map: RegisterMap, instruction: Instruction, part: [Instruction]) -> Bool {
+  if instruction.op.form is :bare | :jump { return part == [instruction] }
+  part.size > 0 and is_forward(part) and every real: State {
+    agree(map.view(run(part, 0, real)), map.view(real).after(instruction), isa.job_register_count)
+  }
+}
+
+proof fn nothing_is_no_substitute(instruction: Instruction) {
+  require instruction.op.unit is not none
+  claim not sequences.stands_in_for([], instruction, isa.job_register_count)
+
+  spec words = [u16(0); isa.register_numbers]
+  spec start = State {
+    registers: words,
+    flags: processor.Flags { overflow: true },
+    save_area: words,
+    memory: [],
+  }
+
+  prove not agree(run([], 0, start), start.after(instruction), isa.job_register_count)
+}
+
+proof fn part_comes_to_its_end(
+  code: [Step],
+  offset: Int,
+  part: [Instruction],
+  at: Int,
+  state: State,
+) {
+  require is_forward(part), 0 <= at < part.size, 0 <= offset, offset + part.size < code.size
+  require every index, step in part {
+    sequences.is_moved_by(code[offset + index].instruction, step, offset)
+  }
+
+  require every index in 1..part.size { code[offset + index].begins is none }
+  require code[offset + part.size].begins is not none
+  claim finish_instruction(code, Place { at: offset + at, state })
+    == Place { at: offset + part.size, state: run(part, at, state) }
+  decreases part.size - at
+
+  step = part[at]
+  prove sequences.goes_forward(part, at)
+  prove state.after(code[offset + at].instruction) == state.after(step)
+  next: Int = if meaning.is_taken(step.op, state.flags) { step.target } else { at + 1 }
+  if next < part.size {
+    part_comes_to_its_end(code, offset, part, next, state.after(step))
+  }
+}
+
+proof fn one_instruction_follows(
+  map: RegisterMap,
+  program: [Instruction],
+  parts: [List<Instruction>],
+  joined: [Instruction],
+  starts: [u32],
+  code: [Step],
+  pc: Int,
+  state: State,
+) {
+  require isa.is_program(program), parts.size == program.size + 1, 0 <= pc < program.size
+  require starts.size == parts.size + 1,
+    every index, start in starts { start == splice.offset(parts, index) }
+  require splice.is_joined(joined, program + [trap], parts),
+    is_part_for(map, program[pc], parts[pc])
+  require code.size == joined.size, every at, step in code { step.instruction == joined[at] }
+  require is_marked(code, starts)
+  claim follows(map, starts, code, program[pc], pc, state)
+
+  spec (instruction, part, start) = (program[pc], parts[pc], starts[pc])
+  prove splice.is_part_joined(joined, program + [trap], parts, pc)
+  prove starts[pc + 1] == start + part.size
+  if instruction.op.form is :bare | :jump {
+    prove code[start].instruction == splice.moved(instruction, program + [trap], parts, pc)
+    prove state.after(code[start].instruction) == state
+      and map.view(state).after(instruction) == map.view(state)
+  } else {
+    prove every index in 1..part.size { code[start + index].begins is none } by {
+      if code[start + index].begins is some(other) {
+        if other < pc { splice.offsets_grow(parts, other, pc) }
+        if other > pc { splice.offsets_grow(parts, pc, other) }
+      }
+    }
+
+    prove every index, step in part {
+      sequences.is_moved_by(code[start + index].instruction, step, start)
+    } by {
+      prove sequences.goes_forward(part, index)
+      prove code[start + index].instruction == splice.moved(step, program + [trap], parts, pc)
+    }
+
+    part_comes_to_its_end(code, start, part, 0, state)
+  }
+}
+
+proof fn placed_substitute_is_a_part(
+  map: RegisterMap,
+  instruction: Instruction,
+  steps: [Instruction],
+  part: [Instruction],
+) {
+  require instruction.op.is_for_programs(),
+    substitutes.is_performed_by(instruction, steps, isa.job_register_count)
+  require steps.is_empty() or part.size > 0
+  require if is_forward(steps) and steps.all(step => step.op.is_for_programs()) {
+    map.has_placed(part, steps)
+  }
+
+  require if steps is [only] and only.op.form is :bare | :jump { part == steps }
+  claim is_part_for(map, instruction, part)
+
+  if instruction.op.unit is not none { nothing_is_no_substitute(instruction) }
+  if instruction.op.form is not :bare | :jump { prove map.has_placed(part, steps) }
+}
