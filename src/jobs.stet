@@ -1,13 +1,14 @@
 // A job on its way through the machine, and the rule for when it can't go on.
 import ./chip { Core }
 import ./isa { Instruction }
+import ./meaning
 import ./processor { Context, Flags }
 import ./substitutes
 
 pub type Ending = finished | impossible | ran_off_end | out_of_steps
 
 pub data Progress {
-  steps: Int = 0,   // The job's own instructions, however many each became.
+  steps: Size = 0,  // The job's own instructions, however many each became.
   cycles: Int = 0,  // The time spent executing them.
   moves: Int = 0,
   first_core: Size? = none,
@@ -41,6 +42,8 @@ pub data Outcome {
 pub fn Job.outcome(self, ending: Ending, time: Int) -> Outcome {
   claim result.id == @id and result.program == @program and result.progress == @progress
   claim result.ending == ending and result.time == time
+  claim result.state.pc == @context.pc and result.state.flags == @context.flags
+  claim every register, word in result.state.registers { word == @context.save_area[register] }
 
   var registers = [u16(0); isa.job_register_count], memory_hash: u64 = 0xcbf29ce484222325
   registers[..].copy_from(@context.save_area[..isa.job_register_count])
@@ -56,6 +59,24 @@ pub fn Job.outcome(self, ending: Ending, time: Int) -> Outcome {
 
 pub spec fn is_stuck_everywhere(cores: [Core], program: [Instruction], pc: u32) -> Bool {
   pc < program.size and every core in cores { not substitutes.can_perform(core, program[pc]) }
+}
+
+// Whether the outcome has a healthy machine's registers and flags after as many instructions, and
+// gives a true reason for ending there.
+pub spec fn Outcome.is_true(self, cores: [Core], program: [Instruction], max_steps: Int) -> Bool {
+  ideal = meaning.after_steps(program, @progress.steps) else return false
+  is_reason_true = match @ending {
+    :finished => true
+    :impossible => is_stuck_everywhere(cores, program, @state.pc)
+    :ran_off_end => @state.pc >= program.size
+    :out_of_steps => @progress.steps >= max_steps
+  }
+
+  is_reason_true
+    and (@ending == :finished) == ideal.has_halted
+    and @state.pc == ideal.at
+    and @state.flags == ideal.state.flags
+    and every register, word in @state.registers { word == ideal.state.registers[register] }
 }
 
 // Says why a job that hasn't halted can't go on, or none if some core can take it further.

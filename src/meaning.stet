@@ -93,3 +93,19 @@ pub spec fn Place.after(self, instruction: Instruction) -> Place {
   at: Int = if is_taken(instruction.op, @state.flags) { instruction.target } else { @at + 1 }
   Place { at, state: @state.after(instruction) }
 }
+
+pub const zeros: Words = [0; isa.register_numbers]
+
+// Where a job is after this many instructions on a healthy machine. It's none if the job would have
+// halted or left its program before that.
+pub spec fn after_steps(program: [Instruction], count: Int) -> Place? {
+  if count <= 0 {
+    return Place {
+      at: 0,
+      state: State { registers: zeros, flags: Flags {}, save_area: zeros, memory: [] },
+    }
+  }
+
+  before = try after_steps(program, count - 1)
+  if before.has_halted { none } else { before.after(try program.get(before.at)) }
+}

@@ -3,6 +3,7 @@ import ./chip { Core }
 import ./hardware { Hardware, Words }
 import ./isa { Instruction, Operand }
 import ./meaning { Place, State }
+import ./sequences
 
 pub data Flags {
   zero: Bool = false,
@@ -17,6 +18,20 @@ pub data Context {
   save_area: Words = [0; isa.register_numbers],  // Slots 0 to 15 are for the job's registers.
   flags: Flags = Flags {},
   memory: List<u16> = [],  // This ends at the highest address written. The rest is zero.
+}
+
+// Whether the job is just as it would be after this many instructions on a healthy machine.
+pub spec fn Context.is_as_if_healthy(
+  self,
+  program: [Instruction],
+  steps: Int,
+  has_halted: Bool,
+) -> Bool {
+  own = State { registers: @save_area, flags: @flags, save_area: meaning.zeros, memory: @memory }
+  meaning.after_steps(program, steps) is some(ideal)
+    and ideal.at == @pc
+    and ideal.has_halted == has_halted
+    and sequences.agree(own, ideal.state, isa.job_register_count)
 }
 
 // One of the job's instructions becomes one or more steps. The first of those has its index.

@@ -44,7 +44,7 @@ pub spec fn RegisterMap.view(self, real: State) -> State {
 
   claim result.flags == real.flags
     and result.memory == real.memory
-    and result.save_area == [0; isa.register_numbers]
+    and result.save_area == meaning.zeros
   claim every number in 0..isa.register_numbers {
     result.registers[number]
       == if @homes[number] is some(home) { real.registers[home] } else { real.save_area[number] }
@@ -55,7 +55,7 @@ pub spec fn RegisterMap.view(self, real: State) -> State {
     if @homes[number] is some(home) { registers[number] = real.registers[home] }
   }
 
-  State { ..real, registers, save_area: [0; isa.register_numbers] }
+  State { ..real, registers, save_area: meaning.zeros }
 }
 
 // Whether the code does to the values in their homes just what the steps do to plain registers.

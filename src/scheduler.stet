@@ -70,16 +70,20 @@ type Simulation {
       @cores.get(kind) == translation.core() and translation.program == @programs[program]
     }
   }
-  // Each job keeps its own number and program, wherever it is.
+  // Wherever a job is, it has its own number and program, and the state that it would have on a
+  // healthy machine.
   claim every entry in @queue {
-    if entry is some(waiting) { @is_one_of_ours(waiting.job) }
+    if entry is some(waiting) { @is_intact(waiting.job, false) }
   }
   claim every seat in @seats {
-    if seat.tenant is some(tenant) { @is_one_of_ours(tenant.job) }
+    if seat.tenant is some(tenant) { @is_intact(tenant.job, false) }
   }
   claim every id, entry in @outcomes {
     if entry is some(outcome) {
-      outcome.id == id and outcome.program == program_of(id, @programs.size)
+      outcome.id == id
+        and outcome.program == program_of(id, @programs.size)
+        and @programs.get(outcome.program) is some(program)
+        and outcome.is_true(@cores, program, @policy.max_steps)
     }
   }
   // No job is forgotten in the queue: some core can take it, and no such core has passed it over.
@@ -123,8 +127,11 @@ spec fn Simulation.could_move(self, from: Size, to: Size) -> Bool {
     and if @seats[from].tenant is some(tenant) { can_go_on(@cores[to], @programs, tenant.job) }
 }
 
-spec fn Simulation.is_one_of_ours(self, job: Job) -> Bool {
-  job.id < @outcomes.size and job.program == program_of(job.id, @programs.size)
+spec fn Simulation.is_intact(self, job: Job, has_halted: Bool) -> Bool {
+  job.id < @outcomes.size
+    and job.program == program_of(job.id, @programs.size)
+    and @programs.get(job.program) is some(program)
+    and job.context.is_as_if_healthy(program, job.progress.steps, has_halted)
 }
 
 // How many times the job is in the queue, on a core or among the outcomes.
@@ -151,6 +158,10 @@ pub fn run(cores: Chip, workload: Workload, policy: Policy) -> Run {
   claim result.outcomes.size == workload.programs.size * workload.copies
   claim every id, outcome in result.outcomes {
     outcome.id == id and outcome.program == program_of(id, workload.programs.size)
+  }
+
+  claim every outcome in result.outcomes {
+    outcome.is_true(cores, workload.programs[outcome.program], policy.max_steps)
   }
 
   programs = workload.programs
@@ -263,7 +274,7 @@ fn Simulation.can_take(self, core: Size, job: Job) -> Bool {
 
 fn Simulation.seat(edit self, core: Size, take job: Job, ready_at: Int) {
   require @seats[core].tenant is none
-  proved require @is_one_of_ours(job)
+  proved require @is_intact(job, false)
 
   // A job is never given to a core that can't take it further.
   proved require can_go_on(@cores[core], @programs, job)
@@ -284,7 +295,7 @@ fn Simulation.seat(edit self, core: Size, take job: Job, ready_at: Int) {
 }
 
 fn Simulation.unseat(edit self, core: Size) -> Job {
-  claim @is_one_of_ours(result) and @differs_by(old self, result.id, -1)
+  claim @is_intact(result, false) and @differs_by(old self, result.id, -1)
 
   tenant = @seats[core].tenant.take() else panic("the core has a job")
   take tenant.job
@@ -322,7 +333,9 @@ fn Simulation.advance(edit self, core: Size, end: Int) {
   seat.use.cycles += now - start
 
   if has_halted {
-    @end(@unseat(core), :finished, now)
+    // This can't call `unseat`, since Simulation's claims allow no halted job on a core.
+    finished = seat.tenant.take() else panic("the core has a job")
+    @end(take finished.job, :finished, now)
   } else if steps == steps_left or not tenant.translation.can_perform(job.context.pc) {
     arrival = now + @policy.move_cost
     if @queue_or_end(@unseat(core), now, arrival) { @seats[core].processor.clock = arrival }
@@ -331,7 +344,7 @@ fn Simulation.advance(edit self, core: Size, end: Int) {
 
 // Returns whether the job was queued. Since some core can then take it, the queue always empties.
 fn Simulation.queue_or_end(edit self, take job: Job, now: Int, ready_at: Int) -> ignorable Bool {
-  proved require @is_one_of_ours(job) and @places(job.id) == 0
+  proved require @is_intact(job, false) and @places(job.id) == 0
   claim @differs_by(old self, job.id, 1)
 
   steps_left = @policy.max_steps - job.progress.steps
@@ -345,8 +358,8 @@ fn Simulation.queue_or_end(edit self, take job: Job, now: Int, ready_at: Int) ->
 }
 
 fn Simulation.end(edit self, take job: Job, ending: Ending, now: Int) {
-  // No job ends twice.
-  proved require @is_one_of_ours(job) and @places(job.id) == 0
+  // No job ends twice, or differently from how it would on a healthy machine.
+  proved require @is_intact(job, ending == :finished) and @places(job.id) == 0
   claim @differs_by(old self, job.id, 1)
 
   // Every job ends here, so none is declared impossible while a core could go on with it.
@@ -354,6 +367,9 @@ fn Simulation.end(edit self, take job: Job, ending: Ending, now: Int) {
     job.program < @programs.size
       and jobs.is_stuck_everywhere(@cores, @programs[job.program], job.context.pc)
   }
+
+  proved require if ending == :ran_off_end { job.context.pc >= @programs[job.program].size }
+  proved require if ending == :out_of_steps { job.progress.steps >= @policy.max_steps }
 
   outcome = job.outcome(ending, now)
   prove every program in 0..@programs.size {

@@ -4,7 +4,7 @@ part proofs/translation
 import ./chip { Core }
 import ./isa { Instruction }
 import ./meaning { Place, State }
-import ./processor { Context, Processor, Step, begins_at, finish_instruction }
+import ./processor { Context, Processor, Step, begins_at, finish_instruction, state_of }
 import ./registers { RegisterMap }
 import ./sequences { agree, is_forward, run }
 import ./splice
@@ -223,13 +223,59 @@ pub fn Translation.run(
   proved require processor.hardware.core == @core()
   claim processor.hardware.core == @core()
 
+  // Whatever is dead, and whatever the last job left in the registers, the job goes on just as it
+  // would on a healthy machine.
+  claim processor.trace.size >= old processor.trace.size
+  claim every steps: Size {
+    count = processor.trace.size - old processor.trace.size
+    if (old job).is_as_if_healthy(@program, steps, false) {
+      job.is_as_if_healthy(@program, steps + count, result)
+    }
+  }
+
   homes = @map.homes[..isa.job_register_count]
   for register, home in homes {
+    invariant processor.hardware.core == @core()
+    invariant every done in 0..register {
+      if homes[done] is some(at) { processor.hardware.contents()[at] == job.save_area[done] }
+    }
+
     if home is some(at) { processor.hardware.write(at, job.save_area[register]) }
   }
 
+  spec first = Place {
+    at: @starts.get(job.pc) else 0,
+    state: state_of(processor.hardware, job.flags, job),
+  }
+
+  prove every steps: Size {
+    if job.is_as_if_healthy(@program, steps, false) { @is_in_step(first, steps) }
+  }
+
+  proof is_sound(self)
+
   has_halted = processor.execute(@code, @starts[job.pc], edit job, clock_limit, trace_limit)
+  spec last = state_of(processor.hardware, job.flags, job)
+  spec done = processor.trace.size - old processor.trace.size
+  prove every steps: Size {
+    if @is_in_step(first, steps) {
+      job.pc <= @program.size
+        and @is_in_step(Place { at: @starts[job.pc], state: last, has_halted }, steps + done)
+    }
+  } by {
+    keeps_in_step(self, first, steps, done)
+  }
+
   for register, home in homes {
+    invariant every number in 0..isa.job_register_count {
+      job.save_area[number]
+        == if number < register {
+          @map.view(last).registers[number]
+        } else {
+          last.save_area[number]
+        }
+    }
+
     if home is some(at) { job.save_area[register] = processor.hardware.read(at) }
   }
 

@@ -144,3 +144,64 @@ proof fn placed_substitute_is_a_part(
   if instruction.op.unit is not none { nothing_is_no_substitute(instruction) }
   if instruction.op.form is not :bare | :jump { prove map.has_placed(part, steps) }
 }
+
+proof fn is_sound(translation: Translation) {
+  claim processor.is_sound(translation.code)
+
+  prove every at, step in translation.code {
+    step.begins is none or step.instruction.op == :trap or every state: State {
+      finish_instruction(translation.code, Place { at, state }) is not none
+    }
+  } by {
+    if step.begins is some(pc) and step.instruction.op != :trap {
+      prove translation.costs[pc] is not none
+      prove every state: State {
+        finish_instruction(translation.code, Place { at, state }) is not none
+      } by {
+        prove follows(
+          translation.map,
+          translation.starts,
+          translation.code,
+          translation.program[pc],
+          pc,
+          state,
+        )
+      }
+    }
+  }
+}
+
+// Whether the place stands for where a healthy machine is after this many instructions.
+spec fn Translation.is_in_step(self, real: Place, steps: Int) -> Bool {
+  meaning.after_steps(@program, steps) is some(ideal) and stands_for(@map, @starts, real, ideal)
+}
+
+proof fn keeps_in_step(translation: Translation, first: Place, steps: Int, count: Int) {
+  require steps >= 0, count >= 0, translation.is_in_step(first, steps)
+  claim if processor.after_instructions(translation.code, first, count) is some(last) {
+    translation.is_in_step(last, steps + count)
+  }
+
+  decreases count
+
+  if count > 0 {
+    keeps_in_step(translation, first, steps, count - 1)
+    if processor.after_instructions(translation.code, first, count - 1) is some(real)
+        and meaning.after_steps(translation.program, steps + count - 1) is some(ideal)
+        and not real.has_halted
+        and finish_instruction(translation.code, real) is some(last) {
+      prove translation.costs[ideal.at] is not none
+      instruction = translation.program[ideal.at]
+      prove follows(
+        translation.map, translation.starts, translation.code, instruction, ideal.at, real.state,
+      )
+      sequences.scratch_is_ignored(
+        instruction,
+        translation.map.view(real.state),
+        ideal.state,
+        isa.job_register_count,
+      )
+      prove stands_for(translation.map, translation.starts, last, ideal.after(instruction))
+    }
+  }
+}
