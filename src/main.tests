@@ -111,3 +111,24 @@ test "a report shows a job's moves, and lists only the jobs that can't finish" w
     expect run_command("run chip gone") == refusal("gone: no such file or folder")
   })
 }
+
+test "run exits with 1 for a job that's stopped or has no halt, even on a healthy chip"
+    with scenarios {
+  with_tool(() => {
+    write_file("chip", "core 0: healthy\n")
+    write_program("good", "halt")
+    write_program("bad", each("x: jmp x", "mov r0, 1"))
+    expect run_command("run chip good bad --max-steps 50").exit_code == 1
+  })
+}
+
+test "--no-swaps and --move-cost each keep a slow job where it is" with scenarios {
+  with_tool(() => {
+    write_file("chip", "core 0: multipliers\ncore 1: r17-r19\n")
+    write_program("job", "mov r1, 99\nx: mul r0, r1, r1\nsub r1, r1, 1\njnz x\nhalt")
+    expect run_command("run chip job").stdout.contains("  0 > 1\n")
+    for option in ["--no-swaps", "--move-cost 100000"] {
+      expect run_command("run chip job {option}").stdout.contains("  0\n\nchip ")
+    }
+  })
+}

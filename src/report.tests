@@ -43,3 +43,11 @@ test "two jobs end alike only with the same ending, count of instructions and st
 
   expect not ends_alike(usual, other)
 }
+
+test "a chip with nothing dead is its own standard, with more jobs than cores" {
+  workload = Workload { programs: [[isa.Instruction { op: :halt }]], copies: 6 }
+  policy = Policy { move_cost: 200, max_steps: 9, may_swap: true }
+  comparison = compare([Core {}, Core {}], workload, policy)
+  expect comparison.broken == comparison.healthy
+  expect work_of(comparison.healthy) == Work { jobs: 6, steps: 6, cycles: 3 }
+}

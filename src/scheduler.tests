@@ -150,6 +150,38 @@ test "a swap stops both jobs, from when the later core is ready" {
   expect late == 200 and 200 < on_time < 300
 }
 
+test "a job swaps with the neighbor on either side" {
+  (plain, needy) = (repeated(9000, adding), repeated(999, multiplying))
+  defects = ["healthy", "multipliers", "multipliers"]
+  expect last_cores(run_sources(defects, [plain, needy, plain])) == [1, 0, 2]
+  expect last_cores(run_sources(defects, [plain, plain, needy])) == [2, 1, 0]
+}
+
+test "of two better cores, a job goes straight to the best" {
+  // The job starts on core 0, which has the fewest dead parts.
+  (good, best) = ("mul r17-r19", "r16-r19")
+  for (defects, core) in [(["multipliers", good, best], 2), (["multipliers", best, good], 1)] {
+    result = run_sources(defects, [repeated(999, multiplying)])
+    expect last_cores(result) == [Size(core)] and moves(result) == 1
+  }
+}
+
+test "work that was lost is forgotten once a move no longer looks better" {
+  // Each burst of multiplications loses under 2,000 cycles, and all of them over 50,000.
+  burst = "mul r0, r1, r1\n".repeat(20)
+  source = "mov r2, 50\nagain: {burst}"
+    + repeated(1500, adding).replace("halt", "sub r2, r2, 1\njnz again\nhalt")
+  for (move_cost, expected_moves) in [(u32(200), 1), (5000, 0)] {
+    result = run_sources(["multipliers", "r17-r19"], [source], Policy { ..usual, move_cost })
+    expect moves(result) == expected_moves
+  }
+}
+
+test "a job that can't go on ends where it stopped, with no move charged" {
+  outcomes = run_sources(["healthy"], ["mov r0, 1\nmov r0, 2", "halt"]).outcomes
+  expect outcomes.map(outcome => outcome.time) == [2, 3]
+}
+
 test "on any chip, every job ends as it does on the model, or is truly impossible" (seed: u64) {
   var rng = random.new(seed)
   cores = List.filled_by(1 + rng.below(5), _ => model.random_core(edit rng))

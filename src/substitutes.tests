@@ -67,3 +67,39 @@ test "no set of dead units leaves a form or a shift count without an exact subst
     }
   }
 }
+
+fn cycles_on(dead: Str, source: Str) -> Int? {
+  core = chip.parse("core 0: {dead}")[0]
+  splice.cycles(try perform_on(core, assembler.assemble(source)[0]))
+}
+
+// Each recipe is the cheapest in one of these rows, so none can be lost unnoticed. The cycles were
+// counted by hand.
+test cycles_on {
+  "shl", "shl r1, r2, 16"          => 1
+  "shl", "shl r1, r2, 3"           => 4
+  "shl", "shl r1, r2, 15"          => 5
+  "shl", "shl r1, r2, r3"          => 13
+  "shifters", "shl r1, r2, r3"     => 26
+  "shr", "shr r1, r2, 15"          => 3
+  "shr", "shr r1, r2, 3"           => 6
+  "shr", "shr r1, r2, r3"          => 12
+  "shr", "sar r1, r2, 3"           => 10
+  "mul", "mul r1, r2, 9"           => 5
+  "mul", "mul r1, r2, 0xffff"      => 22
+  "mul", "mul r1, r2, r3"          => 22
+  "mulh", "mulh r1, r2, r3"        => 26
+  "multipliers", "mul r1, r2, r3"  => 84
+  "multipliers", "mulh r1, r2, r3" => 83
+  "multipliers", "mulh r1, r2, 5"  => 13
+}
+
+test "with one register, a dead multiplier is made up for only where no sum of two is needed" {
+  for source in ["mul r1, r2, 0", "mul r1, r2, 8", "mulh r1, r2, 0"] {
+    expect cycles_on("multipliers shifters r1-r19", source) is not none
+  }
+
+  for source in ["mul r1, r2, 3", "mul r1, r2, r2", "mulh r1, r2, 8"] {
+    expect cycles_on("multipliers r1-r19", source) is none
+  }
+}

@@ -54,3 +54,35 @@ test "no step names a dead unit or register" (seed: u64) {
     expect core.can_execute(step.instruction)
   }
 }
+
+test "the register that's named most often keeps its place" {
+  text = listing("r3-r19", "add r0, r1, r2\nadd r9, r9, r9")
+  expect text.starts_with(
+    "r0 is kept in memory; r1 is kept in memory; r2 is kept in memory; r9 is kept in r0; 0"
+  )
+}
+
+test "an instruction's cost counts its fills and spills" {
+  program = assembler.assemble("add r1, r2, r3\nhalt")
+  translation = Translation(program, chip.parse("core 0: r2-r19")[0])
+  expect [translation.cost(0), translation.cost(1), translation.cost(2)] == [7, 1, none]
+}
+
+// The claims are about calls that return, so this looks for a panic: too many scratch values, too
+// few shuttles or a cost that doesn't fit.
+test "every form translates on every kind of core" {
+  var core = Core {}
+  for edit is_dead in core.dead_units { is_dead = each(false, true) }
+  working = each(0, 1, 2, 3, 20)
+  core.dead_registers[working..].fill(true)
+
+  for op in exactness.breakable_ops {
+    for constant in [u16(0), 1, 15, 0x8000, 0xffff] {
+      program = exactness.each_form(op, constant)
+      translation = Translation(program, core)
+      for pc, instruction in program {
+        expect translation.can_perform(u32(pc)) == substitutes.can_perform(core, instruction)
+      }
+    }
+  }
+}
