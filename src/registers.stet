@@ -69,7 +69,8 @@ pub fn RegisterMap.new(core: Core, uses_of: [Int; isa.register_numbers]) -> Regi
 
   var wanted = List<Register>(), working = List<Register>()
   for number in 0..isa.register_numbers {
-    invariant are_distinct(working) and every register in working { register < number }
+    invariant are_distinct(working)
+      and every register in working { register < number and core.has_register(register) }
 
     if uses_of[number] > 0 { wanted.push(u8(number)) }
     if core.has_register(u8(number)) { working.push(u8(number)) }
@@ -85,7 +86,9 @@ pub fn RegisterMap.new(core: Core, uses_of: [Int; isa.register_numbers]) -> Regi
   // whichever registers the job doesn't need.
   var homes: [Register?; isa.register_numbers] = [none; isa.register_numbers]
   for register in wanted {
-    invariant every number, home in homes { home is none or home == u8(number) }
+    invariant every number, home in homes {
+      home is none or (home == u8(number) and core.has_register(u8(number)))
+    }
 
     if register < isa.job_register_count and core.has_register(register) {
       homes[register] = register
@@ -98,6 +101,10 @@ pub fn RegisterMap.new(core: Core, uses_of: [Int; isa.register_numbers]) -> Regi
   prove are_distinct(free), every register in free { homes[register] is none }
   for register in wanted {
     invariant are_apart(homes, free)
+    invariant every spare in free { core.has_register(spare) }
+    invariant every home in homes {
+      if home is some(taken) { core.has_register(taken) }
+    }
 
     if homes[register] is none { homes[register] = free.remove(0) }
   }
