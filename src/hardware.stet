@@ -52,7 +52,7 @@ pub inline fn Hardware.multiply_high(self, a: u16, b: u16) -> (u16, Bool) {
 // A shifter sees only the count's low four bits. The carry is the last bit shifted out, if any.
 pub inline fn Hardware.shift_left(self, a: u16, count: u16) -> (u16, Bool) {
   proved require @works(:shl)
-  claim result == output_of(:shl, a, count) by { cases count % 16 }
+  claim result == output_of(:shl, a, count)
 
   shifted = u32(a) << (count & 15)
   (u16.wrap(shifted), (shifted & 0x10000) != 0)

@@ -102,9 +102,6 @@ pub fn Processor.execute(
   loop {
     spec here = Place { at, state: state_of(@hardware, flags, job) }
 
-    invariant @hardware.core == old @hardware.core
-      and @trace.size >= old @trace.size
-      and not has_halted
     invariant if is_proper {
       after_instructions(code, first, @trace.size - old @trace.size) is some(goal)
         and if begins_at(code, at) is none {

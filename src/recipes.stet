@@ -171,11 +171,6 @@ fn Draft.shl_by_adding(edit self, d: Register, a: Register, count: Int) {
     }
 
     @emit(:add, d, d, reg(d))
-    prove every start: State {
-      has_shifted(@end(start), d, :shl, start.registers[a], u16(done + 1))
-    } by {
-      adding_shifts_once_more(start.registers[a], u16(done))
-    }
   }
 
   @emit(:bit_or, d, d, imm(0))
@@ -356,7 +351,6 @@ fn Draft.mul_by_shifting(edit self, d: Register, a: Register, factor: u16) {
 
   product = @load(reg(a))
   var owed = 0
-  proof width_is_the_top(factor)
   for bit in reverse 0..factor.bit_width() - 1 {
     invariant @spares(old @next_scratch, none) and needs_only(@code, :shl)
     invariant 0 <= owed <= 15 - bit and (bit > 0 or owed == 0)
@@ -389,8 +383,6 @@ fn Draft.mul_by_shifting(edit self, d: Register, a: Register, factor: u16) {
 
     prove every start: State {
       @end(start).registers[product] == (Int(before.end(start).registers[product]) << owed) % 65536
-    } by {
-      shl_is_scaling(before.end(start).registers[product], owed)
     }
 
     if is_set { @emit(:add, product, product, reg(a)) }
@@ -486,7 +478,6 @@ fn Draft.mul_by_mulh(edit self, d: Register, a: Register, b: Operand) {
 
   @emit(:mulh, x, a, b)
   prove @spares(old @next_scratch, none), @holds(sum, a, b, (m, n) => word_of(:mul, m, n))
-  prove @holds(x, a, b, (m, n) => word_of(:mulh, m, n))
   @finish(d, sum, carry_if_nonzero: x)
 }
 
@@ -508,7 +499,6 @@ fn Draft.mulh_by_mul(edit self, d: Register, a: Register, b: Operand) {
   @emit(:shr, middle, middle, imm(8))
   @emit(:mul, x, d, reg(x))
   @emit(:add, middle, middle, reg(x))
-  prove @spares(old @next_scratch, d)
   prove @holds(d, a, b, (m, _) => lowered(m)), @holds(b_high, a, b, (_, n) => lowered(n))
   prove @holds(a_low, a, b, (m, _) => m & 0xff), @holds(middle, a, b, (m, n) => first_middle(m, n))
 

@@ -96,15 +96,13 @@ pub fn RegisterMap.new(core: Core, uses_of: [Int; isa.register_numbers]) -> Regi
   }
 
   var free = working.filter(register => homes[register] is none)
-  prove are_distinct(free), every register in free { homes[register] is none }
   free.sort_by(register => register < isa.job_register_count)
   prove are_distinct(free), every register in free { homes[register] is none }
   for register in wanted {
     invariant are_apart(homes, free)
+
+    // A home is only ever taken from the working registers.
     invariant every spare in free { core.has_register(spare) }
-    invariant every home in homes {
-      if home is some(taken) { core.has_register(taken) }
-    }
 
     if homes[register] is none { homes[register] = free.remove(0) }
   }

@@ -72,7 +72,6 @@ pub proof fn runs_in_place(
 
   if at < part.size {
     step = part[at]
-    prove state.after(code[offset + at]) == state.after(step)
     next: Int = if meaning.is_taken(step.op, state.flags) { step.target } else { at + 1 }
     runs_in_place(code, offset, part, next, state.after(step))
   }

@@ -45,12 +45,10 @@ pub fn join(outer: [Instruction], parts: [List<Instruction>]) -> List<Instructio
   starts = starts_of(parts)
   var code = List<Instruction>()
   for index, part in parts {
-    invariant code.size == offset(parts, index)
     invariant every done in 0..index { is_part_joined(code, outer, parts, done) }
 
     for at, instruction in part {
       invariant code.size == offset(parts, index) + at
-      invariant every done in 0..index { is_part_joined(code, outer, parts, done) }
       invariant every done in 0..at {
         code[offset(parts, index) + done] == moved(part[done], outer, parts, index)
       }

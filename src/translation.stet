@@ -94,8 +94,6 @@ pub fn Translation.new(program: [Instruction], core: Core) -> Translation {
 
     if sequence is some(steps) {
       part = place(steps, map)
-      prove done < program.size
-        and substitutes.is_performed_by(program[done], steps, isa.job_register_count)
       proof placed_substitute_is_a_part(map, program[done], steps, part)
       costs.push(u16(splice.cycles(part)))
       parts.push(part)
@@ -109,8 +107,6 @@ pub fn Translation.new(program: [Instruction], core: Core) -> Translation {
   joined = splice.join(program + [trap], parts)
   prove every later in 0..starts.size {
     every earlier in 0..later { starts[earlier] < starts[later] }
-  } by {
-    splice.offsets_grow(parts, earlier, later)
   }
 
   code = mark_starts(joined, starts)
@@ -165,19 +161,7 @@ fn place(steps: [Instruction], map: RegisterMap) -> List<Instruction> {
 
   parts = steps.map(step => map.place(step))
   spec is_proper = is_forward(steps) and steps.all(step => step.op.is_for_programs())
-  prove every index, step in steps {
-    if is_proper {
-      if step.op.form == :jump {
-        parts[index] == [step]
-      } else {
-        map.has_placed(parts[index], [step])
-      }
-    }
-  } by {
-    prove sequences.goes_forward(steps, index) or not is_proper
-  }
 
-  prove if is_proper { splice.are_forward(steps, parts) }
   prove every real: State {
     if is_proper {
       map.view(splice.run_parts(steps, parts, 0, real)) == run(steps, 0, map.view(real))
@@ -235,7 +219,6 @@ pub fn Translation.run(
 
   homes = @map.homes[..isa.job_register_count]
   for register, home in homes {
-    invariant processor.hardware.core == @core()
     invariant every done in 0..register {
       if homes[done] is some(at) { processor.hardware.contents()[at] == job.save_area[done] }
     }

@@ -14,14 +14,12 @@ proof fn adding_shifts_once_more(a: u16, count: u16) {
 
   spec word = word_of(:shl, a, count)
   claim word_of(:add, word, word) == word_of(:shl, a, count + 1)
-      and carry_of(:add, word, word) == carry_of(:shl, a, count + 1) by {
-    cases count
-  }
+    and carry_of(:add, word, word) == carry_of(:shl, a, count + 1)
 }
 
 proof fn shl_is_mul_then_add(a: u16, count: u16) {
   require 1 <= count <= 15
-  claim word_of(:mul, a, u16(1 << (count - 1))) == word_of(:shl, a, count - 1) by { cases count }
+  claim word_of(:mul, a, u16(1 << (count - 1))) == word_of(:shl, a, count - 1)
 }
 
 // The carry and a word, as a ring of 17 bits.
@@ -38,23 +36,19 @@ spec fn turned(a: u16, turns: Int) -> Int {
 
 proof fn adc_turns_once_more(a: u16, turns: Int) {
   require 1 <= turns < 16
-  claim turned(a, turns + 1) == 2 * (turned(a, turns) % 65536) + turned(a, turns) / 65536 by {
-    cases turns
-  }
+  claim turned(a, turns + 1) == 2 * (turned(a, turns) % 65536) + turned(a, turns) / 65536
 }
 
 proof fn turning_shifts_right(a: u16, count: u16, word: u16, carry: Bool) {
   require 1 <= count <= 15, 65536 * Int(carry) + word == turned(a, 17 - count)
   claim (word & u16(0xffff >> count)) == word_of(:shr, a, count)
-      and carry == carry_of(:shr, a, count) by {
-    cases count
-  }
+    and carry == carry_of(:shr, a, count)
 }
 
 proof fn shr_is_mulh(a: u16, count: u16) {
   require 1 <= count <= 15
-  claim word_of(:mulh, a, u16(1 << (16 - count))) == word_of(:shr, a, count) by { cases count }
-  claim ((a & u16(1 << (count - 1))) != 0) == carry_of(:shr, a, count) by { cases count }
+  claim word_of(:mulh, a, u16(1 << (16 - count))) == word_of(:shr, a, count)
+  claim ((a & u16(1 << (count - 1))) != 0) == carry_of(:shr, a, count)
 }
 
 proof fn sar_is_shr_with_sign(a: u16, count: u16) {
@@ -62,28 +56,22 @@ proof fn sar_is_shr_with_sign(a: u16, count: u16) {
 
   spec word = word_of(:shr, a, count)
   claim word_of(:sar, a, count)
-      == if (word & u16(0x8000 >> count)) == 0 {
-        word
-      } else {
-        word | u16(0xffff ^ (0xffff >> count))
-      } by {
-    cases count
-  }
+    == if (word & u16(0x8000 >> count)) == 0 {
+      word
+    } else {
+      word | u16(0xffff ^ (0xffff >> count))
+    }
 }
 
 proof fn shifts_add_up(op: Op, a: u16, count: u16, stage: u16) {
   require op is :shl | :shr | :sar, stage is 1 | 2 | 4 | 8, count < stage
   claim meaning.calculate(op, word_of(op, a, count), stage, false)
-      == meaning.calculate(op, a, count + stage, false) by {
-    cases count
-  }
+    == meaning.calculate(op, a, count + stage, false)
 }
 
 proof fn stage_is_a_bit(count: u16, stage: u16) {
   require stage is 1 | 2 | 4 | 8
-  claim count % (2 * stage) == count % stage + if (count & stage) == 0 { 0 } else { stage } by {
-    cases stage
-  }
+  claim count % (2 * stage) == count % stage + if (count & stage) == 0 { 0 } else { stage }
 }
 
 proof fn shl_is_mul(a: u16, count: u16) {
@@ -91,14 +79,14 @@ proof fn shl_is_mul(a: u16, count: u16) {
   claim word_of(:mul, a, power) == word_of(:shl, a, count)
   claim ((word_of(:mulh, a, power) & 1) != 0) == carry_of(:shl, a, count)
 
-  prove power == 1 << (count % 16) by { cases count % 16 }
+  prove power == 1 << (count % 16)
 }
 
 proof fn shr_is_doubled_product(a: u16, count: u16) {
   spec high = word_of(:mulh, a, word_of(:shl, 1, count ^ 15))
   spec low = word_of(:shl, a, count ^ 15)
-  claim 2 * high + low / 32768 == word_of(:shr, a, count) by { cases count % 16 }
-  claim (low / 16384 % 2 == 1) == carry_of(:shr, a, count) by { cases count % 16 }
+  claim 2 * high + low / 32768 == word_of(:shr, a, count)
+  claim (low / 16384 % 2 == 1) == carry_of(:shr, a, count)
 }
 
 // A factor's bits from `bit` up.
@@ -114,9 +102,9 @@ proof fn one_more_bit(a: u16, factor: u16, bit: Int) {
   spec is_set = ((factor >> bit) & 1) == 1
   claim a * top_of(factor, bit)
     == 2 * (a * top_of(factor, bit + 1)) + if is_set { Int(a) } else { 0 }
-  claim 0 <= a * top_of(factor, bit) < 1 << (32 - bit) by { cases bit }
+  claim 0 <= a * top_of(factor, bit) < 1 << (32 - bit)
 
-  prove top_of(factor, bit) == 2 * top_of(factor, bit + 1) + Int(is_set) by { cases bit }
+  prove top_of(factor, bit) == 2 * top_of(factor, bit + 1) + Int(is_set)
 }
 
 proof fn width_is_the_top(factor: u16) {
@@ -145,11 +133,9 @@ proof fn doubling_takes_a_bit(a: u16, b: u16, left: Int) {
 
   spec doubled = 2 * partial_product(a, b, left)
   claim partial_product(a, b, left - 1)
-      == if doubled >= 1 << 32 { doubled - (1 << 32) + a } else { doubled } by {
-    cases left
-  }
+    == if doubled >= 1 << 32 { doubled - (1 << 32) + a } else { doubled }
 
-  claim partial_product(a, b, left - 1) < 1 << 32 by { cases left }
+  claim partial_product(a, b, left - 1) < 1 << 32
 
   one_more_bit(a, b, left - 1)
 }
@@ -182,13 +168,7 @@ proof fn mul_is_sum_of_mulhs(a: u16, b: u16) {
 
   mulh_of_top_bytes(b / 256, a % 256)
   mulh_of_top_bytes(a / 256, b % 256)
-  mulh_of_top_bytes(a % 256, b % 256)
   product_by_bytes(a, b)
-}
-
-proof fn mul_of_bytes(x: u16, y: u16) {
-  require x < 256, y < 256
-  claim word_of(:mul, x, y) == x * y and x * y <= 255 * 255
 }
 
 spec fn lowered(word: u16) -> u16 { word_of(:shr, word, 8) }
@@ -208,28 +188,15 @@ spec fn high_by_mul(a: u16, b: u16) -> u16 {
 
 proof fn mulh_is_sum_of_muls(a: u16, b: u16) {
   about high_by_mul
-  spec middle = first_middle(a, b)
-  spec other = second_middle(a, b)
   claim high_by_mul(a, b) == word_of(:mulh, a, b)
 
-  prove lowered(a) == a / 256
-    and lowered(b) == b / 256
-    and (a & 0xff) == a % 256
-    and (b & 0xff) == b % 256
-  mul_of_bytes(a % 256, b % 256)
-  mul_of_bytes(a / 256, b % 256)
-  mul_of_bytes(a % 256, b / 256)
-  mul_of_bytes(a / 256, b / 256)
-  prove middle == (a % 256) * (b % 256) / 256 + (a / 256) * (b % 256)
-  prove other == (a % 256) * (b / 256) + middle % 256
   product_by_bytes(a, b)
-  prove a * b / 65536 == (a / 256) * (b / 256) + middle / 256 + other / 256
 }
 
 proof fn shl_is_scaling(x: u16, count: Int) {
   require 1 <= count <= 15
   claim word_of(:shl, x, u16(count)) == (Int(x) << count) % 65536
-  claim Int(x) << count == 2 * (Int(x) << (count - 1)) by { cases count }
+  claim Int(x) << count == 2 * (Int(x) << (count - 1))
 }
 
 // Whether the word would be the low word of the product, after the doublings that it's owed.

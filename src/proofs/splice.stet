@@ -19,9 +19,7 @@ proof fn runs_as_its_parts(
 
   if index < parts.size {
     step = outer[index]
-    prove is_part_joined(code, outer, parts, index)
     if step.op.form == :jump {
-      offsets_grow(parts, index, step.target)
       next: Int = if meaning.is_taken(step.op, state.flags) { step.target } else { index + 1 }
       runs_as_its_parts(code, outer, parts, next, state)
     } else {
@@ -43,17 +41,6 @@ proof fn jumps_stay_forward(
 
   if count > 0 {
     index = count - 1
-    start = offset(parts, index)
     jumps_stay_forward(code, outer, parts, index)
-    prove is_part_joined(code, outer, parts, index)
-    if outer[index].op.form == :jump {
-      offsets_grow(parts, index, outer[index].target)
-      prove offset(parts, outer[index].target) <= code.size
-    }
-
-    prove every at in start..offset(parts, count) { sequences.goes_forward(code, at) } by {
-      prove sequences.goes_forward(parts[index], at - start) or outer[index].op.form == :jump
-      prove code[at] == moved(parts[index][at - start], outer, parts, index)
-    }
   }
 }

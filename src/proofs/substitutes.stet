@@ -22,7 +22,6 @@ proof fn parts_follow_recipe(
 
   if at < recipe.size {
     step = recipe[at]
-    sequences.scratch_is_ignored(step, x, y, next_scratch)
     if step.op.form == :jump {
       next: Int = if meaning.is_taken(step.op, x.flags) { step.target } else { at + 1 }
       parts_follow_recipe(recipe, parts, next_scratch, next, x, y)

@@ -18,9 +18,7 @@ proof fn parts_follow_steps(
 
   if at < steps.size {
     step = steps[at]
-    prove sequences.goes_forward(steps, at)
     if step.op.form == :jump {
-      prove map.view(real).after(step) == map.view(real)
       next: Int = if meaning.is_taken(step.op, real.flags) { step.target } else { at + 1 }
       parts_follow_steps(map, steps, parts, next, real)
     } else {
@@ -38,19 +36,10 @@ spec fn is_part_for(map: RegisterMap, instruction: Instruction, part: [Instructi
   }
 }
 
+// A substitute clears V, which empty code wouldn't.
 proof fn nothing_is_no_substitute(instruction: Instruction) {
   require instruction.op.unit is not none
   claim not sequences.stands_in_for([], instruction, isa.job_register_count)
-
-  spec words = [u16(0); isa.register_numbers]
-  spec start = State {
-    registers: words,
-    flags: processor.Flags { overflow: true },
-    save_area: words,
-    memory: [],
-  }
-
-  prove not agree(run([], 0, start), start.after(instruction), isa.job_register_count)
 }
 
 proof fn part_comes_to_its_end(
@@ -72,8 +61,6 @@ proof fn part_comes_to_its_end(
   decreases part.size - at
 
   step = part[at]
-  prove sequences.goes_forward(part, at)
-  prove state.after(code[offset + at].instruction) == state.after(step)
   next: Int = if meaning.is_taken(step.op, state.flags) { step.target } else { at + 1 }
   if next < part.size {
     part_comes_to_its_end(code, offset, part, next, state.after(step))
@@ -102,27 +89,7 @@ proof fn one_instruction_follows(
   spec (instruction, part, start) = (program[pc], parts[pc], starts[pc])
   prove splice.is_part_joined(joined, program + [trap], parts, pc)
   prove starts[pc + 1] == start + part.size
-  if instruction.op.form is :bare | :jump {
-    prove code[start].instruction == splice.moved(instruction, program + [trap], parts, pc)
-    prove state.after(code[start].instruction) == state
-      and map.view(state).after(instruction) == map.view(state)
-  } else {
-    prove every index in 1..part.size { code[start + index].begins is none } by {
-      if code[start + index].begins is some(other) {
-        if other < pc { splice.offsets_grow(parts, other, pc) }
-        if other > pc { splice.offsets_grow(parts, pc, other) }
-      }
-    }
-
-    prove every index, step in part {
-      sequences.is_moved_by(code[start + index].instruction, step, start)
-    } by {
-      prove sequences.goes_forward(part, index)
-      prove code[start + index].instruction == splice.moved(step, program + [trap], parts, pc)
-    }
-
-    part_comes_to_its_end(code, start, part, 0, state)
-  }
+  if instruction.op.form is not :bare | :jump { part_comes_to_its_end(code, start, part, 0, state) }
 }
 
 proof fn placed_substitute_is_a_part(
@@ -145,31 +112,7 @@ proof fn placed_substitute_is_a_part(
   if instruction.op.form is not :bare | :jump { prove map.has_placed(part, steps) }
 }
 
-proof fn is_sound(translation: Translation) {
-  claim processor.is_sound(translation.code)
-
-  prove every at, step in translation.code {
-    step.begins is none or step.instruction.op == :trap or every state: State {
-      finish_instruction(translation.code, Place { at, state }) is not none
-    }
-  } by {
-    if step.begins is some(pc) and step.instruction.op != :trap {
-      prove translation.costs[pc] is not none
-      prove every state: State {
-        finish_instruction(translation.code, Place { at, state }) is not none
-      } by {
-        prove follows(
-          translation.map,
-          translation.starts,
-          translation.code,
-          translation.program[pc],
-          pc,
-          state,
-        )
-      }
-    }
-  }
-}
+proof fn is_sound(translation: Translation) { claim processor.is_sound(translation.code) }
 
 // Whether the place stands for where a healthy machine is after this many instructions.
 spec fn Translation.is_in_step(self, real: Place, steps: Int) -> Bool {
@@ -190,7 +133,6 @@ proof fn keeps_in_step(translation: Translation, first: Place, steps: Int, count
         and meaning.after_steps(translation.program, steps + count - 1) is some(ideal)
         and not real.has_halted
         and finish_instruction(translation.code, real) is some(last) {
-      prove translation.costs[ideal.at] is not none
       instruction = translation.program[ideal.at]
       prove follows(
         translation.map, translation.starts, translation.code, instruction, ideal.at, real.state,
