@@ -26,8 +26,8 @@
 - A dead register goes to a spare, or else to a register that the program doesn't name. If too few are
   left, the values that are named least often stay in memory, at 2 cycles for each read or write.
 - Swaps are considered every 1,000 cycles, from what each job did in that time. A job moves once the
-  work lost by staying is more than the move would cost. Only the total counts, so a swap may slow one
-  job to speed another up by more.
+  work lost by staying is more than the move would cost, and that count starts again whenever no move
+  looks better. Only the total counts, so a swap may slow one job to speed another up by more.
 - A job that its core can't take further goes to the back of the queue, even with `--no-swaps`.
 - A move stops the job, and the core that it leaves, for `--move-cost` cycles. Starting a job is free.
 - A broken chip is charged at least the healthy chip's time, and the report says when that applies. The

@@ -58,29 +58,47 @@ index of a jump's target, low byte first. Fields that it doesn't use are zero.
 
 ## How sure it is
 
-Proved:
-- Translated code never names a unit or a register that's dead on the core that it was made for, and no
-  value is given a dead register as its home. That a core gets its own translation is checked each
-  time a job starts there. Which unit and registers an instruction uses is only tested.
-- Instructions have a fixed ranking, and a substitute is only ever built on the substitutes of lower
-  ones. So there's no circle, and building one always ends.
-- A job is declared impossible only if no core can perform its next instruction, directly or by any
-  substitute that the emulator finds. In particular, it never is while a core has that instruction's
-  unit and two working registers. That two registers are enough *without* the unit is only tested.
-- The percentage is at most 100, and at most the broken chip's share of the finished instructions.
-  Adding up those instructions is only tested.
+Proved, for every program that the decoder accepts and every chip:
+- **Substitutes are exact.** Each gives the original's result and all four flags, and changes no other
+  register of the job's and no memory. That's for all operands, whichever of d, a and b are the same
+  register, and however its recipes are nested.
+- **Jobs end as on a healthy machine.** Whatever was substituted, kept in a spare or in memory, or moved,
+  a job ends with the registers, flags and memory that the table above gives after as many instructions
+  as it's credited with. It's called finished just if the last of those was a halt. The proofs' copy of
+  the table is src/meaning.stet, which leaves out the cycles.
+- **No dead part is used.** Translated code names no dead unit or register, and a core runs only its own
+  translation of its job's program. Registers, multipliers and shifters can be reached only through
+  src/hardware.stet, where every read, write and use is proved to be of a part that works.
+- **There's no circle.** Instructions have a fixed ranking, and a substitute is only ever built on the
+  substitutes of lower ones, so building one always ends.
+- **A job is impossible only if no core can perform its next instruction,** directly or by any substitute
+  that the emulator finds. Whichever units are dead, it never is while a core has two working registers,
+  or has one and the instruction is a shift. Which multiplications one register is enough for is only
+  tested.
+- **Every job is reported once.** It has one outcome and one row in the table of jobs, and is never in two
+  places or in none. A waiting job is still ahead of some core that can take it. A core is given a job
+  only if it can perform the next instruction, and its translation agrees about which those are.
+- **The percentage is right for the outcomes.** It comes from the finished jobs' instructions and the time
+  when the last of them ended, as described above, and is rounded down. It's at most 100, and at most the
+  broken chip's share of the finished instructions. The times themselves are only tested.
 - No bytes can make the program decoder panic.
+
+Apart from the decoder's, and the end of building a substitute, these are about runs that come to a report.
+That a run ends, and doesn't panic, is only tested. Some of the proofs assume that looking for a substitute
+doesn't panic, so a test tries that for every form of instruction and every set of dead units.
 
 Checked on every run: each job that isn't impossible ends with the same registers, flags, instruction
 count and hash of its memory as on the healthy chip. If one didn't, the run would panic.
 
 Only tested:
-- Substitutes give the original's result and flags. test/every_shift.stet tries each recipe for a shift
-  on every word and count, and slow/every_product.stet each one for a multiplication on all 2^32 pairs.
-  Recipes inside other recipes are tried for every set of dead units, on samples.
-- The instructions themselves, register mapping and moving jobs, against a plain model on random
-  programs and chips.
-- When jobs swap, the counts of cycles, the assembler and the reading of the list of dead parts.
+- That the table in src/meaning.stet is the one above. The emulator is proved to match it, and tested
+  against a model that was written separately, on random programs and chips. test/every_shift.stet also
+  tries each recipe for a shift on every word and count, and slow/every_product.stet, which the gate
+  doesn't run, each one for a multiplication on all 2^32 pairs.
+- All counts of cycles, which substitute is cheapest, which values stay in memory, which core takes a job,
+  when jobs swap, and that `--max-steps` stops a job no later than it should.
+- Which instruction each four bytes stand for, the assembler, the reading of the list of dead parts and
+  the options, and the rest of the report's text.
 
 ## Speed
 
