@@ -142,6 +142,32 @@ test "a core that a job leaves for the queue is stopped for the move" {
   expect result.outcomes[2].time == result.core_uses[1].cycles + 200
 }
 
+test "a core that's stopped for a move doesn't take a job ahead of one that's free sooner" {
+  sources = [repeated(1000, "mov r0, 1"), "mov r0, 1\nadd r0, r1, r2\nhalt", "halt"]
+  result = run_sources(["healthy", "r1-r19"], sources, Policy { ..usual, move_cost: 100_000 })
+  expect result.outcomes.map(outcome => outcome.time) == [3002, 100_003, 3003]
+}
+
+test "a slow job goes to a core that's idle, and not to one like it that's stopped for a move" {
+  // The shifting job leaves core 1 for core 0, shortly before the multiplying one wants to move.
+  shifting = repeated(9000, "shl r0, r1, 15")
+  needy =
+    repeated(1700, adding).replace("halt", "") + repeated(999, multiplying).replace("top", "again")
+  policy = Policy { ..usual, move_cost: 5000 }
+  result =
+    run_sources(["healthy", "shl", "shl", "multipliers"], ["halt", shifting, "halt", needy], policy)
+  expect last_cores(result) == [0, 0, 2, 2]
+  expect result.outcomes[3].time < result.outcomes[3].progress.cycles + 5100
+}
+
+test "jobs join the queue in the order in which they leave their cores" {
+  // Both need core 0, and the one on core 2 finds that out first.
+  rest = "add r0, r1, r2\nhalt"
+  sources = ["halt", "mov r1, 0\n".repeat(50) + rest, "jmp x\nx: {rest}"]
+  result = run_sources(["healthy", "r1-r19", "r1-r19"], sources)
+  expect result.outcomes[2].time == 1 + 200 + 2
+}
+
 test "a swap stops both jobs, from when the later core is ready" {
   sources = [repeated(9000, adding), repeated(5000, multiplying)]
   result = run_sources(["healthy", "multipliers"], sources)
