@@ -1,6 +1,7 @@
 import random
 import ./assembler
 import ./model { Model }
+import ./timetable
 
 const usual = Policy { move_cost: 200, max_steps: 1_000_000, may_swap: true }
 
@@ -236,5 +237,41 @@ test "on any chip, every job ends as it does on the model, or is truly impossibl
       expect cores.all(core => core.working_register_count() < 2)
       expect cores.all(core => not Translation(program, core).can_perform(outcome.state.pc))
     }
+  }
+}
+
+// Most of these have one register, and can perform only some of the next function's instructions.
+fn choosy_core(edit rng: random.Rng) -> Core {
+  var core = Core {}
+  for edit is_dead in core.dead_units { is_dead = rng.below(2) == 0 }
+  core.dead_registers[[0, 1, 1, 1, 2, 20][rng.below(6)]..].fill(true)
+  core
+}
+
+fn restless_program(edit rng: random.Rng) -> List<Instruction> {
+  lines = ["mul r0, r0, r0", "mulh r0, r0, r0", "add r0, r1, r2", "shr r0, r0, r1", "mov r0, 9"]
+  var source = "top:\n"
+  for _ in 0..1 + rng.below(6) {
+    source.add("{lines[rng.below(lines.size)]}\n".repeat(1 + rng.below(2) * rng.below(20)))
+  }
+
+  assembler.assemble(source + ["halt", "jmp top", ""][rng.below(3)])
+}
+
+test "without swaps, each job runs where and when it does on a model that has no rounds" (
+  seed: u64,
+) {
+  var rng = random.new(seed)
+  cores = List.filled_by(2 + rng.below(5), _ => choosy_core(edit rng))
+  programs = List.filled_by(2 + rng.below(10), _ => restless_program(edit rng))
+  move_cost = u32(each(0, 1, 200, 1000, 2500))
+  max_steps = 1 + rng.below(100)
+  result =
+    run(cores, Workload { programs, copies: 1 }, Policy { move_cost, max_steps, may_swap: false })
+
+  for id, route in timetable.routes(cores, programs, move_cost, max_steps) {
+    Outcome { time, progress, .. } = result.outcomes[id]
+    expect (time, progress.moves) == (route.time, max(route.cores.size - 1, 0))
+    expect (progress.first_core, progress.last_core) == (route.cores.first(), route.cores.last())
   }
 }
