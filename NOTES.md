@@ -28,8 +28,10 @@
 - Swaps are considered every 1,000 cycles, from what each job did in that time. A job moves once the
   work lost by staying is more than the move would cost, and that count starts again whenever no move
   looks better. Only the total counts, so a swap may slow one job to speed another up by more.
-- A job that its core can't take further goes to the back of the queue, even with `--no-swaps`.
-- A move stops the job, and the core that it leaves, for `--move-cost` cycles. Starting a job is free.
+- A job that its core can't take further moves, even with `--no-swaps`. It joins the back of the queue
+  when the move is over, and in a tie, the job from the core with the fewest dead parts is ahead.
+- A move stops the job, and the core that it leaves, for `--move-cost` cycles. That core isn't free or
+  idle until then. Starting a job is free.
 - A broken chip is charged at least the healthy chip's time, and the report says when that applies. The
   percentage is rounded down.
 - A program with bytes that aren't an instruction, or a jump outside itself, is refused before anything

@@ -29,6 +29,9 @@ data Tenant {
   lost_work: Int = 0,  // What it would have gained by moving, since a move began to look better.
 }
 
+// A job that its core can't take further stays there for as long as a move takes, and then queues.
+fn Tenant.is_leaving(self) -> Bool { not @translation.can_perform(@job.context.pc) }
+
 // A core, and what it's doing.
 data Seat {
   kind: Size,  // The first core with the same defects. They share translations.
@@ -87,6 +90,11 @@ type Simulation {
     }
   }
   // No job is forgotten in the queue: some core can take it, and no such core has passed it over.
+  claim every seat in @seats {
+    if seat.tenant is some(tenant) {
+      any core in @cores { can_go_on(core, @programs, tenant.job) }
+    }
+  }
   claim every seat in @seats { seat.next_in_queue <= @queue.size }
   claim every entry in @queue {
     if entry is some(waiting) {
@@ -190,7 +198,7 @@ pub fn run(cores: Chip, workload: Workload, policy: Policy) -> Run {
     invariant simulation.outcomes.size == job_count
     invariant every other in 0..job_count { simulation.places(other) == Int(other < id) }
 
-    simulation.queue_or_end(Job { id, program: id % programs.size }, 0, 0)
+    simulation.admit(Job { id, program: id % programs.size })
   }
 
   var now = 0
@@ -198,9 +206,9 @@ pub fn run(cores: Chip, workload: Workload, policy: Policy) -> Run {
     // No job is ever lost or doubled.
     invariant simulation.has_each_job_once()
 
-    now = max(now, simulation.earliest_busy_clock() else now) + round_cycles
+    now = max(now, simulation.earliest_busy_clock(now) else now) + round_cycles
     simulation.run_round(now)
-    if policy.may_swap { simulation.rebalance() }
+    if policy.may_swap { simulation.rebalance(now) }
   }
 
   prove every id in 0..job_count { simulation.outcomes[id] is not none } by {
@@ -223,27 +231,46 @@ fn Simulation.results(self) -> Run {
   }
 }
 
-fn Simulation.earliest_busy_clock(self) -> Int? {
-  @seats.filter_map(seat => if seat.tenant is not none { seat.processor.clock } else { none }).min()
+// A core that has no job may still be stopped for a move.
+fn Seat.is_idle(self, now: Int) -> Bool { @tenant is none and @processor.clock <= now }
+
+fn Simulation.earliest_busy_clock(self, now: Int) -> Int? {
+  @seats.filter_map(seat => if seat.is_idle(now) { none } else { seat.processor.clock }).min()
 }
 
-// Jobs share nothing, so only the order in which cores come to the queue matters. They come in
-// order of time, and the healthier first in a tie.
+// Jobs share nothing, so only the order in which cores come to the queue matters, whether to take a
+// job or to leave one. They come in order of time, and the healthier first in a tie.
 fn Simulation.run_round(edit self, end: Int) {
   proved require @has_each_job_once()
   claim @has_each_job_once()
 
-  var free = Heap<(Int, Int, Size)>()
+  var turns = Heap<(Int, Int, Size)>(), unserved = List<Size>()
   for core in 0..@seats.size {
     @advance(core, end)
-    if @seats[core].tenant is none { free.push(@turn_of(core), (a, b) => a < b) }
+    if @needs_queue(core, end) { turns.push(@turn_of(core), (a, b) => a < b) }
   }
 
-  while free.pop((a, b) => a < b) is some((_, _, core)) {
-    if not @take_from_queue(core) { continue }
-    @advance(core, end)
-    if @seats[core].tenant is none { free.push(@turn_of(core), (a, b) => a < b) }
+  while turns.pop((a, b) => a < b) is some((_, _, core)) {
+    if @seats[core].tenant is not none {
+      @enqueue(@unseat(core), @seats[core].processor.clock)
+
+      // The cores that found nothing to take get another look, still in their order.
+      while unserved.pop() is some(other) { turns.push(@turn_of(other), (a, b) => a < b) }
+    } else if @take_from_queue(core) {
+      @advance(core, end)
+    } else {
+      unserved.push(core)
+      continue
+    }
+
+    if @needs_queue(core, end) { turns.push(@turn_of(core), (a, b) => a < b) }
   }
+}
+
+// A core whose turn comes after the round has to wait for it, since another's may come sooner.
+fn Simulation.needs_queue(self, core: Size, end: Int) -> Bool {
+  seat = @seats[core]
+  seat.processor.clock <= end and (seat.tenant?.is_leaving() else true)
 }
 
 fn Simulation.turn_of(self, core: Size) -> (Int, Int, Size) {
@@ -296,6 +323,7 @@ fn Simulation.seat(edit self, core: Size, take job: Job, ready_at: Int) {
 
 fn Simulation.unseat(edit self, core: Size) -> Job {
   claim @is_intact(result, false) and @differs_by(old self, result.id, -1)
+  claim any other in @cores { can_go_on(other, @programs, result) }
 
   tenant = @seats[core].tenant.take() else panic("the core has a job")
   take tenant.job
@@ -317,6 +345,7 @@ fn Simulation.advance(edit self, core: Size, end: Int) {
 
   edit seat = @seats[core]
   edit tenant = seat.tenant else return
+  if tenant.is_leaving() { return }
   edit job = tenant.job
 
   start = seat.processor.clock
@@ -332,29 +361,41 @@ fn Simulation.advance(edit self, core: Size, end: Int) {
   seat.use.steps += steps
   seat.use.cycles += now - start
 
-  if has_halted {
-    // This can't call `unseat`, since Simulation's claims allow no halted job on a core.
-    finished = seat.tenant.take() else panic("the core has a job")
-    @end(take finished.job, :finished, now)
-  } else if steps == steps_left or not tenant.translation.can_perform(job.context.pc) {
-    arrival = now + @policy.move_cost
-    if @queue_or_end(@unseat(core), now, arrival) { @seats[core].processor.clock = arrival }
+  if not has_halted and steps < steps_left and not tenant.is_leaving() { return }
+
+  (program, pc) = (tenant.job.program, tenant.job.context.pc)
+  ending: Ending? = if has_halted {
+    :finished
+  } else {
+    jobs.why_it_ends(@cores, @programs[program], pc, steps_left - steps)
+  }
+
+  if ending is some(reason) {
+    // This can't call `unseat`, since Simulation's claims allow no job that has ended on a core.
+    ended = seat.tenant.take() else panic("the core has a job")
+    @end(take ended.job, reason, now)
+  } else {
+    seat.processor.clock += @policy.move_cost
   }
 }
 
-// Returns whether the job was queued. Since some core can then take it, the queue always empties.
-fn Simulation.queue_or_end(edit self, take job: Job, now: Int, ready_at: Int) -> ignorable Bool {
-  proved require @is_intact(job, false) and @places(job.id) == 0
+fn Simulation.admit(edit self, take job: Job) {
+  proved require @is_intact(job, false) and @places(job.id) == 0 and job.progress.steps == 0
   claim @differs_by(old self, job.id, 1)
 
-  steps_left = @policy.max_steps - job.progress.steps
-  if jobs.why_it_ends(@cores, @programs[job.program], job.context.pc, steps_left) is some(ending) {
-    @end(job, ending, now)
-    return false
+  match jobs.why_it_ends(@cores, @programs[job.program], job.context.pc, @policy.max_steps) {
+    some(ending) => @end(job, ending, 0)
+    none => @enqueue(job, 0)
   }
+}
+
+fn Simulation.enqueue(edit self, take job: Job, ready_at: Int) {
+  // Since some core can take each job, the queue always empties.
+  proved require any core in @cores { can_go_on(core, @programs, job) }
+  proved require @is_intact(job, false)
+  claim @differs_by(old self, job.id, 1)
 
   @queue.push(Waiting { job, ready_at })
-  true
 }
 
 fn Simulation.end(edit self, take job: Job, ending: Ending, now: Int) {
@@ -384,14 +425,14 @@ fn Simulation.end(edit self, take job: Job, ending: Ending, now: Int) {
   if @live_jobs[job.program] == 0 { @translations[job.program].clear() }
 }
 
-fn Simulation.rebalance(edit self) {
+fn Simulation.rebalance(edit self, now: Int) {
   proved require @has_each_job_once()
   claim @has_each_job_once()
 
   // Idle cores of one kind are as good as each other, so a job needs to consider only one of each.
   var idle = Map<Size, List<Size>>()
   for core, seat in reverse @seats {
-    if seat.tenant is none { idle.get_or_insert(seat.kind, []).push(core) }
+    if seat.is_idle(now) { idle.get_or_insert(seat.kind, []).push(core) }
   }
 
   count = @seats.size
@@ -412,7 +453,7 @@ fn Simulation.rebalance(edit self) {
 
 // A job that has moved has to run before it can move again, so moving can't go on forever.
 fn Simulation.has_just_run(self, core: Size) -> Bool {
-  @seats[core].tenant is some(tenant) and tenant.recent_cycles > 0
+  @seats[core].tenant is some(tenant) and tenant.recent_cycles > 0 and not tenant.is_leaving()
 }
 
 // Counts the work that the core's job lost in the last round, and returns where it should go now.

@@ -28,7 +28,8 @@ pub fn routes(
 
   var now = 0
   loop {
-    due = numbers.filter(core => stations[core].until <= now)
+    due = numbers
+      .filter(core => stations[core].until <= now)
       .sorted_by(core => (stations[core].until, cores[core].dead_part_count()))
 
     for core in due {
