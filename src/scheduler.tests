@@ -1,4 +1,5 @@
 import random
+import tasks
 import ./assembler
 import ./model { Model }
 import ./timetable
@@ -39,6 +40,17 @@ test "a job that no one core can finish is passed between them" {
   [outcome] = run_sources(["mulh r1-r19", "mul r1-r19"], [source]).outcomes else panic("one job")
   expect outcome.ending == :finished and outcome.progress.moves == 2
   expect outcome.state.registers[0] == 24464 * 24464 / 65536 * 3
+}
+
+test "a job that's passed back and forth takes no more memory as it goes on" {
+  source = "x: mul r0, r0, r0\nmulh r0, r0, r0\njmp x"
+  policy = Policy { ..usual, max_steps: 90_000 }
+  move_count = tasks.isolated(
+    limits: tasks.Limits { memory: 1 << 20 },
+    () => moves(run_sources(["mulh r1-r19", "mul r1-r19"], [source], policy)),
+  )
+
+  expect move_count == 59_999
 }
 
 test "a job waits for a busy core that can perform it, and isn't called impossible" {
