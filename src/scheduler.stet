@@ -106,6 +106,8 @@ type Simulation {
       if @queue[at] is some(waiting) { not can_go_on(@cores[core], @programs, waiting.job) }
     }
   }
+  // The queue's memory depends on how many jobs there are, and not on how often they move.
+  claim @queue.size <= 2 * @outcomes.size
   claim @live_jobs.size == @programs.size
   claim every program, count in @live_jobs { count == unended(@outcomes, program, @programs.size) }
 
