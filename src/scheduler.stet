@@ -155,6 +155,10 @@ spec fn Simulation.has_each_job_once(self) -> Bool {
   every id in 0..@outcomes.size { @places(id) == 1 }
 }
 
+spec fn Simulation.has_no_job_twice(self) -> Bool {
+  every id in 0..@outcomes.size { @places(id) <= 1 }
+}
+
 spec fn Simulation.differs_by(self, before: Simulation, job_id: Int, change: Int) -> Bool {
   @outcomes.size == before.outcomes.size and every id in 0..@outcomes.size {
     @places(id) == before.places(id) + if id == job_id { change } else { 0 }
@@ -383,6 +387,7 @@ fn Simulation.advance(edit self, core: Size, end: Int) {
 
 fn Simulation.admit(edit self, take job: Job) {
   proved require @is_intact(job, false) and @places(job.id) == 0 and job.progress.steps == 0
+  proved require @has_no_job_twice()
   claim @differs_by(old self, job.id, 1)
 
   match jobs.why_it_ends(@cores, @programs[job.program], job.context.pc, @policy.max_steps) {
@@ -394,10 +399,21 @@ fn Simulation.admit(edit self, take job: Job) {
 fn Simulation.enqueue(edit self, take job: Job, ready_at: Int) {
   // Since some core can take each job, the queue always empties.
   proved require any core in @cores { can_go_on(core, @programs, job) }
-  proved require @is_intact(job, false)
+  proved require @is_intact(job, false) and @has_no_job_twice()
   claim @differs_by(old self, job.id, 1)
 
+  if @queue.size == 2 * @outcomes.size { @close_gaps_in_queue() }
   @queue.push(Waiting { job, ready_at })
+}
+
+// Every core then looks through the queue again, so this waits until at least half of it is gaps.
+fn Simulation.close_gaps_in_queue(edit self) {
+  proved require @has_no_job_twice()
+  claim @queue.size <= @outcomes.size and @differs_by(old self, 0, 0)
+
+  proof no_more_wait_than_there_are(@queue, @outcomes.size)
+  @queue.retain(entry => entry is not none)
+  for edit seat in @seats { seat.next_in_queue = 0 }
 }
 
 fn Simulation.end(edit self, take job: Job, ending: Ending, now: Int) {

@@ -1,4 +1,4 @@
-// Lemmas on the count of each program's jobs that haven't ended.
+// Lemmas on the count of each program's jobs that haven't ended, and of the jobs in the queue.
 part of scheduler
 
 proof fn one_more_has_ended(
@@ -27,4 +27,28 @@ proof fn each_program_has_its_copies(program_count: Int, copies: Int, program: I
         .count(id => program_of(id, program_count) == program)
       == 1
   }
+}
+
+proof fn no_more_wait_than_there_are(queue: [Waiting?], job_count: Int) {
+  require job_count >= 0,
+    every id in 0..job_count {
+      queue.count(entry => entry is some(waiting) and waiting.job.id == id) <= 1
+    }
+
+  claim queue.count(entry => entry is some(waiting) and waiting.job.id < job_count) <= job_count
+  decreases job_count
+
+  if job_count > 0 {
+    no_more_wait_than_there_are(queue, job_count - 1)
+    counts_one_more_job(queue, job_count - 1)
+  }
+}
+
+proof fn counts_one_more_job(queue: [Waiting?], id: Int) {
+  claim queue.count(entry => entry is some(waiting) and waiting.job.id < id + 1)
+    == queue.count(entry => entry is some(waiting) and waiting.job.id < id)
+      + queue.count(entry => entry is some(waiting) and waiting.job.id == id)
+  decreases queue.size
+
+  if queue.size > 0 { counts_one_more_job(queue[..queue.size - 1], id) }
 }
