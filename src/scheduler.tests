@@ -60,6 +60,13 @@ test "a job waits for a busy core that can perform it, and isn't called impossib
   expect outcomes[1].progress.first_core == 1 and outcomes[1].progress.last_core == 3
 }
 
+test "one register and an adder are enough to multiply by a constant" {
+  sources = ["mov r0, 999\nmulh r0, r0, 256\nhalt", "mov r0, 999\nmul r0, r0, 3\nhalt"]
+  outcomes = run_sources(["multipliers shifters r1-r19"], sources).outcomes
+  expect outcomes.map(outcome => outcome.ending) == [:finished, :finished]
+  expect outcomes.map(outcome => outcome.state.registers[0]) == [3, 2997]
+}
+
 test "an instruction that's never reached doesn't make a job impossible" {
   outcomes = run_sources(["r0-r19"], ["jmp end\nadd r0, r1, r2\nend: halt"]).outcomes
   expect outcomes[0].ending == :finished
