@@ -89,11 +89,11 @@ pub fn why_it_ends(cores: [Core], program: [Instruction], pc: u32, steps_left: I
   }
 
   // It's never given up while some core has two working registers, whichever units are dead, or
-  // while one has a single register and the instruction is a shift.
+  // while one has a single register and the instruction is a shift, or its b is a constant.
   claim if result == :impossible {
-    every core in cores {
-      core.working_register_count() < if program[pc].op is :shl | :shr | :sar { 1 } else { 2 }
-    }
+    Instruction { op, b, .. } = program[pc]
+    enough = if op is :shl | :shr | :sar or b is :constant(_) { 1 } else { 2 }
+    every core in cores { core.working_register_count() < enough }
   }
 
   next = program.get(pc) else return :ran_off_end

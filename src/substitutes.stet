@@ -27,7 +27,8 @@ pub spec fn is_performed_by(step: Instruction, code: [Instruction], first_scratc
 }
 
 pub fn can_perform(core: Core, instruction: Instruction) -> Bool {
-  // Whichever units are dead, two registers are enough for anything, and one for any shift.
+  // Whichever units are dead, two registers are enough for anything, and one for any shift and
+  // for any operation with a constant.
   claim if is_direct(core, instruction) { result }
   claim if core.working_register_count() >= registers_enough(instruction) { result }
 
@@ -35,7 +36,7 @@ pub fn can_perform(core: Core, instruction: Instruction) -> Bool {
 }
 
 pub spec fn registers_enough(instruction: Instruction) -> Int {
-  if instruction.op is :shl | :shr | :sar { 1 } else { 2 }
+  if instruction.op is :shl | :shr | :sar or instruction.b is :constant(_) { 1 } else { 2 }
 }
 
 // Values can wait in memory, so it doesn't matter which registers work, only how many.
