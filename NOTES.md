@@ -4,6 +4,10 @@
 - **When can a core "perform" an instruction?** Taken as: it can execute the instruction, or every
   step of one of its substitutes. Values that have no register wait in memory, so a step needs only
   a working register for each value that it reads, or one for its result. Two are always enough.
+  With one, a core can't perform `store`, `cmp`, or an addition, subtraction, multiplication or logical
+  operation, on two different registers, nor square a register if that multiplier is dead. Most of those
+  could be done there by testing an operand's bits one at a time, at hundreds or thousands of cycles each.
+  That isn't built, so such a job is called impossible if no core has two registers. Should it be built?
 - **Who is a neighbor?** Taken as: the cores form a ring, and only adjacent ones swap jobs. A job can
   still go to any idle core, however far away.
 - **What about a job that never halts?** The spec gives no limit, but the report has to come. A job is

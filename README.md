@@ -73,8 +73,8 @@ Proved, for every program that the decoder accepts and every chip:
   substitutes of lower ones, so building one always ends.
 - **A job is impossible only if no core can perform its next instruction,** directly or by any substitute
   that the emulator finds. Whichever units are dead, it never is while a core has two working registers,
-  or has one and the instruction is a shift. Which multiplications one register is enough for is only
-  tested.
+  or has one and the instruction is a shift or has a constant for b. NOTES.md says what one register
+  isn't enough for.
 - **Every job is reported once.** It has one outcome and one row in the table of jobs, and is never in two
   places or in none. A waiting job is still ahead of some core that can take it. A core is given a job
   only if it can perform the next instruction, and its translation agrees about which those are.

@@ -33,13 +33,12 @@ pub fn recipes_for(instruction: Instruction, first_scratch: Register) -> List<Li
 }
 
 // Whether the code needs no unit but for shifts by a constant that are simpler than the original. A
-// shift's fallback needs only one register, too.
+// fallback needs only one register, too, unless it multiplies by a register.
 pub spec fn is_fallback(code: [Instruction], original: Instruction) -> Bool {
   match (original.op, original.b) {
     (:shl | :shr | :sar, :register(_)) => needs_only(code, original.op) and is_narrow(code)
     (:sar, :constant(_)) => needs_only(code, :shr) and is_narrow(code)
-    (:shl | :shr, :constant(_)) => needs_only(code, none) and is_narrow(code)
-    (:mul, :constant(_)) => needs_only(code, :shl)
+    (_, :constant(_)) => needs_only(code, none) and is_narrow(code)
     else => needs_only(code, none)
   }
 }
@@ -68,6 +67,7 @@ type Method =
   | shift_in_stages
   | shl_by_multiplying
   | shr_by_multiplying
+  | product_by_testing(u16)
   | mul_by_shifting(u16)
   | long_multiplication
   | mul_by_mulh
@@ -82,9 +82,14 @@ fn methods_for(op: Op, b: Operand) -> List<Method> {
     (:shl, :register(_)) => [:shift_in_stages, :shl_by_multiplying]
     (:shr, :register(_)) => [:shift_in_stages, :shr_by_multiplying]
     (:sar, :register(_)) => [:shift_in_stages]
-    (:mul, :constant(factor)) => [:mul_by_shifting(factor), :mul_by_mulh]
+    (:mul, :constant(factor)) => [
+      :product_by_testing(factor),
+      :mul_by_shifting(factor),
+      :mul_by_mulh,
+    ]
     (:mul, :register(_)) => [:long_multiplication, :mul_by_mulh]
-    (:mulh, _) => [:long_multiplication, :mulh_by_mul]
+    (:mulh, :constant(factor)) => [:product_by_testing(factor), :long_multiplication, :mulh_by_mul]
+    (:mulh, :register(_)) => [:long_multiplication, :mulh_by_mul]
     else => []
   }
 }
@@ -151,6 +156,7 @@ fn Draft.write(edit self, method: Method, original: Instruction) {
     :shift_in_stages => @shift_in_stages(op, d, a, b)
     :shl_by_multiplying => @shl_by_multiplying(d, a, b)
     :shr_by_multiplying => @shr_by_multiplying(d, a, b)
+    :product_by_testing(factor) => @product_by_testing(op, d, a, factor)
     :mul_by_shifting(factor) => @mul_by_shifting(d, a, factor)
     :long_multiplication => @long_multiplication(op, d, a, b)
     :mul_by_mulh => @mul_by_mulh(d, a, b)
@@ -338,11 +344,44 @@ fn Draft.shr_by_multiplying(edit self, d: Register, a: Register, b: Operand) {
   }
 }
 
+// Adds the factor's multiple for each bit that a has. Those are constants, so no step reads two
+// registers.
+fn Draft.product_by_testing(edit self, op: Op, d: Register, a: Register, factor: u16) {
+  proved require @is_blank_for(d, a, imm(factor)), op is :mul | :mulh
+  claim stands_in_for(@code, Instruction { op, d, a, b: imm(factor) }, old @next_scratch)
+  claim needs_only(@code, none), is_narrow(@code)
+
+  low = @load(imm(0))
+  high = @load(imm(0))
+  tested = @scratch()
+  for bit in 0..16 {
+    invariant @spares(old @next_scratch, none) and needs_only(@code, none) and is_narrow(@code)
+    invariant every start: State {
+      pair(@end(start), high, low) == low_bits_product(start.registers[a], factor, bit)
+    }
+
+    multiple = Int(factor) << bit
+    @emit(:bit_and, tested, a, imm(1 << bit))
+    @emit_unless(:jz, [
+      Instruction { op: :add, d: low, a: low, b: imm(multiple % 65536) },
+      Instruction { op: :adc, d: high, a: high, b: imm(multiple / 65536) },
+    ])
+    prove every start: State {
+      pair(@end(start), high, low) == low_bits_product(start.registers[a], factor, bit + 1)
+    } by {
+      one_more_low_bit(start.registers[a], factor, bit)
+    }
+  }
+
+  prove every start: State { pair(@end(start), high, low) == start.registers[a] * factor }
+
+  @finish_product(op, d, high, low)
+}
+
 // Horner's rule on the factor's bits. The product overflows just when a is above 0xffff / factor.
 fn Draft.mul_by_shifting(edit self, d: Register, a: Register, factor: u16) {
   proved require @is_blank_for(d, a, imm(factor))
   claim stands_in_for(@code, Instruction { op: :mul, d, a, b: imm(factor) }, old @next_scratch)
-  claim needs_only(@code, :shl)
 
   if factor == 0 {
     @emit(:sub, d, a, reg(a))
@@ -352,7 +391,7 @@ fn Draft.mul_by_shifting(edit self, d: Register, a: Register, factor: u16) {
   product = @load(reg(a))
   var owed = 0
   for bit in reverse 0..factor.bit_width() - 1 {
-    invariant @spares(old @next_scratch, none) and needs_only(@code, :shl)
+    invariant @spares(old @next_scratch, none)
     invariant 0 <= owed <= 15 - bit and (bit > 0 or owed == 0)
     invariant every start: State {
       is_owed(@end(start).registers[product], owed, start.registers[a] * top_of(factor, bit))
@@ -449,7 +488,7 @@ fn Draft.long_multiplication(edit self, op: Op, d: Register, a: Register, b: Ope
     pair(@end(start), high, low) == start.registers[a] * start.value(b)
   }
 
-  if op == :mul { @finish(d, low, carry_if_nonzero: high) } else { @emit(:add, d, high, imm(0)) }
+  @finish_product(op, d, high, low)
 }
 
 // With two bytes each in the top half of a word, mulh gives their whole product.
@@ -535,6 +574,10 @@ fn accumulation(high: Register, low: Register, addend: Register) -> [Instruction
 fn Draft.finish(edit self, d: Register, word: Register, carry_if_nonzero: Register) {
   @emit(:add, carry_if_nonzero, carry_if_nonzero, imm(0xffff))
   @emit(:bit_or, d, word, imm(0))
+}
+
+fn Draft.finish_product(edit self, op: Op, d: Register, high: Register, low: Register) {
+  if op == :mul { @finish(d, low, carry_if_nonzero: high) } else { @emit(:add, d, high, imm(0)) }
 }
 
 fn reg(register: Register) -> Operand { :register(register) }

@@ -36,10 +36,10 @@ test "each way of ending" {
 }
 
 test "a job that no one core can finish is passed between them" {
-  source = "mov r0, 300\nmul r0, r0, r0\nmulh r0, r0, r0\nmul r0, r0, 3\nhalt"
+  source = "mov r0, 300\nmul r0, r0, r0\nmulh r0, r0, r0\nmul r0, r0, r0\nhalt"
   [outcome] = run_sources(["mulh r1-r19", "mul r1-r19"], [source]).outcomes else panic("one job")
   expect outcome.ending == :finished and outcome.progress.moves == 2
-  expect outcome.state.registers[0] == 24464 * 24464 / 65536 * 3
+  expect outcome.state.registers[0] == (24464 * 24464 / 65536).pow(2) % 65536
 }
 
 test "a job that's passed back and forth takes no more memory as it goes on" {

@@ -92,14 +92,17 @@ test cycles_on {
   "multipliers", "mul r1, r2, r3"  => 84
   "multipliers", "mulh r1, r2, r3" => 83
   "multipliers", "mulh r1, r2, 5"  => 13
+  "mul r1-r19", "mul r1, r2, 9"    => 68
 }
 
-test "with one register, a dead multiplier is made up for only where no sum of two is needed" {
-  for source in ["mul r1, r2, 0", "mul r1, r2, 8", "mulh r1, r2, 0"] {
+test "with one register, a dead multiplier is made up for just where the factor is a constant" {
+  for source in [
+    "mul r1, r2, 0", "mul r1, r2, 3", "mul r1, r2, 8", "mulh r1, r2, 0", "mulh r1, r2, 8",
+  ] {
     expect cycles_on("multipliers shifters r1-r19", source) is not none
   }
 
-  for source in ["mul r1, r2, 3", "mul r1, r2, r2", "mulh r1, r2, 8"] {
+  for source in ["mul r1, r2, r2", "mulh r1, r2, r2"] {
     expect cycles_on("multipliers r1-r19", source) is none
   }
 }

@@ -121,6 +121,21 @@ spec fn pair(state: State, high: Register, low: Register) -> Int {
   65536 * state.registers[high] + state.registers[low]
 }
 
+// The product of the factor with a's bits below `bit`.
+spec fn low_bits_product(a: u16, factor: u16, bit: Int) -> Int {
+  require 0 <= bit <= 16
+
+  (Int(a) % (1 << bit)) * factor
+}
+
+proof fn one_more_low_bit(a: u16, factor: u16, bit: Int) {
+  require 0 <= bit < 16
+  claim low_bits_product(a, factor, bit + 1)
+    == low_bits_product(a, factor, bit)
+      + if (a & u16(1 << bit)) == 0 { 0 } else { Int(factor) << bit }
+  claim 0 <= low_bits_product(a, factor, bit + 1) < 1 << 32
+}
+
 // What long multiplication holds while `left` of b's bits are still in the high word.
 spec fn partial_product(a: u16, b: u16, left: Int) -> Int {
   require 0 <= left <= 16
