@@ -13,15 +13,21 @@ pub fn Hardware.new(core: Core) -> Hardware {
 }
 
 pub inline fn Hardware.read(self, register: Register) -> u16 {
-  proved require @core.has_register(register)
+  proved require @is_alive(register)
 
   @registers[register]
 }
 
 pub inline fn Hardware.write(edit self, register: Register, word: u16) {
-  proved require @core.has_register(register)
+  proved require @is_alive(register)
 
   @registers[register] = word
+}
+
+// This and `works` read the list of dead parts themselves, so a slip in Core's methods can't fool
+// them.
+spec fn Hardware.is_alive(self, register: Register) -> Bool {
+  @core.dead_registers.get(register) == false
 }
 
 pub spec fn Hardware.contents(self) -> Words { @registers }

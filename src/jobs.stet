@@ -93,7 +93,7 @@ pub fn why_it_ends(cores: [Core], program: [Instruction], pc: u32, steps_left: I
   claim if result == :impossible {
     Instruction { op, b, .. } = program[pc]
     enough = if op is :shl | :shr | :sar or b is :constant(_) { 1 } else { 2 }
-    every core in cores { core.working_register_count() < enough }
+    every core in cores { core.dead_registers.count(is_dead => not is_dead) < enough }
   }
 
   next = program.get(pc) else return :ran_off_end

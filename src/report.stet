@@ -11,6 +11,13 @@ pub data Comparison { broken: Run, healthy: Run }
 pub fn compare(cores: Chip, workload: Workload, policy: Policy) -> Comparison {
   proved require every program in workload.programs { isa.is_program(program) }
 
+  // Every job is reported, and its ending is true of the chip that was asked about.
+  spec job_count = workload.programs.size * workload.copies
+  claim result.broken.outcomes.size == job_count and result.healthy.outcomes.size == job_count
+  claim every outcome in result.broken.outcomes {
+    outcome.is_true(cores, workload.programs[outcome.program], policy.max_steps)
+  }
+
   // This holds because it's checked below, on every run.
   claim every id, ours in result.broken.outcomes {
     ours.ending == :impossible
