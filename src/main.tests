@@ -78,6 +78,7 @@ test "run names each job that can't finish, and exits with 1" with scenarios {
       job 1 (spin) was stopped by --max-steps, at instruction 0
       job 2 (empty) ran off the end of its program without a halt
       """)
+    expect ["sum", "spin", "empty"].all(name => result.stdout.contains("{name.pad_end(7)}   -  "))
     expect result.stdout.ends_with("throughput: 0.0% of a healthy chip\n")
   })
 }

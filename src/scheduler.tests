@@ -212,6 +212,34 @@ test "of two better cores, a job goes straight to the best" {
   }
 }
 
+test "a neighbor's job isn't judged by its first few instructions" {
+  // The third job starts just before the first round ends, and hasn't multiplied by then.
+  needy = repeated(999, multiplying)
+  sources = [repeated(329, adding), needy, "mov r0, 1\n".repeat(20) + needy]
+  expect run_sources(["healthy", "multipliers"], sources).outcomes[2].progress.moves == 0
+}
+
+test "a job isn't slowed for the sake of a neighbor that has an idle core to go to" {
+  sources = [repeated(5000, "shl r0, r1, 9"), repeated(999, multiplying)]
+  result = run_sources(["shl", "multipliers shl", "shl r17-r19"], sources)
+  expect last_cores(result) == [0, 2] and moves(result) == 1
+}
+
+test "a job isn't swapped while it's on its way to the queue" {
+  stuck = repeated(5, multiplying).replace("halt", "add r0, r1, r2\nhalt")
+  policy = Policy { ..usual, move_cost: 2000 }
+  result = run_sources(["shl", "r1-r19"], [repeated(5000, "shl r0, r1, 15"), stuck], policy)
+  expect result.outcomes.all(outcome => outcome.ending == :finished)
+  expect result.outcomes[1].progress.moves == 1
+}
+
+test "a core that's free just as a round ends takes the waiting job, and not a slow one" {
+  needy = repeated(999, multiplying)
+  sources = ["mov r0, 1\n".repeat(999) + "halt", needy, needy]
+  waiting = run_sources(["healthy", "multipliers"], sources).outcomes[2]
+  expect waiting.progress.first_core == 0 and waiting.time == 1000 + 4997
+}
+
 test "work that was lost is forgotten once a move no longer looks better" {
   // Each burst of multiplications loses under 2,000 cycles, and all of them over 50,000.
   burst = "mul r0, r1, r1\n".repeat(20)
