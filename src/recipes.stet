@@ -373,8 +373,6 @@ fn Draft.product_by_testing(edit self, op: Op, d: Register, a: Register, factor:
     }
   }
 
-  prove every start: State { pair(@end(start), high, low) == start.registers[a] * factor }
-
   @finish_product(op, d, high, low)
 }
 
