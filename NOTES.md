@@ -12,6 +12,12 @@
   still go to any idle core, however far away.
 - **What about a job that never halts?** The spec gives no limit, but the report has to come. A job is
   stopped after `--max-steps` of its own instructions, and isn't called impossible.
+- **When is a substitute "too costly"?** Taken as the rule for swaps below, which judges a neighbor by the
+  job that it has at that moment. So a slow job may never swap with a neighbor that runs a long stream of
+  tiny jobs, or of ones that end just as swaps are considered. Beside 5,000 jobs of 100 cycles, a chip kept
+  63%, and beside ones of 102 cycles, 98%. Should a neighbor be judged by all that it ran instead?
+- **How large can a workload be?** The spec gives no limit, so neither `--copies` nor a file's size has one.
+  A run that doesn't fit in memory exits with 102, or is killed by the system. Should there be a cap?
 
 ## Rules that must always hold
 1. No instruction ever uses a unit or a register that's marked dead.
@@ -26,12 +32,14 @@
 - Jobs queue in the order given, and `--copies` repeats the whole list. The core that's free first takes
   the first job that it can start, and in a tie, the core with the fewest dead parts does.
 - A core uses a substitute only where it can't take the instruction directly, and picks the one whose
-  worst case has the fewest cycles.
+  worst case has the fewest cycles. That leaves out the cost of values in memory, so on a core that's
+  short of registers, another might have been quicker.
 - A dead register goes to a spare, or else to a register that the program doesn't name. If too few are
   left, the values that are named least often stay in memory, at 2 cycles for each read or write.
 - Swaps are considered every 1,000 cycles, from what each job did in that time. A job moves once the
   work lost by staying is more than the move would cost, and that count starts again whenever no move
-  looks better. Only the total counts, so a swap may slow one job to speed another up by more.
+  looks better. Only the total counts, so a swap may slow one job to speed another up by more. For a
+  swap, work counts as lost only for as many cycles as both jobs ran in that time.
 - A job that its core can't take further moves, even with `--no-swaps`. It joins the back of the queue
   when the move is over, and in a tie, the job from the core with the fewest dead parts is ahead.
 - A move stops the job, and the core that it leaves, for `--move-cost` cycles. That core isn't free or

@@ -18,9 +18,9 @@ what a program becomes on core 2, and a chip that's too far gone:
     tmp/main run examples/wreck.txt tmp/primes.bin
 
 `run` makes a job of each program, or N jobs with `--copies N`, and `run --help` has the other
-options. It exits with 0 if every job finished, 1 if any didn't, 2 for bad input, and 3 if it couldn't
-write its report. Throughput is the finished jobs' own instructions, divided by the cycles until the
-last of them ended.
+options. It exits with 0 if every job finished, 1 if any didn't, 2 for bad input, 3 if it couldn't
+write its report, and 102 if it's refused memory. Throughput is the finished jobs' own instructions,
+divided by the cycles until the last of them ended.
 
 ## The list of dead parts
 
@@ -78,6 +78,7 @@ Proved, for every program that the decoder accepts and every chip:
 - **Every job is reported once.** It has one outcome and one row in the table of jobs, and is never in two
   places or in none. A waiting job is still ahead of some core that can take it. A core is given a job
   only if it can perform the next instruction, and its translation agrees about which those are.
+  However often jobs move, the queue is never longer than twice the number of jobs.
 - **The percentage is right for the outcomes.** It comes from the finished jobs' instructions and the time
   when the last of them ended, as described above, and is rounded down. It's at most 100, and at most the
   broken chip's share of the finished instructions. The times themselves are only tested.
@@ -96,13 +97,15 @@ Only tested:
   tries each recipe for a shift on every word and count, and slow/every_product.stet, which the gate
   doesn't run, each one for a multiplication on all 2^32 pairs.
 - All counts of cycles, which substitute is cheapest, which values stay in memory, which core takes a job,
-  when jobs swap, and that `--max-steps` stops a job no later than it should.
+  when jobs swap, and that `--max-steps` stops a job no later than it should. With `--no-swaps`, each
+  job's cores and ending time are compared with a separate model of the queue, on random chips.
 - Which instruction each four bytes stand for, the assembler, the reading of the list of dead parts and
   the options, and the rest of the report's text.
 
 ## Speed
 
-It runs some 300 million steps a second, on one thread. Each job that's waiting or reported takes under
-a kilobyte, plus its memory while it's under way. A program is translated once for each different core
-that it might go to: 64 copies of a 65,536-instruction program that's mostly substitutes, on 64
-different cores, took 6 seconds and 1 GB.
+It runs some 300 million steps a second, on one thread. Idle cores cost time too: one job of a million
+instructions took a second on 1,024 cores. Each job that's waiting or reported takes under a kilobyte,
+plus its memory while it's under way. A program is translated once for each different core that it might
+go to: 64 copies of a 65,536-instruction program that's mostly substitutes, on 64 different cores, took
+6 seconds and 1 GB.
