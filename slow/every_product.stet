@@ -1,5 +1,5 @@
 // Checks the multiplications' recipes on all 2^32 pairs of operands. Build it with optimization,
-// and allow about an hour of processor time.
+// and allow about 100 minutes of processor time.
 import ../test/sweep
 
 fn main() -> u8 {
