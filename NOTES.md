@@ -1,17 +1,6 @@
 # Notes
 
 ## Open questions about the spec
-- **When can a core "perform" an instruction?** Taken as: it can execute the instruction, or every
-  step of one of its substitutes. Values that have no register wait in memory, so a step needs only
-  a working register for each value that it reads, or one for its result. Two are always enough.
-  With one, a core can't perform `store`, `cmp`, or an addition, subtraction, multiplication or logical
-  operation, on two different registers, nor square a register if that multiplier is dead. Most of those
-  could be done there by testing an operand's bits one at a time, at hundreds or thousands of cycles each.
-  That isn't built, so such a job is called impossible if no core has two registers. Should it be built?
-- **Who is a neighbor?** Taken as: the cores form a ring, and only adjacent ones swap jobs. A job can
-  still go to any idle core, however far away.
-- **What about a job that never halts?** The spec gives no limit, but the report has to come. A job is
-  stopped after `--max-steps` of its own instructions, and isn't called impossible.
 - **When is a substitute "too costly"?** Taken as the rule for swaps below, which judges a neighbor by the
   job that it has at that moment. So a slow job may never swap with a neighbor that runs a long stream of
   tiny jobs, or of ones that end just as swaps are considered. Beside 5,000 jobs of 100 cycles, a chip kept
@@ -29,6 +18,15 @@
 6. Losing jobs never makes a chip look faster than a healthy one.
 
 ## Other rules that a user would notice
+- A core can "perform" an instruction if it can execute it, or every step of one of its substitutes.
+  Values that have no register wait in memory, so a step needs only a working register for each value
+  that it reads, or one for its result. Two are always enough. With one, a core can't perform `store`,
+  `cmp`, or an addition, subtraction, multiplication or logical operation, on two different registers,
+  nor square a register if that multiplier is dead. Those aren't done bit by bit, so such a job is
+  impossible if no core has two registers.
+- The cores form a ring, and only adjacent ones swap jobs. A job can still go to any idle core, however
+  far away.
+- A job is stopped after `--max-steps` of its own instructions, and isn't called impossible.
 - Jobs queue in the order given, and `--copies` repeats the whole list. The core that's free first takes
   the first job that it can start, and in a tie, the core with the fewest dead parts does.
 - A core uses a substitute only where it can't take the instruction directly, and picks the one whose
