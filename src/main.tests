@@ -133,3 +133,106 @@ test "--no-swaps and --move-cost each keep a slow job where it is" with scenario
     }
   })
 }
+
+// Writes a program that takes one instruction this many times, and halts.
+fn write_repeated(path: Str, op: Str, times: Int) {
+  write_program(path, "{op} r0, r0, r0\n".repeat(times) + "halt")
+}
+
+const one_multiplies = "core 0: healthy\ncore 1: mul mulh\n"
+
+// The rows for jobs of `quick` that follow job 1, given where each ran.
+fn quick_rows(cycles: Int, routes: [Str]) -> Text {
+  count = "{cycles}".pad_start(3)
+  rows = List.filled_by(routes.size, at => {
+    id = "{at + 2}".pad_start(3)
+    "{id}  quick     0           {count}     {count}         {count}  {routes[at]}"
+  })
+
+  rows.join("\n")
+}
+
+test "a slow job swaps with a job that has yet to run" with scenarios {
+  with_tool(() => {
+    write_file("chip", one_multiplies)
+    write_repeated("quick", "add", 99)
+    write_repeated("slow", "mul", 600)
+    routes = List<Str>.filled(9, "0") + ["0 > 1"] + List<Str>.filled(17, "1") + ["0", "1"]
+    expect run_command("run chip quick slow" + " quick".repeat(29)) == CommandResult {
+      stdout: """
+        core  dead parts  instructions  busy cycles
+           0  -                  1,681        2,841
+           1  mul mulh           1,920        2,940
+
+        job  program  r0  instructions  cycles  if healthy  ran on
+          0  quick     0           100     100         100  0
+          1  slow      0           601   2,781       1,801  1 > 0
+        {quick_rows(100, routes)}
+
+        chip     jobs finished  instructions  cycles  per cycle
+        broken        31 of 31         3,601   3,140      1.147
+        healthy       31 of 31         3,601   2,401      1.500
+
+        throughput: 76.4% of a healthy chip
+
+        """,
+    }
+  })
+}
+
+test "a slow job swaps with a job that has only just begun" with scenarios {
+  with_tool(() => {
+    write_file("chip", one_multiplies)
+    write_repeated("quick", "add", 63)
+    write_repeated("slow", "mul", 600)
+    routes =
+      List<Str>.filled(14, "0") + ["0 > 1"] + List<Str>.filled(27, "1") + ["0", "1", "0", "1"]
+    expect run_command("run chip quick slow" + " quick".repeat(46)) == CommandResult {
+      stdout: """
+        core  dead parts  instructions  busy cycles
+           0  -                  1,709        2,869
+           1  mul mulh           1,900        2,920
+
+        job  program  r0  instructions  cycles  if healthy  ran on
+          0  quick     0            64      64          64  0
+          1  slow      0           601   2,781       1,801  1 > 0
+        {quick_rows(64, routes)}
+
+        chip     jobs finished  instructions  cycles  per cycle
+        broken        48 of 48         3,609   3,120      1.157
+        healthy       48 of 48         3,609   2,432      1.484
+
+        throughput: 77.9% of a healthy chip
+
+        """,
+    }
+  })
+}
+
+test "a swap comes a round late if the neighbor's new job is unlike its last" with scenarios {
+  with_tool(() => {
+    write_file("chip", one_multiplies)
+    write_repeated("first", "mul", 233)
+    write_repeated("slow", "mul", 200)
+    write_repeated("adds", "add", 1499)
+    expect run_command("run chip first slow adds --move-cost=100") == CommandResult {
+      stdout: """
+        core  dead parts  instructions  busy cycles
+           0  -                  1,696        2,484
+           1  mul mulh             239        2,228
+
+        job  program  r0  instructions  cycles  if healthy  ran on
+          0  first     0           234     700         700  0
+          1  slow      0           201   2,512         601  1 > 0
+          2  adds      0         1,500   1,500       1,500  0 > 1
+
+        chip     jobs finished  instructions  cycles  per cycle
+        broken          3 of 3         1,935   2,612      0.741
+        healthy         3 of 3         1,935   2,101      0.921
+
+        throughput: 80.4% of a healthy chip
+
+        """,
+    }
+  })
+}

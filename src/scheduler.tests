@@ -92,6 +92,17 @@ test "a job that multiplies swaps with a neighbor that doesn't" {
   }
 }
 
+// A job that takes this many cycles on any core with registers to spare.
+fn additions(cycles: Int) -> Text { "add r0, r0, r0\n".repeat(cycles - 1) + "halt" }
+
+test "a slow job swaps at the first check with a neighbor that runs short jobs" {
+  cycles = each(1, 5, 64, 100, 101, 250, 1000)
+  var sources = List.filled(5000 / cycles, additions(cycles))
+  sources.insert(1, repeated(1000, multiplying))
+  slow = run_sources(["healthy", "multipliers"], sources).outcomes[1]
+  expect slow.progress.moves == 1 and slow.time < 1000 + 200 + 5002
+}
+
 test "a cheap substitute is put up with in a short job, but not in a long one" {
   body = "shl r0, r1, 1\n" + "add r0, r0, r1\n".repeat(20)
   for (times, expected_moves) in [(100, 0), (1000, 2)] {
