@@ -103,6 +103,28 @@ test "a slow job swaps at the first check with a neighbor that runs short jobs" 
   expect slow.progress.moves == 1 and slow.time < 1000 + 200 + 5002
 }
 
+test "a slow job fares the same however its neighbor's work is divided into jobs" (seed: u64) {
+  var rng = random.new(seed)
+  size = 1 + rng.below(250)
+  rarity = 1 + rng.below(20)
+  pieces = List.filled_by(1 + 3000 / size, _ => {
+    "{multiplying}\n".repeat(rng.below(1 + size / rarity)) + "{adding}\n".repeat(size - 1)
+  })
+
+  // A halt takes as long as the `mov` that's in its place when the pieces are one job.
+  whole: List<Text> = [pieces.join("mov r0, 0\n") + "halt"]
+  divided = pieces.map(piece => piece + "halt")
+  policy = Policy { ..usual, move_cost: u32(rng.below(1000)) }
+  [beside_one, beside_many] = [whole, divided].map(work => {
+    var sources = work.map(source => source[..])
+    needy = "{multiplying}\n".repeat(150) + "halt"
+    sources.insert(1, needy)
+    run_sources(["healthy", "multipliers"], sources, policy).outcomes[1]
+  }) else panic("two runs")
+
+  expect beside_many == beside_one
+}
+
 test "a cheap substitute is put up with in a short job, but not in a long one" {
   body = "shl r0, r1, 1\n" + "add r0, r0, r1\n".repeat(20)
   for (times, expected_moves) in [(100, 0), (1000, 2)] {
@@ -316,6 +338,15 @@ fn restless_program(edit rng: random.Rng) -> List<Instruction> {
   assembler.assemble(source + ["halt", "jmp top", ""][rng.below(3)])
 }
 
+fn expect_timetable(cores: Chip, workload: Workload, policy: Policy) {
+  result = run(cores, workload, policy)
+  for id, route in timetable.routes(cores, workload, policy) {
+    Outcome { time, progress, .. } = result.outcomes[id]
+    expect (time, progress.moves) == (route.time, max(route.cores.size - 1, 0))
+    expect (progress.first_core, progress.last_core) == (route.cores.first(), route.cores.last())
+  }
+}
+
 test "without swaps, each job runs where and when it does on a model that has no rounds" (
   seed: u64,
 ) {
@@ -323,13 +354,31 @@ test "without swaps, each job runs where and when it does on a model that has no
   cores = List.filled_by(2 + rng.below(5), _ => choosy_core(edit rng))
   programs = List.filled_by(2 + rng.below(10), _ => restless_program(edit rng))
   move_cost = u32(each(0, 1, 200, 1000, 2500))
-  max_steps = 1 + rng.below(100)
-  result =
-    run(cores, Workload { programs, copies: 1 }, Policy { move_cost, max_steps, may_swap: false })
+  policy = Policy { move_cost, max_steps: 1 + rng.below(100), may_swap: false }
+  expect_timetable(cores, Workload { programs, copies: 1 }, policy)
+}
 
-  for id, route in timetable.routes(cores, programs, move_cost, max_steps) {
-    Outcome { time, progress, .. } = result.outcomes[id]
-    expect (time, progress.moves) == (route.time, max(route.cores.size - 1, 0))
-    expect (progress.first_core, progress.last_core) == (route.cores.first(), route.cores.last())
+// Each is a run or two of one instruction, and many take a number of cycles that divides a round.
+fn mixed_program(edit rng: random.Rng) -> List<Instruction> {
+  lines = ["mov r0, 9", "mov r0, 9", "add r0, r1, r2", "mul r0, r0, r0", "shr r0, r0, 3"]
+  var source = ""
+  for _ in 0..1 + rng.below(2) {
+    length = [0, 4, 24, 49, 99, rng.below(100)][rng.below(6)]
+    source.add("{lines[rng.below(lines.size)]}\n".repeat(length))
   }
+
+  assembler.assemble("top:\n" + source + ["halt", "halt", "halt", "jmp top", ""][rng.below(5)])
+}
+
+test "with swaps, each job runs where and when it does on the model" (seed: u64) {
+  var rng = random.new(seed)
+  defects = ["healthy", "healthy", "multipliers", "multipliers", "shifters", "r2-r19", "r1-r19"]
+  cores = List.filled_by(2 + rng.below(3), _ => {
+    chip.parse("core 0: {defects[rng.below(defects.size)]}")[0]
+  })
+
+  programs = List.filled_by(2 + rng.below(6), _ => mixed_program(edit rng))
+  move_cost = u32([0, 0, 20, 100, 200, 1000][rng.below(6)])
+  policy = Policy { move_cost, max_steps: 100 + rng.below(400), may_swap: true }
+  expect_timetable(cores, Workload { programs, copies: 1 + rng.below(15) }, policy)
 }
