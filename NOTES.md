@@ -1,10 +1,6 @@
 # Notes
 
 ## Open questions about the spec
-- **When is a substitute "too costly"?** Taken as the rule for swaps below, which judges a neighbor by the
-  job that it has at that moment. So a slow job may never swap with a neighbor that runs a long stream of
-  tiny jobs, or of ones that end just as swaps are considered. Beside 5,000 jobs of 100 cycles, a chip kept
-  63%, and beside ones of 102 cycles, 98%. Should a neighbor be judged by all that it ran instead?
 - **How large can a workload be?** The spec gives no limit, so neither `--copies` nor a file's size has one.
   A run that doesn't fit in memory exits with 102, or is killed by the system. Should there be a cap?
 
@@ -13,9 +9,11 @@
 2. A substitute gives exactly the original's result and flags, and changes nothing else of the job's.
 3. Substitutes never depend on one another in a circle.
 4. A job is declared impossible only when no core can perform its next instruction.
-5. No job is lost or changed by being moved: each is reported once, and one that finishes ends just as
-   it would on a healthy machine.
+5. No job is lost or changed by being moved, even one that hasn't yet run: each is reported once, and one
+   that finishes ends just as it would on a healthy machine.
 6. Losing jobs never makes a chip look faster than a healthy one.
+7. However work is divided into jobs, a neighbor is judged by everything that it ran since the last check.
+8. Every run ends.
 
 ## Other rules that a user would notice
 - A core can "perform" an instruction if it can execute it, or every step of one of its substitutes.
@@ -34,10 +32,16 @@
   short of registers, another might have been quicker.
 - A dead register goes to a spare, or else to a register that the program doesn't name. If too few are
   left, the values that are named least often stay in memory, at 2 cycles for each read or write.
-- Swaps are considered every 1,000 cycles, from what each job did in that time. A job moves once the
-  work lost by staying is more than the move would cost, and that count starts again whenever no move
-  looks better. Only the total counts, so a swap may slow one job to speed another up by more. For a
-  swap, work counts as lost only for as many cycles as both jobs ran in that time.
+- Swaps are considered at a check, 1,000 cycles after the first busy core goes on from the last one. A slow
+  job is judged by its own instructions on its core in that time, however few. It moves once the work lost
+  by staying is more than the move would cost, and that count starts again whenever no move looks better.
+  Only the total counts, so a swap may slow one job to speed another up by more.
+- A neighbor is judged by every instruction that it ran in that time, in whichever jobs. There's no swap if
+  it ran nothing, or anything that the slow job's core couldn't perform. Work counts as lost for the lesser
+  of the slow job's cycles and the neighbor's busy cycles.
+- The swap is with the job that the neighbor has at the check, even a new one that has yet to run. But a job
+  that has moved must run before it moves again, one on its way to the queue isn't swapped, and each core
+  must be able to perform the other job's next instruction.
 - A job that its core can't take further moves, even with `--no-swaps`. It joins the back of the queue
   when the move is over, and in a tie, the job from the core with the fewest dead parts is ahead.
 - A move stops the job, and the core that it leaves, for `--move-cost` cycles. That core isn't free or

@@ -22,6 +22,9 @@ options. It exits with 0 if every job finished, 1 if any didn't, 2 for bad input
 write its report, and 102 if it's refused memory. Throughput is the finished jobs' own instructions,
 divided by the cycles until the last of them ended.
 
+A swap is a guess, since a neighbor is judged by all that it ran in the last 1,000 cycles. Where its new
+job is unlike its last, the swap may come a round late, or gain nothing.
+
 ## The list of dead parts
 
     core 0: healthy
@@ -97,8 +100,8 @@ Only tested:
   tries each recipe for a shift on every word and count, and slow/every_product.stet, which the gate
   doesn't run, each one for a multiplication on all 2^32 pairs.
 - All counts of cycles, which substitute is cheapest, which values stay in memory, which core takes a job,
-  when jobs swap, and that `--max-steps` stops a job no later than it should. With `--no-swaps`, each
-  job's cores and ending time are compared with a separate model of the queue, on random chips.
+  when jobs swap, and that `--max-steps` stops a job no later than it should. With swaps and without, each
+  job's cores and ending time are compared with a separate model, on random chips.
 - Which instruction each four bytes stand for, the assembler, the reading of the list of dead parts and
   the options, and the rest of the report's text.
 

@@ -3,19 +3,23 @@
 // Nobody knows what a job will do next, so this is the rent-or-buy rule: a job moves once the work
 // that it has lost by not moving is more than the move would cost.
 import ./isa { Instruction }
-import ./translation { Translation }
 
 // A speed is a job's work per cycle, where this is its speed on a healthy core.
 pub const full_speed = 1 << 16
 
-// What a job did in the last round: each instruction that it ran, and how often.
-pub type Profile { counts: List<(u32, Size)>, healthy_cycles: Int }
+// What a job did on one core in the last round: each instruction that it ran, and how often.
+pub type Profile { pub readonly program: Size, counts: List<(u32, Size)>, healthy_cycles: Int }
 
 // `tally` is scratch space. It holds only zeros, before and after.
-pub fn Profile.new(trace: [u32], program: [Instruction], edit tally: List<Size>) -> Profile {
+pub fn Profile.new(
+  trace: [u32],
+  program: Size,
+  instructions: [Instruction],
+  edit tally: List<Size>,
+) -> Profile {
   require trace.size > 0
 
-  if tally.size < program.size { tally.grow_to(program.size, 0) }
+  if tally.size < instructions.size { tally.grow_to(instructions.size, 0) }
   var counts = List<(u32, Size)>(), healthy_cycles = 0
   for pc in trace {
     if tally[pc] == 0 { counts.push((pc, 0)) }
@@ -24,19 +28,27 @@ pub fn Profile.new(trace: [u32], program: [Instruction], edit tally: List<Size>)
 
   for edit entry in counts {
     entry.1 = replace(edit tally[entry.0], 0)
-    healthy_cycles += entry.1 * program[entry.0].op.cycles
+    healthy_cycles += entry.1 * instructions[entry.0].op.cycles
   }
 
-  Profile { counts, healthy_cycles }
+  Profile { program, counts, healthy_cycles }
 }
 
-// Estimates the job's speed on a core, or returns none if that core couldn't have done the same
-// work. The job's own core is estimated too, and not measured, so that a swap and its reverse can't
-// both look like gains.
-pub fn Profile.speed_with(self, translation: Translation) -> Int? {
+// Returns none if a core with these costs for the program couldn't have done the same work.
+pub fn Profile.cycles_with(self, costs: [u16?]) -> Int? {
   var cycles = 0
-  for (pc, count) in @counts { cycles += count * (try translation.cost(pc)) }
-  full_speed * @healthy_cycles / cycles
+  for (pc, count) in @counts { cycles += count * (try costs[pc]) }
+  cycles
+}
+
+// Estimates the speed of all this work on one core. The core that did it is estimated too, and not
+// measured, so that a swap and its reverse can't both look like gains.
+pub fn speed_of(work: [Profile], cycles_there: fn(Profile) -> Int?) -> Int? {
+  require work.size > 0
+
+  var cycles = 0
+  for profile in work { cycles += try cycles_there(profile) }
+  full_speed * work.sum(profile => profile.healthy_cycles) / cycles
 }
 
 // A move that a job could make. The speeds are totals over the one or two jobs that would move.

@@ -1,12 +1,14 @@
 import ./assembler
 import ./chip
+import ./translation { Translation }
 
 // The speed, in hundredths, of a job that has just multiplied twice and added once.
 fn speed_on(dead: Str) -> Int? {
   program = assembler.assemble("mul r0, r0, 9\nadd r0, r0, r1\nhalt")
   var tally = List<Size>()
-  profile = Profile([0, 1, 0], program, edit tally)
-  speed = try profile.speed_with(Translation(program, chip.parse("core 0: {dead}")[0]))
+  profile = Profile([0, 1, 0], 0, program, edit tally)
+  translation = Translation(program, chip.parse("core 0: {dead}")[0])
+  speed = try speed_of([profile], it => it.cycles_with(translation.costs))
   100 * speed / full_speed
 }
 

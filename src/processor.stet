@@ -74,15 +74,16 @@ pub spec fn is_sound(code: [Step]) -> Bool {
   }
 }
 
-// Runs from `code[start]` until a halt or a trap, or until the clock or the trace's size reaches
-// its limit. It stops only between two of the job's instructions. Returns whether the job halted.
+// Runs from `code[start]` until a halt or a trap, until the clock reaches its limit, or until it
+// has added `max_count` instructions to the trace. It stops only between two of the job's
+// instructions. Returns whether the job halted.
 pub fn Processor.execute(
   edit self,
   code: [Step],
   start: u32,
   edit job: Context,
   clock_limit: Int,
-  trace_limit: Int,
+  max_count: Int,
 ) -> Bool {
   proved require every step in code { @hardware.core.can_execute(step.instruction) }
   claim @hardware.core == old @hardware.core
@@ -99,6 +100,7 @@ pub fn Processor.execute(
   }
 
   var at: Int = start, clock = @clock, flags = job.flags, has_halted = false
+  traced = @trace.size
   loop {
     spec here = Place { at, state: state_of(@hardware, flags, job) }
 
@@ -114,7 +116,7 @@ pub fn Processor.execute(
     step = code[at]
     if step.begins is some(pc) {
       job.pc = pc
-      if clock >= clock_limit or @trace.size >= trace_limit or step.instruction.op == :trap {
+      if clock >= clock_limit or @trace.size - traced >= max_count or step.instruction.op == :trap {
         break
       }
 

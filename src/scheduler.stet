@@ -32,12 +32,16 @@ data Tenant {
 // A job that its core can't take further stays there for as long as a move takes, and then queues.
 fn Tenant.is_leaving(self) -> Bool { not @translation.can_perform(@job.context.pc) }
 
+// One job's part of a core's trace, and the cycles that it took. The job may be gone by now.
+data Stint { program: Size, from: Size, to: Size, cycles: Int }
+
 // A core, and what it's doing.
 data Seat {
   kind: Size,  // The first core with the same defects. They share translations.
   processor: Processor,
   tenant: Tenant? = none,
-  next_in_queue: Size = 0,  // It has taken or passed over all the entries before this one.
+  stints: List<Stint> = [],  // All that it ran in the last round, in order.
+  next_in_queue: Size = 0,   // It has taken or passed over all the entries before this one.
   use: CoreUse = CoreUse {},
 }
 
@@ -55,6 +59,9 @@ type Simulation {
   // far.
   live_jobs: List<Size>,
   translations: List<Map<Size, Frozen<Translation>>>,
+  // A neighbor is also judged by programs whose last job ended in this round. There may be many, so
+  // just their costs are kept, by program and kind of core.
+  ended_costs: Map<(Size, Size), List<u16?>> = Map(),
 }
   claim every program in @programs { isa.is_program(program) }
   claim @seats.size == @cores.size and @translations.size == @programs.size
@@ -252,6 +259,8 @@ fn Simulation.run_round(edit self, end: Int) {
 
   var turns = Heap<(Int, Int, Size)>(), unserved = List<Size>()
   for core in 0..@seats.size {
+    @seats[core].stints.clear()
+    @seats[core].processor.trace.clear()
     @advance(core, end)
     if @needs_queue(core, end) { turns.push(@turn_of(core), (a, b) => a < b) }
   }
@@ -355,12 +364,17 @@ fn Simulation.advance(edit self, core: Size, end: Int) {
   edit job = tenant.job
 
   start = seat.processor.clock
-  seat.processor.trace.clear()
+  from = seat.processor.trace.size
   steps_left = @policy.max_steps - job.progress.steps
   has_halted = tenant.translation.run(edit seat.processor, edit job.context, end, steps_left)
 
   now = seat.processor.clock
-  steps = seat.processor.trace.size
+  to = seat.processor.trace.size
+  steps = to - from
+  if steps > 0 {
+    seat.stints.push(Stint { program: job.program, from, to, cycles: now - start })
+  }
+
   tenant.recent_cycles = now - start
   job.progress.steps += steps
   job.progress.cycles += now - start
@@ -458,7 +472,7 @@ fn Simulation.rebalance(edit self, now: Int) {
     if @cores[core].dead_part_count() == 0 or not @has_just_run(core) { continue }
 
     neighbors = [Size((core + count - 1) % count), Size((core + 1) % count)]
-    var others = neighbors.filter(other => @has_just_run(other))
+    var others = neighbors.filter(other => @is_open_to_swap(other))
     for _, alike in idle {
       if alike.last() is some(other) { others.push(other) }
     }
@@ -467,11 +481,21 @@ fn Simulation.rebalance(edit self, now: Int) {
     if @seats[other].tenant is none { _ = idle[@seats[other].kind].pop() }
     @exchange(core, other)
   }
+
+  @ended_costs.clear()
 }
 
 // A job that has moved has to run before it can move again, so moving can't go on forever.
 fn Simulation.has_just_run(self, core: Size) -> Bool {
   @seats[core].tenant is some(tenant) and tenant.recent_cycles > 0 and not tenant.is_leaving()
+}
+
+// A neighbor is judged by all that it ran, so it can give up a new job that has yet to run.
+fn Simulation.is_open_to_swap(self, core: Size) -> Bool {
+  seat = @seats[core]
+  tenant = seat.tenant else return false
+  is_new = tenant.job.progress.moves == 0 and not tenant.is_leaving()
+  @has_just_run(core) or (is_new and not seat.stints.is_empty())
 }
 
 // Counts the work that the core's job lost in the last round, and returns where it should go now.
@@ -482,7 +506,12 @@ fn Simulation.choose_move(edit self, core: Size, others: [Size]) -> Size? {
   claim @has_each_job_once()
 
   best = @best_offer(core, others)
-  partner_cycles = if best is some(offer) { @seats[offer.core].tenant?.recent_cycles } else { none }
+  partner_cycles: Int? = if best is some(offer) and @seats[offer.core].tenant is not none {
+    @seats[offer.core].stints.sum(stint => stint.cycles)
+  } else {
+    none
+  }
+
   edit tenant = @seats[core].tenant else panic("the core has a job")
   offer = best else {
     tenant.lost_work = 0
@@ -499,18 +528,19 @@ fn Simulation.best_offer(edit self, core: Size, others: [Size]) -> Offer? {
 
   if others.all(other => @seats[other].kind == @seats[core].kind) { return none }
 
-  profile = @profile_of(core)
-  speed = @speed_if_moved(core, profile, core) else panic("it has just run there")
+  // The job has just run, so the core's last stint is its own.
+  ours = @profiles_of(core, @seats[core].stints.size - 1)
+  speed = @speed_if_moved(core, ours, core) else panic("it has just run there")
   if speed >= balance.full_speed { return none }
 
   var best: Offer? = none
   for other in others {
-    speed_there = @speed_if_moved(core, profile, other) else continue
+    speed_there = @speed_if_moved(core, ours, other) else continue
     if speed_there <= speed { continue }
 
     var offer = Offer { core: other, speed_before: speed, speed_after: speed_there }
     if @seats[other].tenant is not none {
-      theirs = @profile_of(other)
+      theirs = @profiles_of(other, 0)
       offer.speed_before += @speed_if_moved(other, theirs, other)
         else panic("it has just run there")
       offer.speed_after += @speed_if_moved(other, theirs, core) else continue
@@ -522,19 +552,36 @@ fn Simulation.best_offer(edit self, core: Size, others: [Size]) -> Offer? {
   best
 }
 
-fn Simulation.profile_of(edit self, core: Size) -> Profile {
-  tenant = @seats[core].tenant else panic("the core has a job")
-  Profile(@seats[core].processor.trace, @programs[tenant.job.program], edit @tally)
+fn Simulation.profiles_of(edit self, core: Size, first_stint: Size) -> List<Profile> {
+  seat = @seats[core]
+  seat.stints[first_stint..].map(stint => {
+    trace = seat.processor.trace[stint.from..stint.to]
+    Profile(trace, stint.program, @programs[stint.program], edit @tally)
+  })
 }
 
-// Returns none if the job on `core` couldn't go on at `to`.
-fn Simulation.speed_if_moved(edit self, core: Size, profile: Profile, to: Size) -> Int? {
+// Returns none if `to` couldn't have done that work, or couldn't go on with the job on `core`.
+fn Simulation.speed_if_moved(edit self, core: Size, work: [Profile], to: Size) -> Int? {
   claim if result is not none { @could_move(core, to) }
 
   tenant = @seats[core].tenant else panic("the core has a job")
   (program, pc) = (tenant.job.program, tenant.job.context.pc)
-  translation = @translation_for(program, to)
-  if translation.can_perform(pc) { profile.speed_with(translation) } else { none }
+  if not @translation_for(program, to).can_perform(pc) { return none }
+  balance.speed_of(work, profile => @cycles_on(to, profile))
+}
+
+fn Simulation.cycles_on(edit self, core: Size, profile: Profile) -> Int? {
+  program = profile.program
+  if @live_jobs[program] > 0 {
+    return profile.cycles_with(@translation_for(program, core).costs)
+  }
+
+  costs = @ended_costs.get_or_insert_by(
+    (program, @seats[core].kind),
+    () => Translation(@programs[program], @cores[core]).costs,
+  )
+
+  profile.cycles_with(costs)
 }
 
 // Moves the core's job to the other core, and that one's job, if it has one, the other way.

@@ -245,11 +245,17 @@ test "of two better cores, a job goes straight to the best" {
   }
 }
 
-test "a neighbor's job isn't judged by its first few instructions" {
+test "a neighbor is judged by all that it ran, and not by its new job's first instructions" {
   // The third job starts just before the first round ends, and hasn't multiplied by then.
   needy = repeated(999, multiplying)
-  sources = [repeated(329, adding), needy, "mov r0, 1\n".repeat(20) + needy]
-  expect run_sources(["healthy", "multipliers"], sources).outcomes[2].progress.moves == 0
+  third = "mov r0, 1\n".repeat(20) + needy
+  after_multiplying =
+    run_sources(["healthy", "multipliers"], [repeated(197, multiplying), needy, third])
+  expect after_multiplying.outcomes[2].progress.moves == 0
+
+  // Here the guess is wrong. The swap gains nothing, and the job goes back when core 0 is idle.
+  after_adding = run_sources(["healthy", "multipliers"], [repeated(329, adding), needy, third])
+  expect after_adding.outcomes.map(job => job.progress.moves) == [0, 1, 2]
 }
 
 test "a job isn't slowed for the sake of a neighbor that has an idle core to go to" {
@@ -268,7 +274,7 @@ test "a job isn't swapped while it's on its way to the queue" {
 
 test "a core that's free just as a round ends takes the waiting job, and not a slow one" {
   needy = repeated(999, multiplying)
-  sources = ["mov r0, 1\n".repeat(999) + "halt", needy, needy]
+  sources = ["{multiplying}\n".repeat(333) + "halt", needy, needy]
   waiting = run_sources(["healthy", "multipliers"], sources).outcomes[2]
   expect waiting.progress.first_core == 0 and waiting.time == 1000 + 4997
 }

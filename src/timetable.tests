@@ -14,7 +14,7 @@ data Traveler {
   context: Context = Context {},
   steps: Int = 0,
   route: Route = Route {},
-  has_to_run: Bool = false,  // It has moved, and hasn't run since.
+  has_to_run: Bool = false,     // It has moved, and hasn't run since.
   recent: List<Executed> = [],  // What it has run since the last check or move.
   lost_work: Int = 0,
 }
@@ -24,7 +24,7 @@ data Executed { program: Size, pc: u32, cycles: Int }
 data Station {
   job: Size? = none,
   is_sending: Bool = false,
-  until: Int = 0,  // When the core's last instruction or move ends.
+  until: Int = 0,               // When the core's last instruction or move ends.
   recent: List<Executed> = [],  // All that it has run since the last check.
 }
 
@@ -46,10 +46,9 @@ pub fn routes(cores: [Core], workload: Workload, policy: Policy) -> List<Route> 
     programs,
     policy,
     translations: programs.map(program => cores.map(core => Translation(program, core))),
-    jobs: List.filled_by(
-      programs.size * workload.copies,
-      id => Traveler { program: id % programs.size },
-    ),
+    jobs: List.filled_by(programs.size * workload.copies, id => Traveler {
+      program: id % programs.size,
+    }),
     stations: cores.map(_ => Station {}),
   }
 
@@ -147,7 +146,7 @@ fn Timetable.speed(self, work: [Executed], core: Size) -> Int? {
   var healthy = 0, here = 0
   for executed in work {
     healthy += @programs[executed.program][executed.pc].op.cycles
-    here += try @translations[executed.program][core].cost(executed.pc)
+    here += try @translations[executed.program][core].costs[executed.pc]
   }
 
   if work.is_empty() { none } else { healthy_speed * healthy / here }

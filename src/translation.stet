@@ -16,7 +16,8 @@ pub type Translation {
   code: List<Step>,
   // These have an item for each of the program's instructions, and one for the trap at its end.
   starts: List<u32>,
-  costs: List<u16?>,  // The most cycles that it can take, or none if the core can't perform it.
+  // A cost is the most cycles that it can take, or none if the core can't perform it.
+  pub readonly costs: List<u16?>,
 }
   // No step uses a unit or a register that's dead on its core.
   claim every step in @code { @map.core.can_execute(step.instruction) }
@@ -186,7 +187,6 @@ fn count_uses(sequences: [List<Instruction>?]) -> [Int; isa.register_numbers] {
 }
 
 pub fn Translation.core(self) -> Core { @map.core }
-pub fn Translation.cost(self, pc: u32) -> u16? { @costs[pc] }
 
 pub fn Translation.can_perform(self, pc: u32) -> Bool {
   // The scheduler asks both, and would pass a job around forever if they disagreed.
@@ -202,7 +202,7 @@ pub fn Translation.run(
   edit processor: Processor,
   edit job: Context,
   clock_limit: Int,
-  trace_limit: Int,
+  max_count: Int,
 ) -> Bool {
   proved require processor.hardware.core == @core()
   claim processor.hardware.core == @core()
@@ -237,7 +237,7 @@ pub fn Translation.run(
 
   proof is_sound(self)
 
-  has_halted = processor.execute(@code, @starts[job.pc], edit job, clock_limit, trace_limit)
+  has_halted = processor.execute(@code, @starts[job.pc], edit job, clock_limit, max_count)
   spec last = state_of(processor.hardware, job.flags, job)
   spec done = processor.trace.size - old processor.trace.size
   prove every steps: Size {

@@ -65,7 +65,7 @@ test "the register that's named most often keeps its place" {
 test "an instruction's cost counts its fills and spills" {
   program = assembler.assemble("add r1, r2, r3\nhalt")
   translation = Translation(program, chip.parse("core 0: r2-r19")[0])
-  expect [translation.cost(0), translation.cost(1), translation.cost(2)] == [7, 1, none]
+  expect translation.costs == [7, 1, none]
 }
 
 // The claims are about calls that return, so this looks for a panic: too many scratch values, too
