@@ -209,6 +209,34 @@ test "a slow job swaps with a job that has only just begun" with scenarios {
   })
 }
 
+test "a job that starts late in a round moves at the first check" with scenarios {
+  with_tool(() => {
+    write_file("chip", one_multiplies)
+    write_repeated("a", "add", 799)
+    write_repeated("b", "add", 699)
+    write_repeated("slow", "mul", 100)
+    expect run_command("run chip a b slow --move-cost=20") == CommandResult {
+      stdout: """
+        core  dead parts  instructions  busy cycles
+           0  -                    895        1,083
+           1  mul mulh             706        1,012
+
+        job  program  r0  instructions  cycles  if healthy  ran on
+          0  a         0           800     800         800  0
+          1  b         0           700     700         700  1
+          2  slow      0           101     595         301  1 > 0
+
+        chip     jobs finished  instructions  cycles  per cycle
+        broken          3 of 3         1,601   1,315      1.217
+        healthy         3 of 3         1,601   1,001      1.599
+
+        throughput: 76.1% of a healthy chip
+
+        """,
+    }
+  })
+}
+
 test "a swap comes a round late if the neighbor's new job is unlike its last" with scenarios {
   with_tool(() => {
     write_file("chip", one_multiplies)

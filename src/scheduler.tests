@@ -35,6 +35,12 @@ test "each way of ending" {
   expect outcomes.map(outcome => outcome.progress.steps) == [3, 1, 0, 3, 1]
 }
 
+test "each job has all of --max-steps, whatever its core ran before it" {
+  max_steps = each(10, Int.max_value())
+  outcomes = run_sources(["healthy"], [additions(10); 3], Policy { ..usual, max_steps }).outcomes
+  expect outcomes.all(outcome => outcome.ending == :finished)
+}
+
 test "a job that no one core can finish is passed between them" {
   source = "mov r0, 300\nmul r0, r0, r0\nmulh r0, r0, r0\nmul r0, r0, r0\nhalt"
   [outcome] = run_sources(["mulh r1-r19", "mul r1-r19"], [source]).outcomes else panic("one job")
@@ -277,6 +283,58 @@ test "a core that's free just as a round ends takes the waiting job, and not a s
   sources = ["{multiplying}\n".repeat(333) + "halt", needy, needy]
   waiting = run_sources(["healthy", "multipliers"], sources).outcomes[2]
   expect waiting.progress.first_core == 0 and waiting.time == 1000 + 4997
+}
+
+const free_moves = Policy { ..usual, move_cost: 0 }
+
+test "a job moves at the first check after it starts, however briefly it has run" {
+  // Core 0 is idle at the check, or else still busy. On core 1, each shift takes 2 cycles.
+  (start, neighbor_cycles) = (each(100, 700, 998), each(999, 3000))
+  shifting = "shl r0, r0, 1\n".repeat(900) + "halt"
+  sources = [additions(neighbor_cycles), additions(start), shifting]
+  slow = run_sources(["healthy", "shl"], sources, free_moves).outcomes[2]
+  expect slow.progress.moves == 1 and slow.time == 1000 + 901 - (1000 - start) / 2
+}
+
+test "a job that has moved can be swapped once it has run, however briefly, and not before" {
+  // The third job leaves core 2 for core 0, and gets there as the first one ends.
+  (arrival, expected_moves) = each((999, 2), (1000, 1))
+  moved = "mov r0, 1\n" + "add r0, r1, r2\n".repeat(500) + "halt"
+  sources = [additions(arrival), repeated(999, multiplying), moved]
+  outcomes = run_sources(["healthy", "multipliers", "mul r1-r19"], sources, free_moves).outcomes
+  expect outcomes[2].progress.moves == expected_moves
+}
+
+test "a new job isn't swapped to a core that can't start it, or couldn't have done the last one" {
+  (easy, hard) = ("mov r0, 1\n", "add r0, r1, r2\n")
+  (last, new, expected_moves) = each((easy, easy, 1), (easy, hard, 0), (hard, easy, 0))
+  slow = "shl r0, r0, 15\n".repeat(200) + "halt"
+  sources = [last.repeat(999) + "halt", slow, new + easy.repeat(500) + "halt"]
+  outcomes = run_sources(["healthy", "shl r1-r19"], sources).outcomes
+  expect outcomes[2].progress.moves == expected_moves
+}
+
+// Core 1 runs each of its jobs for `busy` cycles, and is then stopped while that one leaves.
+fn slow_cycles_beside(busy: Int, move_cost: u32) -> Int {
+  var sources = List.filled(60, "mov r0, 1\n".repeat(busy) + "add r0, r1, r2\nhalt")
+  sources.insert(0, "shl r0, r0, 1\n".repeat(3000) + "halt")
+  slow = run_sources(["shl", "r1-r19"], sources, Policy { ..usual, move_cost }).outcomes[0]
+
+  // Until it's swapped, each shift takes 2 cycles in place of 1.
+  2 * (slow.progress.cycles - 3001)
+}
+
+// A swap gains half a job's speed for the neighbor's busy cycles, and stops two jobs for the move.
+// In the last row, the neighbor's job is leaving at one check, and nothing has run by the next.
+test slow_cycles_beside {
+  30, 70  => 1000
+  10, 90  => 4000
+  1, 1999 => 6000
+}
+
+test "a slow job isn't judged by the one that ran before it on its core" {
+  sources = [additions(5000), "{multiplying}\n".repeat(10) + "halt", additions(3000)]
+  expect moves(run_sources(["healthy", "multipliers"], sources, free_moves)) == 0
 }
 
 test "work that was lost is forgotten once a move no longer looks better" {
