@@ -99,6 +99,31 @@ test "run refuses bad input" with scenarios {
   })
 }
 
+test "run refuses more than 1,000,000 jobs, counting programs times copies" with scenarios {
+  with_tool(() => {
+    write_file("chip", "core 0: healthy\n")
+    write_program("h", "halt")
+    rest = each(
+      "--copies=1000001",
+      "h --copies=500001",
+      "--copies=4294967295",
+      "--copies=4294967296",
+      "h --copies=9223372036854775807",
+    )
+
+    expect run_command("run chip h {rest}")
+      == refusal("a run can have at most 1,000,000 jobs, counting programs times copies")
+  })
+}
+
+test "a number of copies that's too long to read is refused with the limit too" with scenarios {
+  with_tool(() => {
+    expect run_command("run chip h --copies=99999999999999999999") == refusal(
+      "--copies is out of range: a run can have at most 1,000,000 jobs, counting programs times copies"
+    )
+  })
+}
+
 test "a report shows a job's moves, and lists only the jobs that can't finish" with scenarios {
   with_tool(() => {
     write_file("chip", "core 0: mulh r1-r19\ncore 1: mul r1-r19\n")
