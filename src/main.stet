@@ -9,6 +9,19 @@ import ./report
 import ./scheduler { Policy, Workload }
 import ./translation { Translation }
 
+// No file is read without a limit, and nothing that's over one is run, shown or written.
+claim never uses files except [io.read, io.read_text]
+claim before io.read(_, max_bytes) { max_bytes <= 4 * 65_536 }
+claim before io.read_text(_, max_bytes) { max_bytes <= 16_777_216 }
+
+claim before report.compare(_, workload, _) {
+  workload.programs.size * workload.copies <= 1_000_000
+    and every program in workload.programs { program.size <= 65_536 }
+}
+
+claim before Translation.listing(_, program) { program.size <= 65_536 }
+claim before isa.encode(program) { program.size <= 65_536 }
+
 // Emulates a multiprocessor that has different units broken on each core.
 type Command =
   | run(chip: cli.File, programs: Programs, RunOptions)  // compare the chip with a healthy one
