@@ -1,8 +1,7 @@
 # Notes
 
 ## Open questions about the spec
-- **How large can a workload be?** The spec gives no limit, so neither `--copies` nor a file's size has one.
-  A run that doesn't fit in memory exits with 102, or is killed by the system. Should there be a cap?
+None.
 
 ## Rules that must always hold
 1. No instruction ever uses a unit or a register that's marked dead.
@@ -14,6 +13,7 @@
 6. Losing jobs never makes a chip look faster than a healthy one.
 7. However work is divided into jobs, a neighbor is judged by everything that it ran since the last check.
 8. Every run ends.
+9. Input over a limit is refused, and never crashes. README.md gives the limits.
 
 ## Other rules that a user would notice
 - A core can "perform" an instruction if it can execute it, or every step of one of its substitutes.

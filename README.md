@@ -25,6 +25,15 @@ divided by the cycles until the last of them ended.
 A swap is a guess, since a neighbor is judged by all that it ran in the last 1,000 cycles. Where its new
 job is unlike its last, the swap may come a round late, or gain nothing.
 
+## Limits
+
+- A run can have 1,000,000 jobs, counting programs times copies.
+- A program can have 65,536 instructions, in `run`, `show` and `assemble`.
+- A list of dead parts or an assembly source can have 16,777,216 bytes.
+
+Anything more is refused before anything runs, with exit code 2 and a line that gives the limit. A file
+may be a pipe, and one that's too large isn't read to its end.
+
 ## The list of dead parts
 
     core 0: healthy
@@ -85,9 +94,12 @@ Proved, for every program that the decoder accepts and every chip:
 - **The percentage is right for the outcomes.** It comes from the finished jobs' instructions and the time
   when the last of them ended, as described above, and is rounded down. It's at most 100, and at most the
   broken chip's share of the finished instructions. The times themselves are only tested.
+- **Nothing over a limit gets through.** Every file is read with a limit on its bytes, no run has too many
+  jobs, and no program that's too long is run, shown or written. How such input is refused, and that input
+  at a limit is accepted, are only tested.
 - No bytes can make the program decoder panic.
 
-Apart from the decoder's, and the end of building a substitute, these are about runs that come to a report.
+Apart from the limits, the decoder's, and the end of building a substitute, these are about runs that come to a report.
 That a run ends, and doesn't panic, is only tested. Some of the proofs assume that looking for a substitute
 doesn't panic, so a test tries that for every form of instruction and every set of dead units.
 

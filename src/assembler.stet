@@ -6,6 +6,8 @@ data Statement { line_number: Size, text: Str }
 data Mistake { message: Text }
 
 pub fn assemble(source: Str) -> List<Instruction> fails BadLine {
+  claim if succeeds { result.size <= isa.max_instructions }
+
   var statements = List<Statement>(), labels = Map<Text, Size>()
   for index, line in source.lines() {
     var text = lines.without_comment(line)
@@ -22,7 +24,12 @@ pub fn assemble(source: Str) -> List<Instruction> fails BadLine {
       text = rest.trim()
     }
 
-    if not text.is_empty() { statements.push(Statement { line_number: index + 1, text }) }
+    if text.is_empty() { continue }
+    if statements.size == isa.max_instructions {
+      fail BadLine { number: index + 1, message: isa.too_long }
+    }
+
+    statements.push(Statement { line_number: index + 1, text })
   }
 
   var program = List<Instruction>()
@@ -65,7 +72,7 @@ fn parse_target(label: Str, labels: Map<Text, Size>, program_size: Size) -> u16 
     fail Mistake { message: "no instruction follows the label {label}" }
   }
 
-  u16.of(index) else fail Mistake { message: "a jump reaches only the first 65,536 instructions" }
+  u16(index)
 }
 
 fn parse_register(word: Str) -> Register {

@@ -32,7 +32,9 @@ test complaint {
   "jmp x: halt"     => "line 1: a label has to be one word"
 }
 
-test "a label too far for a jump is refused" {
-  expect complaint("jmp x\n" + "halt\n".repeat(65535) + "x: halt")
-    == "line 1: a jump reaches only the first 65,536 instructions"
+test "a jump reaches the end of the longest program, and a longer one is refused" {
+  longest = "jmp x\n" + "halt\n".repeat(65534) + "x: halt"
+  expect assemble(longest)[0].target == 65535
+  expect complaint("halt\n" + longest)
+    == "line 65537: a program can have at most 65,536 instructions"
 }

@@ -6,6 +6,11 @@
 //   byte 1      register d in the high four bits, and register a in the low four
 //   bytes 2, 3  register b, the constant or a jump's target, low byte first
 
+pub const max_instructions = 65_536
+
+pub const too_long: Text =
+  "a program can have at most {max_instructions.with_commas()} instructions"
+
 // A program can name r0 to r15.
 pub const job_register_count = 16
 
@@ -175,7 +180,7 @@ pub spec fn is_program(program: [Instruction]) -> Bool {
 
 pub fn decode(bytes: [u8]) -> List<Instruction> fails BadProgram {
   claim never panics
-  claim if succeeds { is_program(result) }
+  claim if succeeds { is_program(result) and 4 * result.size == bytes.size }
 
   count = bytes.size / 4
   if bytes.size % 4 != 0 { fail BadProgram { index: count, damage: :incomplete } }

@@ -22,6 +22,15 @@ claim before report.compare(_, workload, _) {
 claim before Translation.listing(_, program) { program.size <= 65_536 }
 claim before isa.encode(program) { program.size <= 65_536 }
 
+const max_jobs = 1_000_000
+const max_text_bytes = 16_777_216
+
+const too_many_jobs: Text =
+  "a run can have at most {max_jobs.with_commas()} jobs, counting programs times copies"
+
+const too_much_text: Text =
+  "a list of dead parts or an assembly source can have at most {max_text_bytes.with_commas()} bytes"
+
 // Emulates a multiprocessor that has different units broken on each core.
 type Command =
   | run(chip: cli.File, programs: Programs, RunOptions)  // compare the chip with a healthy one
@@ -29,13 +38,12 @@ type Command =
   | assemble(source: cli.File)  // write the program bytes for an assembly file to standard output
 
 type Programs = List<cli.File> where it.size > 0, "name at least one program"
-type Positive = u32 where it > 0, "has to be at least 1"
-type StepLimit = Int where it > 0, "has to be at least 1"
+type Positive = Int where it > 0, "has to be at least 1"
 
 data RunOptions {
   copies: Positive = 1,  // how many jobs to make of each program
   move_cost: u32 = 200,  // the cycles that it takes to move a job to another core
-  max_steps: StepLimit = 100_000_000,  // stop a job after this many of its own instructions
+  max_steps: Positive = 100_000_000,  // stop a job after this many of its own instructions
   no_swaps: Bool,  // move a job only when its core can't perform its next instruction
 }
 
@@ -48,8 +56,16 @@ fn bad_input(file: cli.File, problem: Str) -> BadInput {
   BadInput { message: "{file.text()}: {problem}" }
 }
 
+fn unreadable(file: cli.File, e: io.Error, limit: Str) -> BadInput {
+  if e.reason == :too_large {
+    bad_input(file, limit)
+  } else {
+    BadInput { message: "{e.unquoted()}" }
+  }
+}
+
 fn read_text(file: cli.File) -> Text {
-  io.read_text(file.path()) catch e { fail BadInput { message: "{e.unquoted()}" } }
+  io.read_text(file.path(), max_text_bytes) catch e { fail unreadable(file, e, too_much_text) }
 }
 
 fn read_chip(file: cli.File) -> Chip {
@@ -58,13 +74,20 @@ fn read_chip(file: cli.File) -> Chip {
 }
 
 fn read_program(file: cli.File) -> List<Instruction> {
-  claim if succeeds { isa.is_program(result) }
+  claim if succeeds {
+    isa.is_program(result) and result.size <= isa.max_instructions
+  }
 
-  bytes = io.read(file.path()) catch e { fail BadInput { message: "{e.unquoted()}" } }
+  bytes = io.read(file.path(), 4 * isa.max_instructions) catch e {
+    fail unreadable(file, e, isa.too_long)
+  }
+
   isa.decode(bytes) catch e { fail bad_input(file, "{e}") }
 }
 
 fn run(chip_file: cli.File, program_files: Programs, options: RunOptions) -> u8 {
+  if options.copies > max_jobs / program_files.size { fail BadInput { message: too_many_jobs } }
+
   cores = read_chip(chip_file)
   workload = Workload { programs: program_files.map(read_program), copies: options.copies }
   policy = Policy {
@@ -102,7 +125,15 @@ fn perform(command: Command) -> u8 {
 }
 
 fn main() -> u8 {
-  command = cli.read<Command>("makedo") catch e { return cli.report(e) }
+  command = cli.read<Command>("makedo") catch e {
+    // This number doesn't fit in an Int, so it never comes to `run`'s test.
+    if "{e}".contains("--copies is out of range") {
+      return io.report(2, "makedo: --copies is out of range: {system.unquoted_line(too_many_jobs)}")
+    }
+
+    return cli.report(e)
+  }
+
   perform(command) catch failure {
     match failure {
       BadInput(bad) => io.report(2, "makedo: {system.unquoted_line(bad.message)}")
