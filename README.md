@@ -124,3 +124,10 @@ instructions took a second on 1,024 cores. Each job that's waiting or reported t
 plus its memory while it's under way. A program is translated once for each different core that it might
 go to: 64 copies of a 65,536-instruction program that's mostly substitutes, on 64 different cores, took
 6 seconds and 1 GB.
+
+Judging a neighbor means translating each program that it ran for the slow job's core too. That takes
+half a second for one of 65,536 multiplications, even if little of it ran.
+
+A million short jobs on two cores took 2 seconds and 630 MB. Time also grows with cores times jobs, and
+with the square of the number of different cores, so a run can be within the limits and still take hours:
+100,000 jobs on 100,000 cores took a minute.

@@ -131,6 +131,19 @@ test "a slow job fares the same however its neighbor's work is divided into jobs
   expect beside_many == beside_one
 }
 
+test "judging a neighbor keeps no translations of the programs that have ended" {
+  // On core 1, these would take some 30 MB in all.
+  var sources = List.filled(100, "halt\n" + "{multiplying}\n".repeat(150))
+  sources.insert(1, repeated(100, multiplying))
+  sources.push(additions(2000))
+  move_count = tasks.isolated(
+    limits: tasks.Limits { memory: 8 << 20 },
+    () => moves(run_sources(["healthy", "multipliers"], sources)),
+  )
+
+  expect move_count == 2
+}
+
 test "a cheap substitute is put up with in a short job, but not in a long one" {
   body = "shl r0, r1, 1\n" + "add r0, r0, r1\n".repeat(20)
   for (times, expected_moves) in [(100, 0), (1000, 2)] {

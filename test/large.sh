@@ -26,6 +26,14 @@ printf 'mov r0, 7\nmul r0, r0, r0\nstore r0, 100\nhalt\n' > short.s
 "$PROGRAM" run many.txt short.bin --copies 100000 > out
 [ "$(grep -c 'short.bin  49' out)" = 100000 ]
 
+# One slow job, among 2,500 that each end just as a check comes, or before it.
+printf 'core 0: healthy\ncore 1: mul mulh\n' > two.txt
+printf 'mov r1, 50000\nx: mul r0, r0, r0\nsub r1, r1, 1\njnz x\nhalt\n' > slow.s
+{ yes 'add r0, r0, r0' | head -n 99; echo halt; } > quick.s
+for name in slow quick; do "$PROGRAM" assemble $name.s > $name; done
+"$PROGRAM" run two.txt quick slow $(yes quick | head -n 2499) > out
+grep -q '^throughput: 99.5%' out
+
 awk 'BEGIN {
   split("mul add mulh xor shl add shr sub sar", ops)
   print "jmp last"
