@@ -100,7 +100,7 @@ pub fn Processor.execute(
   }
 
   var at: Int = start, clock = @clock, flags = job.flags, has_halted = false
-  traced = @trace.size
+  trace_limit = @trace.size.saturating_add(max_count)  // No trace comes near the largest Int.
   loop {
     spec here = Place { at, state: state_of(@hardware, flags, job) }
 
@@ -116,7 +116,7 @@ pub fn Processor.execute(
     step = code[at]
     if step.begins is some(pc) {
       job.pc = pc
-      if clock >= clock_limit or @trace.size - traced >= max_count or step.instruction.op == :trap {
+      if clock >= clock_limit or @trace.size >= trace_limit or step.instruction.op == :trap {
         break
       }
 
