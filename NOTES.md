@@ -32,10 +32,11 @@ None.
   short of registers, another might have been quicker.
 - A dead register goes to a spare, or else to a register that the program doesn't name. If too few are
   left, the values that are named least often stay in memory, at 2 cycles for each read or write.
-- Swaps are considered at a check, 1,000 cycles after the first busy core goes on from the last one. A slow
-  job is judged by its own instructions on its core in that time, however few. It moves once the work lost
-  by staying is more than the move would cost, and that count starts again whenever no move looks better.
-  Only the total counts, so a swap may slow one job to speed another up by more.
+- Swaps are considered at a check every 1,000 cycles, or later if every busy core was in the middle of an
+  instruction or a move at the last one. A slow job is judged by its own instructions on its core in that
+  time, however few. It moves once the work lost by staying is more than the move would cost, and that count
+  starts again whenever no move looks better. Only the total counts, so a swap may slow one job to speed
+  another up by more.
 - A neighbor is judged by every instruction that it ran in that time, in whichever jobs. There's no swap if
   it ran nothing, or anything that the slow job's core couldn't perform. Work counts as lost for the lesser
   of the slow job's cycles and the neighbor's busy cycles.

@@ -22,8 +22,8 @@ options. It exits with 0 if every job finished, 1 if any didn't, 2 for bad input
 write its report, and 102 if it's refused memory. Throughput is the finished jobs' own instructions,
 divided by the cycles until the last of them ended.
 
-A swap is a guess, since a neighbor is judged by all that it ran in the last 1,000 cycles. Where its new
-job is unlike its last, the swap may come a round late, or gain nothing.
+A swap is a guess, since a neighbor is judged by all that it ran in the last round of 1,000 cycles. Where
+its new job is unlike its last, the swap may come a round late, or gain nothing.
 
 ## Limits
 
@@ -99,9 +99,9 @@ Proved, for every program that the decoder accepts and every chip:
   at a limit is accepted, are only tested.
 - No bytes can make the program decoder panic.
 
-Apart from the limits, the decoder's, and the end of building a substitute, these are about runs that come to a report.
-That a run ends, and doesn't panic, is only tested. Some of the proofs assume that looking for a substitute
-doesn't panic, so a test tries that for every form of instruction and every set of dead units.
+Apart from the limits, the decoder's, and the end of building a substitute, these are about runs that come
+to a report. That a run ends, and doesn't panic, is only tested. Some of the proofs assume that looking for
+a substitute doesn't panic, so a test tries that for every form of instruction and every set of dead units.
 
 Checked on every run: each job that isn't impossible ends with the same registers, flags, instruction
 count and hash of its memory as on the healthy chip. If one didn't, the run would panic.
