@@ -14,6 +14,8 @@ None.
 7. However work is divided into jobs, a neighbor is judged by everything that it ran since the last check.
 8. Every run ends.
 9. Input over a limit is refused, and never crashes. README.md gives the limits.
+10. No chip passes if, in any order of the programs, `run` would find a job impossible or score it below the mark.
+11. A chip's row doesn't depend on the order in which programs are named, or on the other chips.
 
 ## Other rules that a user would notice
 - A core can "perform" an instruction if it can execute it, or every step of one of its substitutes.
@@ -51,3 +53,15 @@ None.
   percentage is rounded down.
 - A program with bytes that aren't an instruction, or a jump outside itself, is refused before anything
   runs. One that runs past its last instruction can't finish.
+- `grade` compares scores as `run` prints them, rounded down to a tenth. A chip whose `worst` equals the
+  mark passes.
+- A mark is digits, with or without a point and one more digit. So `90.50`, `.5` and `1e2` are refused.
+- One grade is better than another if its verdict is (`pass`, then `slow`, then `lost`), or the verdicts are
+  the same and its `worst` is higher. In a tie, the cause is the first of `multipliers`, `shifters` and
+  `registers`. It's `unclear` if no mending betters the chip's own grade.
+- Of the orders that give `worst`, the one shown is the first when names are compared in turn, byte by byte.
+  The table replaces control characters in a name, as `run` does, and `--csv` gives every byte.
+- A lot is refused at its first mistake, and a chip with no cores at its own `chip` line. Like a list of dead
+  parts, a lot that isn't UTF-8 is refused as a whole, with no line number.
+- `grade` refuses a program that runs past its last instruction, or that `--max-steps` would stop. If there
+  are several, it names the first.
