@@ -63,14 +63,16 @@ pub fn parse(text: Str) -> Chip fails BadLine {
   for index, line in text.lines() {
     entry = lines.without_comment(line)
     if entry.is_empty() { continue }
-    core = parse_core(entry, cores.size) catch mistake {
-      fail BadLine { number: index + 1, message: mistake.message }
-    }
-
-    cores.push(core)
+    cores.push(parse_core_on_line(entry, cores.size, index + 1))
   }
 
   Chip.of(cores) else fail BadLine { number: 1, message: "no cores are listed" }
+}
+
+pub fn parse_core_on_line(entry: Str, number: Size, line_number: Size) -> Core fails BadLine {
+  parse_core(entry, number) catch mistake {
+    fail BadLine { number: line_number, message: mistake.message }
+  }
 }
 
 // A line that's missing or empty is refused, so that no core is taken for healthy by accident.

@@ -1,4 +1,4 @@
-// What the two text formats, assembly and defect lists, have in common.
+// What the text formats have in common: assembly, defect lists and lots.
 
 pub data BadLine { number: Size, message: Text }
 
