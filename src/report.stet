@@ -4,6 +4,7 @@ import unicode
 import ./chip { Chip, Core }
 import ./isa
 import ./jobs { Outcome, Progress }
+import ./percent { Percent }
 import ./scheduler { Policy, Run, Workload }
 
 pub data Comparison { broken: Run, healthy: Run }
@@ -43,6 +44,15 @@ fn ends_alike(a: Outcome, b: Outcome) -> Bool {
 
 pub fn Comparison.has_all_finished(self) -> Bool {
   @broken.outcomes.all(outcome => outcome.ending == :finished)
+}
+
+pub fn Comparison.has_impossible_job(self) -> Bool {
+  @broken.outcomes.any(outcome => outcome.ending == :impossible)
+}
+
+// The percentage that the report gives. Some job has to have finished on the healthy chip.
+pub fn Comparison.score(self) -> Percent {
+  Percent(share_of_healthy(work_of(@broken), work_of(@healthy)))
 }
 
 // The useful work of a run: the jobs that finished, their own instructions, and when the last
@@ -204,5 +214,5 @@ fn verdict(broken: Work, healthy: Work) -> Text {
   share = share_of_healthy(broken, healthy)
   is_early = broken.jobs > 0 and broken.cycles < healthy.cycles
   note = if is_early { ", over the time that the healthy one takes" } else { "" }
-  "{share / 10}.{share % 10}% of a healthy chip{note}"
+  "{Percent(share)}% of a healthy chip{note}"
 }

@@ -1,0 +1,50 @@
+// Grades a chip against a pass mark, by running the programs on it in every order.
+import ./chip { Chip }
+import ./isa { Instruction }
+import ./orders
+import ./percent { Percent }
+import ./report
+import ./scheduler { Policy, Workload }
+
+// A file's name needn't be UTF-8, and names are compared byte by byte.
+pub type Name = List<u8>
+
+pub data Program { name: Name, code: Frozen<List<Instruction>> }
+
+// What every chip is put through. Each program has to finish on a healthy chip.
+pub data Trial { programs: List<Program>, copies: Size, policy: Policy, mark: Percent }
+
+// These go from the worst to the best.
+pub type Verdict = lost | slow | pass
+
+pub data Grade { verdict: Verdict, worst: Percent, best: Percent, worst_order: List<Name> }
+
+// What `run` finds with the programs in one order.
+data Attempt { order: List<Name>, score: Percent, has_impossible_job: Bool }
+
+fn attempt(cores: Chip, order: [Program], copies: Size, policy: Policy) -> Attempt {
+  workload = Workload { programs: order.map(program => program.code), copies }
+  comparison = report.compare(cores, workload, policy)
+  Attempt {
+    order: order.map(program => program.name),
+    score: comparison.score(),
+    has_impossible_job: comparison.has_impossible_job(),
+  }
+}
+
+fn grade_of(cores: Chip, trial: Trial) -> Grade {
+  attempts =
+    orders.all_of(trial.programs).map(order => attempt(cores, order, trial.copies, trial.policy))
+
+  worst = attempts.min_by(each => (each.score, each.order)) else panic("there's always an order")
+  best = attempts.max_by(each => each.score) else panic("there's always an order")
+  verdict: Verdict = if attempts.any(each => each.has_impossible_job) {
+    :lost
+  } else if worst.score >= trial.mark {
+    :pass
+  } else {
+    :slow
+  }
+
+  Grade { verdict, worst: worst.score, best: best.score, worst_order: worst.order }
+}
