@@ -8,6 +8,9 @@ import ./lines { BadLine }
 // Every core is built with r0 to r15, and the four spares r16 to r19.
 pub const core_register_count = 20
 
+const multipliers = [Unit.mul, :mulh]
+const shifters = [Unit.shl, :shr]
+
 pub data Core {
   dead_units: [Bool; 4] = [false; 4],
   dead_registers: [Bool; core_register_count] = [false; core_register_count],
@@ -36,6 +39,20 @@ pub fn Core.can_execute(self, instruction: Instruction) -> Bool {
     and (not form.writes_d or @has_register(instruction.d))
     and (not form.reads_a or @has_register(instruction.a))
     and not (form.reads_b and instruction.b is :register(b) and not @has_register(b))
+}
+
+// The kinds of defect. The spares count as registers.
+pub type Defect = multipliers | shifters | registers
+
+pub fn Core.with_mended(self, defect: Defect) -> Core {
+  var core = self
+  match defect {
+    :multipliers => for unit in multipliers { core.dead_units[Int(unit)] = false }
+    :shifters => for unit in shifters { core.dead_units[Int(unit)] = false }
+    :registers => core.dead_registers.fill(false)
+  }
+
+  core
 }
 
 // Lists the dead parts in the words that `parse` reads.
@@ -107,8 +124,8 @@ fn Core.mark_dead(edit self, word: Str) {
 
 fn units_named(word: Str) -> List<Unit>? {
   match word {
-    "multipliers" => [Unit.mul, :mulh]
-    "shifters" => [Unit.shl, :shr]
+    "multipliers" => copy multipliers[..]
+    "shifters" => copy shifters[..]
     else => [try Unit.from_name(word)]
   }
 }

@@ -46,3 +46,13 @@ test lost_instructions {
   "shl"     => "shl"
   "shr"     => "shr sar"
 }
+
+fn left_after_mending(defect: Defect) -> Text {
+  "{parse("core 0: multipliers shifters r0-r19")[0].with_mended(defect)}"
+}
+
+test left_after_mending {
+  :multipliers => "shl shr r0-r19"
+  :shifters    => "mul mulh r0-r19"
+  :registers   => "mul mulh shl shr"
+}

@@ -1,5 +1,6 @@
-// Grades a chip against a pass mark, by running the programs on it in every order.
-import ./chip { Chip }
+// Grades a chip against a pass mark, by running the programs on it in every order, and finds the
+// kind of defect that holds it back.
+import ./chip { Chip, Defect }
 import ./isa { Instruction }
 import ./orders
 import ./percent { Percent }
@@ -47,4 +48,42 @@ fn grade_of(cores: Chip, trial: Trial) -> Grade {
   }
 
   Grade { verdict, worst: worst.score, best: best.score, worst_order: worst.order }
+}
+
+// Of two grades, the one with the higher rank is better.
+fn Grade.rank(self) -> (Int, Percent) { (Int(@verdict), @worst) }
+
+// A chip's grade once one kind of defect is mended on all of its cores.
+pub data Mending { defect: Defect, grade: Grade }
+
+// A chip that passes has no mendings. Any other has one for each kind of defect, in their order.
+pub data Finding { grade: Grade, mendings: List<Mending> }
+
+pub fn examine(cores: Chip, trial: Trial) -> Finding {
+  grade = grade_of(cores, trial)
+  if grade.verdict == :pass { return Finding { grade, mendings: [] } }
+
+  mendings = Defect.all.map(defect => Mending {
+    defect,
+    grade: grade_of(cores.map(core => core.with_mended(defect)), trial),
+  })
+
+  Finding { grade, mendings }
+}
+
+// Returns the first of the best mendings, or none if no mending betters the chip's own grade.
+pub fn Finding.cause(self) -> Mending? {
+  var cause: Mending? = none, best = @grade.rank()
+  for mending in @mendings {
+    if mending.grade.rank() > best {
+      cause = mending
+      best = mending.grade.rank()
+    }
+  }
+
+  cause
+}
+
+pub fn Finding.is_cured_by(self, defect: Defect) -> Bool {
+  @mendings.any(mending => mending.defect == defect and mending.grade.verdict == :pass)
 }

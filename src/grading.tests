@@ -41,3 +41,38 @@ test "of the worst orders, the first is found by comparing names in turn, byte b
   programs = names.reversed().map(name => program(name, "halt"))
   expect grade_of(chip_of(["mul"]), trial_of(programs)).worst_order == names
 }
+
+fn graded(verdict: Verdict, worst: Percent) -> Grade {
+  Grade { verdict, worst, best: 1000, worst_order: [] }
+}
+
+// The three mended grades are for the multipliers, the shifters and the registers.
+fn cause_of(own: (Verdict, Percent), mended: [(Verdict, Percent); 3]) -> Defect? {
+  mendings = Defect.all.map(defect => {
+    (verdict, worst) = mended[Int(defect)]
+    Mending { defect, grade: graded(verdict, worst) }
+  })
+
+  Finding { grade: graded(own.0, own.1), mendings }.cause()?.defect
+}
+
+test cause_of {
+  (:slow, 500), [(:slow, 600), (:slow, 700), (:slow, 650)] => :shifters
+  (:slow, 500), [(:pass, 950), (:pass, 950), (:pass, 951)] => :registers
+  (:slow, 500), [(:slow, 600), (:slow, 600), (:slow, 600)] => :multipliers
+  (:slow, 500), [(:slow, 500), (:slow, 600), (:slow, 600)] => :shifters
+  (:slow, 500), [(:slow, 500), (:slow, 499), (:slow, 500)] => none
+  (:lost, 900), [(:lost, 990), (:lost, 900), (:slow, 100)] => :registers
+  (:lost, 500), [(:lost, 501), (:lost, 500), (:lost, 500)] => :multipliers
+}
+
+test "a chip is cured by each kind that would make it pass, and not only by its cause" {
+  finding = examine(chip_of(["mul shl"]), trial_of(muls_and_shifts(), mark: 120))
+  expect finding.grade.verdict == :slow and finding.cause()?.defect == :shifters
+  expect Defect.all.filter(defect => finding.is_cured_by(defect)) == [:multipliers, :shifters]
+}
+
+test "a chip that passes has no cause and needs no cure, even if a mending would speed it up" {
+  finding = examine(chip_of(["mul shl"]), trial_of(muls_and_shifts(), mark: 0))
+  expect finding.cause() is none and not Defect.all.any(defect => finding.is_cured_by(defect))
+}
