@@ -60,7 +60,7 @@ None.
   the same and its `worst` is higher. In a tie, the cause is the first of `multipliers`, `shifters` and
   `registers`. It's `unclear` if no mending betters the chip's own grade.
 - Of the orders that give `worst`, the one shown is the first when names are compared in turn, byte by byte.
-  The table replaces control characters in a name, as `run` does, and `--csv` gives every byte.
+  As in `run`, the table replaces a name's control characters and bytes that aren't UTF-8. `--csv` keeps them.
 - A lot is refused at its first mistake, and a chip with no cores at its own `chip` line. Like a list of dead
   parts, a lot that isn't UTF-8 is refused as a whole, with no line number.
 - `grade` refuses a program that runs past its last instruction, or that `--max-steps` would stop. If there

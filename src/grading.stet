@@ -1,6 +1,6 @@
 // Grades a chip against a pass mark, by running the programs on it in every order, and finds the
 // kind of defect that holds it back.
-import ./chip { Chip, Defect }
+import ./chip { Chip, Core, Defect }
 import ./isa { Instruction }
 import ./orders
 import ./percent { Percent }
@@ -14,6 +14,19 @@ pub data Program { name: Name, code: Frozen<List<Instruction>> }
 
 // What every chip is put through. Each program has to finish on a healthy chip.
 pub data Trial { programs: List<Program>, copies: Size, policy: Policy, mark: Percent }
+
+// A job ends alike on every healthy chip, so one core is enough to tell.
+pub fn why_it_cannot_finish(code: [Instruction], policy: Policy) -> Text? {
+  proved require isa.is_program(code)
+
+  run = scheduler.run([Core {}], Workload { programs: [code], copies: 1 }, policy)
+  match run.outcomes[0].ending {
+    :finished => none
+    :ran_off_end => "it runs off its end without a halt"
+    :out_of_steps => "--max-steps stops it"
+    :impossible => panic("a healthy core can perform any instruction")
+  }
+}
 
 // These go from the worst to the best.
 pub type Verdict = lost | slow | pass

@@ -4,9 +4,13 @@ import io
 import system
 import ./assembler
 import ./chip { Chip }
+import ./grading { Program, Trial }
 import ./isa { Instruction }
+import ./lot { NamedChip }
+import ./percent { Percent }
 import ./report
 import ./scheduler { Policy, Workload }
+import ./sheet { Row }
 import ./translation { Translation }
 
 // No file is read without a limit, and nothing that's over one is run, shown or written.
@@ -24,6 +28,7 @@ claim before isa.encode(program) { program.size <= 65_536 }
 
 const max_jobs = 1_000_000
 const max_text_bytes = 16_777_216
+const max_graded_programs = 6
 
 const too_many_jobs: Text =
   "a run can have at most {max_jobs.with_commas()} jobs, counting programs times copies"
@@ -31,9 +36,13 @@ const too_many_jobs: Text =
 const too_much_text: Text =
   "a list of dead parts or an assembly source can have at most {max_text_bytes.with_commas()} bytes"
 
+const too_large_a_lot: Text = "a lot can have at most {max_text_bytes.with_commas()} bytes"
+
 // Emulates a multiprocessor that has different units broken on each core.
 type Command =
   | run(chip: cli.File, programs: Programs, RunOptions)  // compare the chip with a healthy one
+  // grade each chip of a lot against a pass mark, with the programs in every order
+  | grade(lot: cli.File, programs: Programs, RunOptions, GradeOptions)
   | show(chip: cli.File, core: Size, program: cli.File)  // list what a program becomes on one core
   | assemble(source: cli.File)  // write the program bytes for an assembly file to standard output
 
@@ -47,8 +56,17 @@ data RunOptions {
   no_swaps: Bool,  // move a job only when its core can't perform its next instruction
 }
 
+data GradeOptions {
+  pass: Percent = 900,  // the percentage that a chip has to reach in every order
+}
+
 Command is cli.Cli
 RunOptions is cli.Cli
+GradeOptions is cli.Cli { pass as "--pass MARK" }
+
+fn RunOptions.policy(self) -> Policy {
+  Policy { move_cost: @move_cost, max_steps: @max_steps, may_swap: not @no_swaps }
+}
 
 data BadInput { message: Text }
 
@@ -64,13 +82,18 @@ fn unreadable(file: cli.File, e: io.Error, limit: Str) -> BadInput {
   }
 }
 
-fn read_text(file: cli.File) -> Text {
-  io.read_text(file.path(), max_text_bytes) catch e { fail unreadable(file, e, too_much_text) }
+fn read_text(file: cli.File, limit: Str = too_much_text) -> Text {
+  io.read_text(file.path(), max_text_bytes) catch e { fail unreadable(file, e, limit) }
 }
 
 fn read_chip(file: cli.File) -> Chip {
   text = read_text(file)
   chip.parse(text) catch e { fail bad_input(file, "{e}") }
+}
+
+fn read_lot(file: cli.File) -> List<NamedChip> {
+  text = read_text(file, too_large_a_lot)
+  lot.parse(text) catch e { fail bad_input(file, "{e}") }
 }
 
 fn read_program(file: cli.File) -> List<Instruction> {
@@ -85,20 +108,49 @@ fn read_program(file: cli.File) -> List<Instruction> {
   isa.decode(bytes) catch e { fail bad_input(file, "{e}") }
 }
 
-fn run(chip_file: cli.File, program_files: Programs, options: RunOptions) -> u8 {
+fn check_job_count(program_files: Programs, options: RunOptions) {
   if options.copies > max_jobs / program_files.size { fail BadInput { message: too_many_jobs } }
+}
+
+fn run(chip_file: cli.File, program_files: Programs, options: RunOptions) -> u8 {
+  check_job_count(program_files, options)
 
   cores = read_chip(chip_file)
   workload = Workload { programs: program_files.map(read_program), copies: options.copies }
-  policy = Policy {
-    move_cost: options.move_cost,
-    max_steps: options.max_steps,
-    may_swap: not options.no_swaps,
-  }
-
-  comparison = report.compare(cores, workload, policy)
+  comparison = report.compare(cores, workload, options.policy())
   io.write_stdout(comparison.text(cores, workload, program_files.map(file => "{file.text()}")))
   if comparison.has_all_finished() { 0 } else { 1 }
+}
+
+fn read_program_to_grade(file: cli.File, policy: Policy) -> Program {
+  code = read_program(file)
+  if grading.why_it_cannot_finish(code, policy) is some(reason) {
+    fail bad_input(file, "it wouldn't finish on a healthy chip, since {reason}")
+  }
+
+  Program { name: system.raw_name_bytes(file.text()), code: Frozen.of(code) }
+}
+
+fn grade(
+  lot_file: cli.File,
+  program_files: Programs,
+  options: RunOptions,
+  own: GradeOptions,
+) -> u8 {
+  if program_files.size > max_graded_programs {
+    fail BadInput { message: "grade takes at most {max_graded_programs} programs" }
+  }
+
+  check_job_count(program_files, options)
+
+  chips = read_lot(lot_file)
+  policy = options.policy()
+  programs = program_files.map(file => read_program_to_grade(file, policy))
+  trial = Trial { programs, copies: options.copies, policy, mark: own.pass }
+
+  rows = chips.map(each => Row { name: each.name, finding: grading.examine(each.cores, trial) })
+  io.write_stdout(sheet.for_people(rows, own.pass))
+  if sheet.passed_count(rows) == rows.size { 0 } else { 1 }
 }
 
 fn show(chip_file: cli.File, number: Size, program_file: cli.File) -> u8 {
@@ -119,6 +171,7 @@ fn assemble(file: cli.File) -> u8 {
 fn perform(command: Command) -> u8 {
   match command {
     :run(chip_file, programs, options) => run(chip_file, programs, options)
+    :grade(lot_file, programs, options, own) => grade(lot_file, programs, options, own)
     :show(chip_file, core, program) => show(chip_file, core, program)
     :assemble(source) => assemble(source)
   }

@@ -289,3 +289,195 @@ test "a swap comes a round late if the neighbor's new job is unlike its last" wi
     }
   })
 }
+
+// Runs the tool with some programs to grade by.
+fn with_programs(scene: fn()) {
+  with_tool(() => {
+    write_repeated("adds", "add", 199)
+    write_repeated("muls", "mul", 20)
+    write_repeated("shifts", "shl", 94)
+    write_program("pair", "add r0, r1, r2\nhalt")
+    write_program("h", "halt")
+    additions = List.filled_by(6, d => "add r{d}, r{d + 1}, r{d + 2}\n").join("")
+    write_program("wide", additions.repeat(10) + "halt")
+    scene()
+  })
+}
+
+test "grade gives each chip's scores, verdict and cause" with scenarios {
+  with_programs(() => {
+    lot_text = """
+      chip W1.a
+      core 0: healthy
+      core 1: healthy
+      core 2: r3
+      chip W1.b
+      core 0: healthy
+      core 1: mul mulh
+      core 2: healthy
+      chip W2-7
+      core 0: shl shr
+      core 1: shl shr
+      chip W_3
+      core 0: r3-r19
+      chip W4
+      core 0: mul mulh shl shr
+      core 1: mul mulh shl shr
+      core 2: healthy
+      """
+
+    write_file("lot.txt", lot_text)
+    expect run_command("grade lot.txt wide muls shifts") == CommandResult {
+      exit_code: 1,
+      stdout: """
+        chip  worst   best  verdict  cause        mended  worst order
+        W1.a  100.0  100.0  pass     -                 -  -
+        W1.b    7.6  100.0  slow     multipliers   100.0  shifts wide muls
+        W2-7   11.7   14.2  slow     shifters      100.0  muls shifts wide
+        W_3    41.9   41.9  slow     registers     100.0  muls shifts wide
+        W4      7.6    7.8  slow     multipliers     7.8  shifts muls wide
+
+        passed: 1 of 5 at 90.0%
+        with multipliers mended: 1 more
+        with shifters mended: 1 more
+        with registers mended: 1 more
+
+        """,
+    }
+  })
+}
+
+test "grade takes run's options, and counts a program twice if it's named twice" with scenarios {
+  with_programs(() => {
+    lot_text = """
+      # Wafer 9
+
+      chip edge  # the last one
+      core 0: healthy
+
+      core 1: multipliers
+      """
+
+    write_file("lot.txt", lot_text)
+    expect run_command("grade lot.txt muls adds muls --pass=49 --copies=3 --move-cost=20")
+      == CommandResult {
+        stdout: """
+          chip  worst  best  verdict  cause  mended  worst order
+          edge   49.0  54.9  pass     -           -  -
+
+          passed: 1 of 1 at 49.0%
+          with multipliers mended: 0 more
+          with shifters mended: 0 more
+          with registers mended: 0 more
+
+          """,
+      }
+  })
+}
+
+test "a chip that loses a job doesn't pass, even at a mark of 0" with scenarios {
+  with_programs(() => {
+    lot_text = """
+      chip one-register
+      core 0: r1-r19
+      chip dark
+      core 0: mul r0-r19
+      chip poor
+      core 0: mul mulh shl shr
+      """
+
+    write_file("lot.txt", lot_text)
+    expect run_command("grade lot.txt pair shifts --pass=0") == CommandResult {
+      exit_code: 1,
+      stdout: """
+        chip          worst  best  verdict  cause      mended  worst order
+        one-register   97.9  97.9  lost     registers   100.0  pair shifts
+        dark            0.0   0.0  lost     registers   100.0  pair shifts
+        poor            9.3   9.3  pass     -               -  -
+
+        passed: 1 of 3 at 0.0%
+        with multipliers mended: 0 more
+        with shifters mended: 0 more
+        with registers mended: 2 more
+
+        """,
+    }
+  })
+}
+
+test "the cause is unclear if no mending betters the chip" with scenarios {
+  with_programs(() => {
+    lot_text = """
+      chip X
+      core 0: mul mulh
+      core 1: shl shr
+      chip Y
+      core 0: mul shl
+      core 1: mul shl
+      chip Z
+      core 0: mul
+      core 1: mul r0-r19
+      core 2: shl shr
+      """
+
+    write_file("lot.txt", lot_text)
+    expect run_command("grade lot.txt muls shifts --pass=99.5 --no-swaps") == CommandResult {
+      exit_code: 1,
+      stdout: """
+        chip  worst   best  verdict  cause     mended  worst order
+        X       9.1  100.0  slow     unclear        -  muls shifts
+        Y       9.1    9.1  slow     shifters    21.5  muls shifts
+        Z       9.1  100.0  slow     shifters    21.5  muls shifts
+
+        passed: 0 of 3 at 99.5%
+        with multipliers mended: 0 more
+        with shifters mended: 0 more
+        with registers mended: 0 more
+
+        """,
+    }
+  })
+}
+
+test "grade refuses a bad lot, with the line's number" with scenarios {
+  with_programs(() => {
+    write_file("lot.txt", "chip A\ncore 0: healthy\nchip B\ncore 0: mul\nchip A\ncore 0: shl\n")
+    write_file("empty", "")
+    expect run_command("grade lot.txt h") == refusal("lot.txt: line 5: there's already a chip A")
+    expect run_command("grade empty h") == refusal("empty: line 1: no chips are listed")
+    expect run_command("grade gone h") == refusal("gone: no such file or folder")
+  })
+}
+
+test "grade names a program that wouldn't finish on a healthy chip" with scenarios {
+  with_programs(() => {
+    write_file("lot.txt", "chip A\ncore 0: healthy\n")
+    write_program("endless", "x: jmp x")
+    write_program("open", each("", "mov r0, 1"))
+    since = "it wouldn't finish on a healthy chip, since"
+    expect run_command("grade lot.txt h endless --max-steps=1000")
+      == refusal("endless: {since} --max-steps stops it")
+    expect run_command("grade lot.txt open h endless")
+      == refusal("open: {since} it runs off its end without a halt")
+    expect run_command("grade lot.txt muls --max-steps=20")
+      == refusal("muls: {since} --max-steps stops it")
+    expect run_command("grade lot.txt muls --max-steps=21").exit_code == 0
+  })
+}
+
+test "grade refuses more than 6 programs, too many jobs and a bad mark" with scenarios {
+  with_programs(() => {
+    write_file("lot.txt", "chip A\ncore 0: healthy\n")
+    expect run_command("grade lot.txt h h h h h h --pass=100").exit_code == 0
+    expect run_command("grade lot.txt h h h h h h h") == refusal("grade takes at most 6 programs")
+    expect run_command("grade lot.txt h h --copies=500001")
+      == refusal("a run can have at most 1,000,000 jobs, counting programs times copies")
+    for mark in ["100.1", "-1", "90.55", "high", ""] {
+      expect run_command("grade lot.txt h --pass={mark}")
+        == refusal("--pass has to be from 0 to 100, with at most one decimal place (see --help)")
+    }
+
+    expect run_command("grade lot.txt").exit_code == 2
+    expect run_command("run lot.txt h --pass=90") == refusal("unknown option --pass (see --help)")
+  })
+}
