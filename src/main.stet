@@ -58,6 +58,7 @@ data RunOptions {
 
 data GradeOptions {
   pass: Percent = 900,  // the percentage that a chip has to reach in every order
+  csv: Bool,            // print only the heading and the rows, with commas between fields
 }
 
 Command is cli.Cli
@@ -149,7 +150,9 @@ fn grade(
   trial = Trial { programs, copies: options.copies, policy, mark: own.pass }
 
   rows = chips.map(each => Row { name: each.name, finding: grading.examine(each.cores, trial) })
-  io.write_stdout(sheet.for_people(rows, own.pass))
+  io.write_stdout(
+    if own.csv { sheet.as_csv(rows) } else { sheet.for_people(rows, own.pass).into_bytes() }
+  )
   if sheet.passed_count(rows) == rows.size { 0 } else { 1 }
 }
 

@@ -439,6 +439,38 @@ test "the cause is unclear if no mending betters the chip" with scenarios {
   })
 }
 
+test "--csv prints only the heading and the rows" with scenarios {
+  with_programs(() => {
+    write_repeated("one,two", "mul", 20)
+    lot_text = """
+      chip W4
+      core 0: mul mulh shl shr
+      core 1: mul mulh shl shr
+      core 2: healthy
+      chip W1.a
+      core 0: healthy
+      core 1: healthy
+      core 2: r3
+      chip W1.b
+      core 0: healthy
+      core 1: mul mulh
+      core 2: healthy
+      """
+
+    write_file("lot.txt", lot_text)
+    expect run_command("grade lot.txt shifts one,two wide --csv") == CommandResult {
+      exit_code: 1,
+      stdout: """
+        chip,worst,best,verdict,cause,mended,worst order
+        W4,7.6,7.8,slow,multipliers,7.8,"shifts one,two wide"
+        W1.a,100.0,100.0,pass,-,-,-
+        W1.b,7.6,100.0,slow,multipliers,100.0,"shifts wide one,two"
+
+        """,
+    }
+  })
+}
+
 test "grade refuses a bad lot, with the line's number" with scenarios {
   with_programs(() => {
     write_file("lot.txt", "chip A\ncore 0: healthy\nchip B\ncore 0: mul\nchip A\ncore 0: shl\n")

@@ -1,4 +1,5 @@
 // The report on a graded lot.
+import csv
 import system
 import unicode
 import ./chip { Defect }
@@ -31,4 +32,12 @@ pub fn for_people(rows: [Row], mark: Percent) -> Text {
   }
 
   text
+}
+
+// This gives bytes, so that a program's name is as it was given even if it isn't UTF-8.
+pub fn as_csv(rows: [Row]) -> List<u8> {
+  var text = ""
+  csv.add_exact_row(edit text, heading, ',', :lf)
+  for row in rows { csv.add_exact_row(edit text, row.cells(), ',', :lf) }
+  system.raw_name_bytes(text)
 }
