@@ -1,5 +1,7 @@
 // These tests run the real main on a simulated machine.
+import random
 import server/scenarios { CommandResult, run_command, write_file }
+import ./by_hand { Defects, Task }
 
 fn with_tool(scene: fn()) { scenarios.run(main, autostart: false, scene) }
 
@@ -511,5 +513,40 @@ test "grade refuses more than 6 programs, too many jobs and a bad mark" with sce
 
     expect run_command("grade lot.txt").exit_code == 2
     expect run_command("run lot.txt h --pass=90") == refusal("unknown option --pass (see --help)")
+  })
+}
+
+// These come from so few words that chips are often alike, or become alike when they're mended.
+fn random_defects(edit rng: random.Rng) -> Defects {
+  words: List<Text> = ["mul", "mulh", "shl", "shr", "r1-r9", "r10-r19"]
+  List.filled_by(1 + rng.below(3), _ => words.filter(_ => rng.below(5) < 2))
+}
+
+test "each chip's row is what run gives for it alone, however the programs are named" (seed: u64)
+    with scenarios {
+  var rng = random.new(seed)
+  names: List<Text> = ["adds", "h", "muls", "pair", "shifts", "wide"]
+  task = Task {
+    programs: List.filled_by(1 + rng.below(3), _ => names[rng.below(names.size)]),
+    options: "--copies={1 + rng.below(2)} --move-cost={rng.below(300)}"
+      + if rng.below(3) == 0 { " --no-swaps" } else { "" },
+    mark: [0, 1000, rng.below(1001), rng.below(1001)][rng.below(4)],
+  }
+
+  chips = List.filled_by(3, _ => random_defects(edit rng))
+  with_programs(() => {
+    var lot_text = "", expected = "chip,worst,best,verdict,cause,mended,worst order\n"
+    for number, defects in chips {
+      lot_text.add("chip {number}\n{by_hand.listing(defects)}")
+      expected.add("{number},{by_hand.row(defects, task)}\n")
+    }
+
+    write_file("lot.txt", lot_text)
+    options = "{task.options} --pass={task.mark / 10}.{task.mark % 10} --csv"
+    exit_code = if expected.count(",pass,") == chips.size { 0 } else { 1 }
+    for programs in [task.programs, task.programs.reversed()] {
+      expect run_command("grade lot.txt {programs.join(" ")} {options}")
+        == CommandResult { exit_code, stdout: expected }
+    }
   })
 }
