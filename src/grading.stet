@@ -1,5 +1,6 @@
 // Grades a chip against a pass mark, by running the programs on it in every order, and finds the
 // kind of defect that holds it back.
+import parallel
 import ./chip { Chip, Core, Defect }
 import ./isa { Instruction }
 import ./orders
@@ -47,8 +48,10 @@ fn attempt(cores: Chip, order: [Program], copies: Size, policy: Policy) -> Attem
 }
 
 fn grade_of(cores: Chip, trial: Trial) -> Grade {
-  attempts =
-    orders.all_of(trial.programs).map(order => attempt(cores, order, trial.copies, trial.policy))
+  attempts = parallel.map(
+    orders.all_of(trial.programs),
+    order => attempt(cores, order, trial.copies, trial.policy),
+  )
 
   worst = attempts.min_by(each => (each.score, each.order)) else panic("there's always an order")
   best = attempts.max_by(each => each.score) else panic("there's always an order")
@@ -76,9 +79,9 @@ pub fn examine(cores: Chip, trial: Trial) -> Finding {
   grade = grade_of(cores, trial)
   if grade.verdict == :pass { return Finding { grade, mendings: [] } }
 
-  mendings = Defect.all.map(defect => Mending {
-    defect,
-    grade: grade_of(cores.map(core => core.with_mended(defect)), trial),
+  mendings = Defect.all.map(defect => {
+    mended = cores.map(core => core.with_mended(defect))
+    Mending { defect, grade: if mended == cores { grade } else { grade_of(mended, trial) } }
   })
 
   Finding { grade, mendings }
