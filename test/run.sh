@@ -43,3 +43,22 @@ expect_text out 'throughput: 97.5% of a healthy chip'
 
 expect_exit 1 "$PROGRAM" run "$examples/wreck.txt" primes.bin
 expect_text out 'job 0 (primes.bin) is impossible: no core can perform instruction 7, store r1, r3'
+
+# README.md's example of a lot, and the run that repeats one chip's worst order.
+expect_exit 1 "$PROGRAM" grade "$examples/lot.txt" primes.bin crc.bin digits.bin circle.bin
+expect_text out 'W1.b   75.4  100.0  slow     multipliers   100.0  circle.bin digits.bin crc.bin primes.bin'
+expect_text out 'passed: 1 of 4 at 90.0%'
+printf 'core 0: healthy\ncore 1: multipliers\n' > W1.b
+expect_exit 0 "$PROGRAM" run W1.b circle.bin digits.bin crc.bin primes.bin
+expect_text out 'throughput: 75.4% of a healthy chip'
+
+code=0
+"$PROGRAM" grade "$examples/lot.txt" crc.bin > /dev/full 2> err || code=$?
+[ "$code" = 3 ]
+
+# The byte 0x80 isn't UTF-8, and comes before the first byte of an é.
+stray=$(printf '\200')
+cp crc.bin "$stray"
+cp crc.bin é
+expect_exit 1 "$PROGRAM" grade "$examples/lot.txt" é "$stray" --csv
+[ "$(tail -n 1 out)" = "W1.d,0.0,0.0,lost,registers,100.0,$stray é" ]
