@@ -11,16 +11,18 @@ import ./scheduler { Policy, Workload }
 // A file's name needn't be UTF-8, and names are compared byte by byte.
 pub type Name = List<u8>
 
-pub data Program { name: Name, code: Frozen<List<Instruction>> }
+pub type Program { pub readonly name: Name, pub readonly code: Frozen<List<Instruction>> }
+  claim isa.is_program(@code) and @code.size <= isa.max_instructions
 
-// What every chip is put through. Each program has to finish on a healthy chip.
-pub data Trial { programs: List<Program>, copies: Size, policy: Policy, mark: Percent }
+pub fn Program.new(take name: Name, take code: List<Instruction>) -> Program {
+  proved require isa.is_program(code) and code.size <= isa.max_instructions
+
+  Program { name, code: Frozen.of(code) }
+}
 
 // A job ends alike on every healthy chip, so one core is enough to tell.
-pub fn why_it_cannot_finish(code: [Instruction], policy: Policy) -> Text? {
-  proved require isa.is_program(code)
-
-  run = scheduler.run([Core {}], Workload { programs: [code], copies: 1 }, policy)
+pub fn Program.why_it_cannot_finish(self, policy: Policy) -> Text? {
+  run = scheduler.run([Core {}], Workload { programs: [@code], copies: 1 }, policy)
   match run.outcomes[0].ending {
     :finished => none
     :ran_off_end => "it runs off its end without a halt"
@@ -28,6 +30,9 @@ pub fn why_it_cannot_finish(code: [Instruction], policy: Policy) -> Text? {
     :impossible => panic("a healthy core can perform any instruction")
   }
 }
+
+// What every chip is put through. Each program has to finish on a healthy chip.
+pub data Trial { programs: List<Program>, copies: Size, policy: Policy, mark: Percent }
 
 // These go from the worst to the best.
 pub type Verdict = lost | slow | pass
@@ -38,6 +43,8 @@ pub data Grade { verdict: Verdict, worst: Percent, best: Percent, worst_order: L
 data Attempt { order: List<Name>, score: Percent, has_impossible_job: Bool }
 
 fn attempt(cores: Chip, order: [Program], copies: Size, policy: Policy) -> Attempt {
+  proved require order.size * copies <= 1_000_000
+
   workload = Workload { programs: order.map(program => program.code), copies }
   comparison = report.compare(cores, workload, policy)
   Attempt {
@@ -48,6 +55,39 @@ fn attempt(cores: Chip, order: [Program], copies: Size, policy: Policy) -> Attem
 }
 
 fn grade_of(cores: Chip, trial: Trial) -> Grade {
+  proved require trial.programs.size * trial.copies <= 1_000_000
+
+  // No order scores outside the two, and none that scores the worst comes before the one given.
+  claim every order: List<Program> {
+    if is_permutation(order, trial.programs) {
+      tried = attempt(cores, order, trial.copies, trial.policy)
+      result.worst <= tried.score <= result.best
+        and (tried.score > result.worst or tried.order >= result.worst_order)
+        and (result.verdict == :lost or not tried.has_impossible_job)
+    }
+  }
+
+  // Some order does give each score, and some order loses a job if the chip is called lost.
+  claim any order: List<Program> {
+    is_permutation(order, trial.programs)
+      and order.map(program => program.name) == result.worst_order
+      and attempt(cores, order, trial.copies, trial.policy).score == result.worst
+  }
+
+  claim any order: List<Program> {
+    is_permutation(order, trial.programs)
+      and attempt(cores, order, trial.copies, trial.policy).score == result.best
+  }
+
+  claim if result.verdict == :lost {
+    any order: List<Program> {
+      is_permutation(order, trial.programs)
+        and attempt(cores, order, trial.copies, trial.policy).has_impossible_job
+    }
+  } else {
+    (result.verdict == :pass) == (result.worst >= trial.mark)
+  }
+
   attempts = parallel.map(
     orders.all_of(trial.programs),
     order => attempt(cores, order, trial.copies, trial.policy),
@@ -76,6 +116,8 @@ pub data Mending { defect: Defect, grade: Grade }
 pub data Finding { grade: Grade, mendings: List<Mending> }
 
 pub fn examine(cores: Chip, trial: Trial) -> Finding {
+  proved require trial.programs.size * trial.copies <= 1_000_000
+
   grade = grade_of(cores, trial)
   if grade.verdict == :pass { return Finding { grade, mendings: [] } }
 

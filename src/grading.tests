@@ -1,8 +1,6 @@
 import ./assembler
 
-fn program(name: Name, source: Str) -> Program {
-  Program { name, code: Frozen.of(assembler.assemble(source)) }
-}
+fn program(name: Name, source: Str) -> Program { Program(name, assembler.assemble(source)) }
 
 // A program that takes one instruction this many times, and halts.
 fn repeating(name: Str, op: Str, times: Int) -> Program {

@@ -13,15 +13,11 @@ import ./scheduler { Policy, Workload }
 import ./sheet { Row }
 import ./translation { Translation }
 
-// No file is read without a limit, and nothing that's over one is run, shown or written.
+// No file is read without a limit, and nothing that's over one is shown or written.
+// report.compare has the limits on what's run.
 claim never uses files except [io.read, io.read_text]
 claim before io.read(_, max_bytes) { max_bytes <= 4 * 65_536 }
 claim before io.read_text(_, max_bytes) { max_bytes <= 16_777_216 }
-
-claim before report.compare(_, workload, _) {
-  workload.programs.size * workload.copies <= 1_000_000
-    and every program in workload.programs { program.size <= 65_536 }
-}
 
 claim before Translation.listing(_, program) { program.size <= 65_536 }
 claim before isa.encode(program) { program.size <= 65_536 }
@@ -124,12 +120,12 @@ fn run(chip_file: cli.File, program_files: Programs, options: RunOptions) -> u8 
 }
 
 fn read_program_to_grade(file: cli.File, policy: Policy) -> Program {
-  code = read_program(file)
-  if grading.why_it_cannot_finish(code, policy) is some(reason) {
+  program = Program(system.raw_name_bytes(file.text()), read_program(file))
+  if program.why_it_cannot_finish(policy) is some(reason) {
     fail bad_input(file, "it wouldn't finish on a healthy chip, since {reason}")
   }
 
-  Program { name: system.raw_name_bytes(file.text()), code: Frozen.of(code) }
+  program
 }
 
 fn grade(

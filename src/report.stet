@@ -12,6 +12,10 @@ pub data Comparison { broken: Run, healthy: Run }
 pub fn compare(cores: Chip, workload: Workload, policy: Policy) -> Comparison {
   proved require every program in workload.programs { isa.is_program(program) }
 
+  // Nothing that's over a limit is run.
+  proved require workload.programs.size * workload.copies <= 1_000_000
+  proved require every program in workload.programs { program.size <= 65_536 }
+
   // Every job is reported, and its ending is true of the chip that was asked about.
   spec job_count = workload.programs.size * workload.copies
   claim result.broken.outcomes.size == job_count and result.healthy.outcomes.size == job_count
