@@ -1,5 +1,7 @@
 // Grades a chip against a pass mark, by running the programs on it in every order, and finds the
 // kind of defect that holds it back.
+part proofs/grading
+
 import parallel
 import ./chip { Chip, Core, Defect }
 import ./isa { Instruction }
@@ -39,6 +41,8 @@ pub type Verdict = lost | slow | pass
 
 pub data Grade { verdict: Verdict, worst: Percent, best: Percent, worst_order: List<Name> }
 
+fn names_of(order: [Program]) -> List<Name> { order.map(program => program.name) }
+
 // What `run` finds with the programs in one order.
 data Attempt { order: List<Name>, score: Percent, has_impossible_job: Bool }
 
@@ -48,7 +52,7 @@ fn attempt(cores: Chip, order: [Program], copies: Size, policy: Policy) -> Attem
   workload = Workload { programs: order.map(program => program.code), copies }
   comparison = report.compare(cores, workload, policy)
   Attempt {
-    order: order.map(program => program.name),
+    order: names_of(order),
     score: comparison.score(),
     has_impossible_job: comparison.has_impossible_job(),
   }
@@ -62,7 +66,7 @@ fn grade_of(cores: Chip, trial: Trial) -> Grade {
     if is_permutation(order, trial.programs) {
       tried = attempt(cores, order, trial.copies, trial.policy)
       result.worst <= tried.score <= result.best
-        and (tried.score > result.worst or tried.order >= result.worst_order)
+        and (tried.score > result.worst or names_of(order) >= result.worst_order)
         and (result.verdict == :lost or not tried.has_impossible_job)
     }
   }
@@ -70,7 +74,7 @@ fn grade_of(cores: Chip, trial: Trial) -> Grade {
   // Some order does give each score, and some order loses a job if the chip is called lost.
   claim any order: List<Program> {
     is_permutation(order, trial.programs)
-      and order.map(program => program.name) == result.worst_order
+      and names_of(order) == result.worst_order
       and attempt(cores, order, trial.copies, trial.policy).score == result.worst
   }
 
@@ -109,6 +113,10 @@ fn grade_of(cores: Chip, trial: Trial) -> Grade {
 // Of two grades, the one with the higher rank is better.
 fn Grade.rank(self) -> (Int, Percent) { (Int(@verdict), @worst) }
 
+spec fn is_better(a: Grade, b: Grade) -> Bool {
+  if a.verdict == b.verdict { a.worst > b.worst } else { a.verdict == :pass or b.verdict == :lost }
+}
+
 // A chip's grade once one kind of defect is mended on all of its cores.
 pub data Mending { defect: Defect, grade: Grade }
 
@@ -117,6 +125,14 @@ pub data Finding { grade: Grade, mendings: List<Mending> }
 
 pub fn examine(cores: Chip, trial: Trial) -> Finding {
   proved require trial.programs.size * trial.copies <= 1_000_000
+
+  // Each mending is graded from the chip as it came, with only that kind mended.
+  claim result.grade == grade_of(cores, trial)
+  claim result.mendings.size == if result.grade.verdict == :pass { 0 } else { 3 }
+  claim every at, mending in result.mendings {
+    Int(mending.defect) == at
+      and mending.grade == grade_of(cores.map(core => core.with_mended(mending.defect)), trial)
+  }
 
   grade = grade_of(cores, trial)
   if grade.verdict == :pass { return Finding { grade, mendings: [] } }
@@ -131,15 +147,17 @@ pub fn examine(cores: Chip, trial: Trial) -> Finding {
 
 // Returns the first of the best mendings, or none if no mending betters the chip's own grade.
 pub fn Finding.cause(self) -> Mending? {
-  var cause: Mending? = none, best = @grade.rank()
-  for mending in @mendings {
-    if mending.grade.rank() > best {
-      cause = mending
-      best = mending.grade.rank()
+  claim (result is none) == every mending in @mendings { not is_better(mending.grade, @grade) }
+  claim if result is some(cause) {
+    any at, mending in @mendings {
+      mending == cause
+        and (every earlier in @mendings[..at] { is_better(cause.grade, earlier.grade) })
+        and every other in @mendings { not is_better(other.grade, cause.grade) }
     }
   }
 
-  cause
+  best = @mendings[try @mendings.find_max_by(mending => mending.grade.rank())]
+  if best.grade.rank() > @grade.rank() { best } else { none }
 }
 
 pub fn Finding.is_cured_by(self, defect: Defect) -> Bool {

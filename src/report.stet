@@ -56,6 +56,10 @@ pub fn Comparison.has_impossible_job(self) -> Bool {
 
 // The percentage that the report gives. Some job has to have finished on the healthy chip.
 pub fn Comparison.score(self) -> Percent {
+  claim before share_of_healthy(ours, theirs) {
+    is_work_of(@broken, ours) and is_work_of(@healthy, theirs)
+  }
+
   Percent(share_of_healthy(work_of(@broken), work_of(@healthy)))
 }
 
