@@ -25,7 +25,6 @@ pub fn all_of<T: Equal + Copy>(items: [T]) -> List<List<T>> {
     prove every order: List<T> {
       if is_permutation(order, items) and order.size > 0 and order[0] == first { longer.has(order) }
     } by {
-      rest_is_an_order_of_the_others(order, items, at)
       prove order == [first] + order[1..]
       prove rests.has(order[1..])
     }
@@ -34,12 +33,4 @@ pub fn all_of<T: Equal + Copy>(items: [T]) -> List<List<T>> {
   }
 
   orders
-}
-
-proof fn rest_is_an_order_of_the_others<T: Exact>(order: [T], items: [T], at: Int) {
-  require 0 <= at < items.size,
-    is_permutation(order, items),
-    order.size > 0,
-    identical(order[0], items[at])
-  claim is_permutation(order[1..], items[..at] + items[at + 1..])
 }

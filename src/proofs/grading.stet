@@ -31,6 +31,7 @@ pub proof fn naming_order_is_ignored(cores: Chip, a: Trial, b: Trial) {
     is_permutation(order, a.programs) == is_permutation(order, b.programs)
   }
 
+  // Each grade comes from orders that the other one also tried, so neither can go beyond the other.
   if grade_of(cores, a) returns ours and grade_of(cores, b) returns theirs {
     prove ours.worst == theirs.worst
     prove ours.best == theirs.best
