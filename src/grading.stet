@@ -49,6 +49,15 @@ data Attempt { order: List<Name>, score: Percent, has_impossible_job: Bool }
 fn attempt(cores: Chip, order: [Program], copies: Size, policy: Policy) -> Attempt {
   proved require order.size * copies <= 1_000_000
 
+  // The claims about grades rest on this being just what `run` would report.
+  claim {
+    theirs =
+      report.compare(cores, Workload { programs: order.map(each => each.code), copies }, policy)
+    result.score == theirs.score()
+      and result.has_impossible_job
+        == any outcome in theirs.broken.outcomes { outcome.ending == :impossible }
+  }
+
   workload = Workload { programs: order.map(program => program.code), copies }
   comparison = report.compare(cores, workload, policy)
   Attempt {
