@@ -3,7 +3,7 @@
 An emulator for a multiprocessor with different parts broken on each core. It replaces dead
 multipliers and shifters with sequences that still work, maps dead registers to spares, and swaps
 jobs between cores when that pays. It reports the throughput against a healthy chip, and any job
-that can't finish.
+that can't finish. It also grades a whole lot of chips against a pass mark.
 
 ## Try it
 
@@ -25,13 +25,43 @@ divided by the cycles until the last of them ended.
 A swap is a guess, since a neighbor is judged by all that it ran in the last round of 1,000 cycles. Where
 its new job is unlike its last, the swap may come a round late, or gain nothing.
 
+## Grading a lot
+
+    tmp/main grade examples/lot.txt tmp/primes.bin tmp/crc.bin tmp/digits.bin tmp/circle.bin
+
+    chip  worst   best  verdict  cause        mended  worst order
+    W1.a  100.0  100.0  pass     -                 -  -
+    W1.b   75.4  100.0  slow     multipliers   100.0  tmp/circle.bin tmp/digits.bin tmp/crc.bin tmp/primes.bin
+    W1.c   66.3   81.5  slow     shifters       93.7  tmp/circle.bin tmp/digits.bin tmp/primes.bin tmp/crc.bin
+    W1.d    0.0    0.0  lost     registers     100.0  tmp/circle.bin tmp/crc.bin tmp/digits.bin tmp/primes.bin
+
+    passed: 1 of 4 at 90.0%
+    with multipliers mended: 1 more
+    with shifters mended: 1 more
+    with registers mended: 1 more
+
+`worst` and `best` are the lowest and highest percentages that `run` prints for the chip, over every order
+of the programs. Give `run` the `worst order` to repeat the bad run. A chip is `lost` if any job is
+impossible. Otherwise it's `pass` if `worst` is at least the mark, and `slow` if it isn't.
+
+A chip that doesn't pass is graded again for each kind of defect, with just that kind mended on all of its
+cores. The spares count as `registers`. The `cause` is the kind that gives the best grade, or `unclear` if
+none helps, and `mended` is that grade's `worst`. The last three lines count the failing chips that would
+pass with each kind mended, whether or not it's their cause.
+
+`grade` takes `run`'s four options, and two more. `--pass` is the mark, from 0 to 100 with at most one
+decimal place, and is 90 by default. `--csv` prints only the heading and the rows, as CSV. It exits with 0
+if every chip passes, 1 if any doesn't, and otherwise as `run` does. A program that wouldn't finish on a
+healthy chip is refused, since it would skew every score.
+
 ## Limits
 
 - A run can have 1,000,000 jobs, counting programs times copies.
-- A program can have 65,536 instructions, in `run`, `show` and `assemble`.
-- A list of dead parts or an assembly source can have 16,777,216 bytes.
+- A program can have 65,536 instructions, in `run`, `grade`, `show` and `assemble`.
+- A list of dead parts, a lot or an assembly source can have 16,777,216 bytes.
+- `grade` can have 6 programs, counting one twice if it's named twice.
 
-Anything more is refused before anything runs, with exit code 2 and a line that gives the limit. A file
+Anything more is refused before any chip is run, with exit code 2 and a line that gives the limit. A file
 may be a pipe, and one that's too large isn't read to its end.
 
 ## The list of dead parts
@@ -41,6 +71,9 @@ may be a pipe, and one that's too large isn't read to its end.
 
 List every core, in order from 0. Each has two `multipliers` (`mul` and `mulh`), two `shifters` (`shl`,
 and `shr`, which also does `sar`), the registers `r0` to `r15`, and the spares `r16` to `r19`.
+
+In a lot, a line `chip NAME` comes before each chip's list, as in examples/lot.txt. A name is 1 to 32 ASCII
+letters, digits, `-`, `_` or `.`. Case matters, and no two chips can have the same name.
 
 ## The machine
 
@@ -94,14 +127,22 @@ Proved, for every program that the decoder accepts and every chip:
 - **The percentage is right for the outcomes.** It comes from the finished jobs' instructions and the time
   when the last of them ended, as described above, and is rounded down. It's at most 100, and at most the
   broken chip's share of the finished instructions. The times themselves are only tested.
+- **No bad chip passes.** If a chip's verdict is `pass`, then no order of the programs leaves a job
+  impossible or scores below the mark. `worst` and `best` are exactly the extremes over every order,
+  `worst order` is the first that gives `worst`, and the verdict follows from them as described above.
+- **A chip's grade doesn't depend on the order in which programs are named.** Nor does a mended chip's.
+  Grading a chip isn't given the other chips.
+- **The cause is the best of the three mendings,** and the first in a tie. It's `unclear` just if none
+  betters the chip's own grade. Which parts each mending restores is only tested.
 - **Nothing over a limit gets through.** Every file is read with a limit on its bytes, no run has too many
-  jobs, and no program that's too long is run, shown or written. How such input is refused, and that input
-  at a limit is accepted, are only tested.
+  jobs, and no program that's too long is run, shown or written. How such input is refused, that input at
+  a limit is accepted, and `grade`'s limit of 6 programs are only tested.
 - No bytes can make the program decoder panic.
 
 Apart from the limits, the decoder's, and the end of building a substitute, these are about runs that come
 to a report. That a run ends, and doesn't panic, is only tested. Some of the proofs assume that looking for
 a substitute doesn't panic, so a test tries that for every form of instruction and every set of dead units.
+Those about grades assume that the run of each order comes to a report.
 
 Checked on every run: each job that isn't impossible ends with the same registers, flags, instruction
 count and hash of its memory as on the healthy chip. If one didn't, the run would panic.
@@ -116,6 +157,9 @@ Only tested:
   job's cores and ending time are compared with a separate model, on random chips.
 - Which instruction each four bytes stand for, the assembler, the reading of the list of dead parts and
   the options, and the rest of the report's text.
+- For `grade`, the reading of the lot and the mark, the refusals, how a grade becomes a row, the counts and
+  the exit code. On random lots, its rows are compared with a model that calls `run` for every order, on
+  each chip alone, and reads what it prints.
 
 ## Speed
 
@@ -131,3 +175,11 @@ half a second for one of 65,536 multiplications, even if little of it ran.
 A million short jobs on two cores took 2 seconds and 630 MB. Time also grows with cores times jobs, and
 with the square of the number of different cores, so a run can be within the limits and still take hours:
 100,000 jobs on 100,000 cores took a minute.
+
+`grade` makes a run for each different order, which is 720 for six programs, and up to four times as many
+for a chip that doesn't pass. It spreads a chip's orders over all of the computer's threads, and each
+needs a run's memory. On four threads:
+- 100 four-core chips took 11 seconds with the four examples.
+- A lot of 783,563 chips, at the size limit, took 21 seconds and 480 MB with one short program.
+- One chip with a million jobs of four short programs took 4 seconds and 2 GB.
+- One failing chip took 24 seconds with four programs of 65,535 multiplications.
