@@ -1,7 +1,12 @@
 # Notes
 
 ## Open questions about the spec
-None.
+- **What should become of a job that only a set-aside core can take further?** The ticket for `--max-dead`
+  says that such a core takes no job, but also that it's still part of the chip. So by rule 4 the job isn't
+  impossible, and by rule 8 it can't wait for ever. Those rules are kept: a set-aside core takes that job,
+  and no other. This arises only if every core is set aside, or none of the rest has two working registers.
+  It means that a chip whose cores are all set aside still does its work, and can pass `grade`. If the lab
+  wants such a chip to be `lost`, rule 4 and SPEC.md have to say "no core in use".
 
 ## Rules that must always hold
 1. No instruction ever uses a unit or a register that's marked dead.
@@ -16,6 +21,8 @@ None.
 9. Input over a limit is refused, and never crashes. README.md gives the limits.
 10. No chip passes if, in any order of the programs, `run` would find a job impossible or score it below the mark.
 11. A chip's row doesn't depend on the order in which programs are named, or on the other chips.
+12. Without `--max-dead`, or if no core has more dead parts than it allows, the option changes no answer.
+13. The healthy chip in the comparison uses all of its cores, whatever `--max-dead` is.
 
 ## Other rules that a user would notice
 - A core can "perform" an instruction if it can execute it, or every step of one of its substitutes.
@@ -25,7 +32,11 @@ None.
   nor square a register if that multiplier is dead. Those aren't done bit by bit, so such a job is
   impossible if no core has two registers.
 - The cores form a ring, and only adjacent ones swap jobs. A job can still go to any idle core, however
-  far away.
+  far away, unless that core is set aside.
+- A core with more than `--max-dead` dead parts is set aside. It keeps its place in the ring, and is given a
+  job only if no core in use can perform that job's next instruction. Busy cores count as in use.
+- A set-aside core that has had to take a job keeps it, until the job ends, can't go on there, or moves to
+  an idle core in use by the usual rule. It never swaps, and the report still lists it as set aside.
 - A job is stopped after `--max-steps` of its own instructions, and isn't called impossible.
 - Jobs queue in the order given, and `--copies` repeats the whole list. The core that's free first takes
   the first job that it can start, and in a tie, the core with the fewest dead parts does.
