@@ -8,6 +8,9 @@ import ./lines { BadLine }
 // Every core is built with r0 to r15, and the four spares r16 to r19.
 pub const core_register_count = 20
 
+// A core has four units and its registers.
+pub const core_part_count = 4 + core_register_count
+
 const multipliers = [Unit.mul, :mulh]
 const shifters = [Unit.shl, :shr]
 

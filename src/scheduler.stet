@@ -1,6 +1,7 @@
 // Runs jobs on a chip, in rounds of simulated time. Jobs wait in one queue, and a free core takes
 // the first one whose next instruction it can perform. After each round, jobs that are slowed by
-// their core may swap with a neighbor on the ring, or move to an idle core.
+// their core may swap with a neighbor on the ring, or move to an idle core. A core that's set
+// aside gets only the jobs that would otherwise be impossible.
 part proofs/scheduler
 
 import ./balance { Offer, Profile }
@@ -16,7 +17,14 @@ const round_cycles = 1000
 // There are `copies` jobs for each program. Job n runs program n % programs.size.
 pub data Workload { programs: List<List<Instruction>>, copies: Size }
 
-pub data Policy { move_cost: u32, max_steps: Int, may_swap: Bool }
+pub data Policy {
+  move_cost: u32,
+  max_steps: Int,
+  may_swap: Bool,
+  max_dead: Size = chip.core_part_count,
+}
+
+pub fn Policy.sets_aside(self, core: Core) -> Bool { core.dead_part_count() > @max_dead }
 
 pub data CoreUse { steps: Int = 0, cycles: Int = 0 }
 
@@ -45,12 +53,17 @@ data Seat {
   use: CoreUse = CoreUse {},
 }
 
-data Waiting { job: Job, ready_at: Int }
+data Waiting {
+  job: Job,
+  ready_at: Int,
+  needs_core_aside: Bool,  // No core that's in use can perform its next instruction.
+}
 
 type Simulation {
   cores: [Core],
   programs: [List<Instruction>],
   policy: Policy,
+  has_core_aside: Bool,
   seats: List<Seat>,
   queue: List<Waiting?> = [],
   outcomes: List<Outcome?>,
@@ -198,6 +211,7 @@ pub fn run(cores: Chip, workload: Workload, policy: Policy) -> Run {
     cores,
     programs,
     policy,
+    has_core_aside: cores.any(core => policy.sets_aside(core)),
     seats: cores.map(core => Seat {
       kind: cores.find(core) else panic("it's one of them"),
       processor: Processor(core),
@@ -298,16 +312,24 @@ fn Simulation.take_from_queue(edit self, core: Size) -> Bool {
 
   while @seats[core].next_in_queue < @queue.size {
     at = @seats[core].next_in_queue
-    is_suitable = @queue[at] is some(waiting) and @can_take(core, waiting.job)
+    is_suitable = @queue[at] is some(waiting) and @may_take(core, waiting)
     @seats[core].next_in_queue += 1
     if is_suitable {
-      Waiting { job, ready_at } = @queue[at].take() else panic("it was just there")
+      Waiting { job, ready_at, .. } = @queue[at].take() else panic("it was just there")
       @seat(core, job, ready_at)
       return true
     }
   }
 
   false
+}
+
+fn Simulation.may_take(self, core: Size, waiting: Waiting) -> Bool {
+  (waiting.needs_core_aside or @is_in_use(core)) and @can_take(core, waiting.job)
+}
+
+fn Simulation.is_in_use(self, core: Size) -> Bool {
+  not (@has_core_aside and @policy.sets_aside(@cores[core]))
 }
 
 fn Simulation.can_take(self, core: Size, job: Job) -> Bool {
@@ -417,7 +439,10 @@ fn Simulation.enqueue(edit self, take job: Job, ready_at: Int) {
   claim @differs_by(old self, job.id, 1)
 
   if @queue.size == 2 * @outcomes.size { @close_gaps_in_queue() }
-  @queue.push(Waiting { job, ready_at })
+  next = @programs[job.program][job.context.pc]
+  needs_core_aside = @has_core_aside
+    and @cores.all(core => @policy.sets_aside(core) or not substitutes.can_perform(core, next))
+  @queue.push(Waiting { job, ready_at, needs_core_aside })
 }
 
 // Every core then looks through the queue again, so this waits until at least half of it is gaps.
@@ -464,15 +489,17 @@ fn Simulation.rebalance(edit self, now: Int) {
   // Idle cores of one kind are as good as each other, so a job needs to consider only one of each.
   var idle = Map<Size, List<Size>>()
   for core, seat in reverse @seats {
-    if seat.is_idle(now) { idle.get_or_insert(seat.kind, []).push(core) }
+    if seat.is_idle(now) and @is_in_use(core) { idle.get_or_insert(seat.kind, []).push(core) }
   }
 
   count = @seats.size
   for core in 0..count {
     if @cores[core].dead_part_count() == 0 or not @has_just_run(core) { continue }
 
+    // A swap moves a job each way, so both cores have to be in use.
     neighbors = [Size((core + count - 1) % count), Size((core + 1) % count)]
-    var others = neighbors.filter(other => @is_open_to_swap(other))
+    var others =
+      neighbors.filter(other => @is_in_use(core) and @is_in_use(other) and @is_open_to_swap(other))
     for _, alike in idle {
       if alike.last() is some(other) { others.push(other) }
     }

@@ -459,3 +459,88 @@ test "with swaps, each job runs where and when it does on the model" (seed: u64)
   policy = Policy { move_cost, max_steps: 100 + rng.below(400), may_swap: true }
   expect_timetable(cores, Workload { programs, copies: 1 + rng.below(15) }, policy)
 }
+
+fn allowing(max_dead: Size) -> Policy { Policy { ..usual, max_dead } }
+
+fn steps_by_core(result: Run) -> List<Int> { result.core_uses.map(use => use.steps) }
+
+test "a core takes no job from the queue if it has more dead parts than are allowed" {
+  (max_dead, steps) = each((Size(2), [3, 0]), (3, [2, 1]))
+  result = run_sources(["healthy", "multipliers mul r19"], ["halt"; 3], allowing(max_dead))
+  expect steps_by_core(result) == steps[..]
+}
+
+test "a slow job doesn't move to an idle core that's set aside" {
+  (max_dead, expected_moves) = each((Size(2), 0), (3, 1))
+  result = run_sources(["multipliers", "r17-r19"], [repeated(999, multiplying)], allowing(max_dead))
+  expect moves(result) == expected_moves
+}
+
+test "the cores on either side of one that's set aside don't become neighbors" {
+  sources = [repeated(60_000, adding), repeated(999, multiplying)]
+  expect moves(run_sources(["healthy", "r9-r19", "multipliers", "r9-r19"], sources, allowing(2)))
+    == 0
+  expect moves(run_sources(["healthy", "multipliers", "r9-r19", "r9-r19"], sources, allowing(2)))
+    == 2
+}
+
+test "a job waits for a busy core in use, though one that's set aside could take it" {
+  // Core 1 has only one register, and core 2 has two.
+  defects = ["healthy", "r1-r19", "multipliers r2-r19"]
+  sources = [repeated(5000, "mov r0, 1"), "mov r0, 1\nadd r0, r0, r1\nhalt"]
+  result = run_sources(defects, sources, allowing(19))
+  expect last_cores(result) == [0, 0] and steps_by_core(result)[2] == 0
+}
+
+test "a core that's set aside takes a job that would otherwise be impossible, and no other" {
+  easy = "mov r0, 1\n".repeat(999) + "halt"
+  sources = ["mov r0, 7\nadd r0, r0, r1\nhalt", easy, easy]
+  result = run_sources(["r1-r19", "multipliers r2-r19"], sources, allowing(19))
+  expect result.outcomes.all(outcome => outcome.ending == :finished)
+  expect last_cores(result) == [1, 0, 0] and steps_by_core(result) == [2001, 2]
+}
+
+test "a core that's set aside doesn't swap the job that it had to take" {
+  // Each job would be better off on the other's core, but only core 1 can start the first.
+  defects = ["shl r1-r19", "multipliers shr r2-r19"]
+  (needy, plain) = ("mul r0, r0, 12345\n", "shl r0, r0, 15\n")
+  sources = ["add r0, r0, r1\n" + needy.repeat(300) + "halt", plain.repeat(600) + "halt"]
+  expect last_cores(run_sources(defects, sources)) == [0, 1]
+
+  // The first job leaves only when core 0 is idle.
+  [first, second] = run_sources(defects, sources, allowing(20)).outcomes else panic("two jobs")
+  expect second.progress.moves == 0
+  expect first.progress.moves == 1 and first.progress.last_core == 0 and first.time > second.time
+}
+
+test "if every core is set aside, a job is still impossible only if none can perform it" {
+  sources = ["mov r0, 1\nhalt", "add r0, r1, r2\nhalt"]
+  (dead, second) = each(("r2-r19", Ending.finished), ("r1-r19", :impossible))
+  outcomes = run_sources([dead, "r0-r19"], sources, allowing(0)).outcomes
+  expect outcomes.map(outcome => outcome.ending) == [:finished, second]
+}
+
+test "with cores set aside, each job runs where and when it does on the model" (seed: u64) {
+  var rng = random.new(seed)
+  defects = ["healthy", "multipliers", "shr", "r17-r19", "r1-r19", "shr r1-r19", "mul shr r2-r19"]
+  cores = List.filled_by(1 + rng.below(4), _ => {
+    if rng.below(3) == 0 {
+      choosy_core(edit rng)
+    } else {
+      chip.parse("core 0: {defects[rng.below(defects.size)]}")[0]
+    }
+  })
+
+  // The limit is just at some core's count, or just below it.
+  max_dead = Size(max(cores[rng.below(cores.size)].dead_part_count() - rng.below(2), 0))
+  programs = List.filled_by(2 + rng.below(5), _ => mixed_program(edit rng))
+  move_cost = u32([0, 0, 20, 200, 1000][rng.below(5)])
+  policy = Policy {
+    move_cost,
+    max_steps: 100 + rng.below(400),
+    may_swap: rng.below(4) > 0,
+    max_dead,
+  }
+
+  expect_timetable(cores, Workload { programs, copies: 1 + rng.below(6) }, policy)
+}

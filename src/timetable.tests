@@ -92,6 +92,18 @@ fn Timetable.can_take(self, core: Size, id: Size) -> Bool {
 
 fn Timetable.is_stuck(self, id: Size) -> Bool { not @numbers().any(core => @can_take(core, id)) }
 
+fn Timetable.is_set_aside(self, core: Size) -> Bool {
+  Core { dead_units, dead_registers } = @cores[core]
+  (dead_units[..] + dead_registers[..]).count(is_dead => is_dead) > @policy.max_dead
+}
+
+// The cores that may take the job from the queue.
+fn Timetable.takers(self, id: Size) -> List<Size> {
+  able = @numbers().filter(core => @can_take(core, id))
+  in_use = able.filter(core => not @is_set_aside(core))
+  if in_use.is_empty() { able } else { in_use }
+}
+
 fn Timetable.serve_queue(edit self) {
   due = @due_cores()
   for core in due {
@@ -102,7 +114,7 @@ fn Timetable.serve_queue(edit self) {
   }
 
   for core in due {
-    if @stations[core].job is none and @queue.find_where(id => @can_take(core, id)) is some(at) {
+    if @stations[core].job is none and @queue.find_where(id => @takers(id).has(core)) is some(at) {
       @give(core, @queue.remove(at))
       @stations[core].until = @now
     }
@@ -195,6 +207,8 @@ fn Timetable.destination(edit self, core: Size, idle: [Size]) -> Size? {
 
 // What would come of moving the job from `core` to `other`, if that's allowed and looks better.
 fn Timetable.prospect(self, id: Size, core: Size, other: Size) -> Prospect? {
+  if @is_set_aside(other) { return none }
+
   ours = @jobs[id].recent
   var before = try @speed(ours, core), after = try @speed(ours, other)
   if before >= healthy_speed or after <= before or not @can_take(other, id) { return none }
@@ -202,6 +216,7 @@ fn Timetable.prospect(self, id: Size, core: Size, other: Size) -> Prospect? {
   var cycles = ours.sum(executed => executed.cycles)
   Station { job, is_sending, recent, .. } = @stations[other]
   if job is some(theirs) {
+    if @is_set_aside(core) { return none }
     if is_sending or @jobs[theirs].has_to_run or not @can_take(core, theirs) { return none }
     before += try @speed(recent, other)
     after += try @speed(recent, core)
