@@ -44,12 +44,15 @@ type Command =
 
 type Programs = List<cli.File> where it.size > 0, "name at least one program"
 type Positive = Int where it > 0, "has to be at least 1"
+type PartCount = Int where 0 <= it <= chip.core_part_count, "has to be from 0 to 24"
 
 data RunOptions {
   copies: Positive = 1,  // how many jobs to make of each program
   move_cost: u32 = 200,  // the cycles that it takes to move a job to another core
   max_steps: Positive = 100_000_000,  // stop a job after this many of its own instructions
   no_swaps: Bool,  // move a job only when its core can't perform its next instruction
+  // set a core aside if it has more dead parts than this
+  max_dead: PartCount = chip.core_part_count,
 }
 
 data GradeOptions {
@@ -62,7 +65,12 @@ RunOptions is cli.Cli
 GradeOptions is cli.Cli { pass as "--pass MARK" }
 
 fn RunOptions.policy(self) -> Policy {
-  Policy { move_cost: @move_cost, max_steps: @max_steps, may_swap: not @no_swaps }
+  Policy {
+    move_cost: @move_cost,
+    max_steps: @max_steps,
+    may_swap: not @no_swaps,
+    max_dead: @max_dead,
+  }
 }
 
 data BadInput { message: Text }
@@ -114,8 +122,10 @@ fn run(chip_file: cli.File, program_files: Programs, options: RunOptions) -> u8 
 
   cores = read_chip(chip_file)
   workload = Workload { programs: program_files.map(read_program), copies: options.copies }
-  comparison = report.compare(cores, workload, options.policy())
-  io.write_stdout(comparison.text(cores, workload, program_files.map(file => "{file.text()}")))
+  policy = options.policy()
+  comparison = report.compare(cores, workload, policy)
+  names = program_files.map(file => "{file.text()}")
+  io.write_stdout(comparison.text(cores, workload, policy, names))
   if comparison.has_all_finished() { 0 } else { 1 }
 }
 

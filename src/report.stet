@@ -121,8 +121,14 @@ fn share_of_healthy(broken: Work, healthy: Work) -> Int {
 }
 
 // `names` has a name for each of the workload's programs.
-pub fn Comparison.text(self, cores: [Core], workload: Workload, names: [Text]) -> Text {
-  var sections: List<Text> = [@core_table(cores), @job_table(names)]
+pub fn Comparison.text(
+  self,
+  cores: [Core],
+  workload: Workload,
+  policy: Policy,
+  names: [Text],
+) -> Text {
+  var sections: List<Text> = [@core_table(cores) + cores_aside(cores, policy), @job_table(names)]
   if not @has_all_finished() { sections.push(@unfinished_jobs(workload, names)) }
   sections.push(@totals())
   sections.join("\n")
@@ -136,6 +142,15 @@ fn Comparison.core_table(self, cores: [Core]) -> Text {
   }
 
   unicode.format_table(rows, [:right, :left, :right, :right])
+}
+
+fn cores_aside(cores: [Core], policy: Policy) -> Text {
+  var numbers = List<Text>()
+  for number, core in cores {
+    if policy.sets_aside(core) { numbers.push("{number}") }
+  }
+
+  if numbers.is_empty() { "" } else { "set aside: {numbers.join(", ")}\n" }
 }
 
 fn Comparison.job_table(self, names: [Text]) -> Text {
