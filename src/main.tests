@@ -522,13 +522,12 @@ fn random_defects(edit rng: random.Rng) -> Defects {
   List.filled_by(1 + rng.below(3), _ => words.filter(_ => rng.below(5) < 2))
 }
 
-test "each chip's row is what run gives for it alone, however the programs are named" (seed: u64)
-    with scenarios {
-  var rng = random.new(seed)
+// Grades a random lot, with `more_options` after the usual ones.
+fn expect_rows_as_by_hand(edit rng: random.Rng, more_options: Str) {
   names: List<Text> = ["adds", "h", "muls", "pair", "shifts", "wide"]
   task = Task {
     programs: List.filled_by(1 + rng.below(3), _ => names[rng.below(names.size)]),
-    options: "--copies={1 + rng.below(2)} --move-cost={rng.below(300)}"
+    options: "--copies={1 + rng.below(2)} --move-cost={rng.below(300)}{more_options}"
       + if rng.below(3) == 0 { " --no-swaps" } else { "" },
     mark: [0, 1000, rng.below(1001), rng.below(1001)][rng.below(4)],
   }
@@ -549,6 +548,12 @@ test "each chip's row is what run gives for it alone, however the programs are n
         == CommandResult { exit_code, stdout: expected }
     }
   })
+}
+
+test "each chip's row is what run gives for it alone, however the programs are named" (seed: u64)
+    with scenarios {
+  var rng = random.new(seed)
+  expect_rows_as_by_hand(edit rng, "")
 }
 
 test "a core that's set aside keeps its row, and the healthy chip still uses it" with scenarios {
@@ -754,4 +759,55 @@ test "--max-dead has to be a whole number from 0 to 24" with scenarios {
     expect run_command("{command} --max-dead")
       == refusal("--max-dead needs a value after it: N (see --help)")
   })
+}
+
+test "grade sets cores aside, and a mending can bring one back" with scenarios {
+  with_programs(() => {
+    lot_text = """
+      chip A
+      core 0: healthy
+      core 1: r7
+      chip B
+      core 0: healthy
+      core 1: r16 r17 r18 r19
+      chip C
+      core 0: r2
+      core 1: mul mulh r5 r6
+      chip D
+      core 0: healthy
+      core 1: mul mulh shl shr r8 r9 r10 r11
+      """
+
+    write_file("lot.txt", lot_text)
+    expect run_command("grade lot.txt muls shifts --pass=90 --max-dead=2") == CommandResult {
+      exit_code: 1,
+      stdout: """
+        chip  worst   best  verdict  cause        mended  worst order
+        A     100.0  100.0  pass     -                 -  -
+        B      60.8   60.8  slow     registers     100.0  muls shifts
+        C      60.8   60.8  slow     multipliers   100.0  muls shifts
+        D      60.8   60.8  slow     unclear           -  muls shifts
+
+        passed: 1 of 4 at 90.0%
+        with multipliers mended: 1 more
+        with shifters mended: 0 more
+        with registers mended: 1 more
+
+        """,
+    }
+  })
+}
+
+test "a chip isn't lost for a job that only a core that's set aside can perform" with scenarios {
+  with_programs(() => {
+    write_file("lot.txt", "chip A\ncore 0: r1-r19\ncore 1: multipliers r2-r19\n")
+    result = run_command("grade lot.txt pair --pass=0 --max-dead={each(0, 19)}")
+    expect result.exit_code == 0 and result.stdout.contains("passed: 1 of 1")
+  })
+}
+
+test "with --max-dead, each chip's row is still what run gives for it" (seed: u64) with scenarios {
+  var rng = random.new(seed)
+  max_dead = [0, 1, 2, 3, 9, 10, 11, 12, 19, 20][rng.below(10)]
+  expect_rows_as_by_hand(edit rng, " --max-dead={max_dead}")
 }
