@@ -45,7 +45,8 @@ data Stint { program: Size, from: Size, to: Size, cycles: Int }
 
 // A core, and what it's doing.
 data Seat {
-  kind: Size,  // The first core with the same defects. They share translations.
+  kind: Size,       // The first core with the same defects. They share translations.
+  is_in_use: Bool,  // It isn't set aside.
   processor: Processor,
   tenant: Tenant? = none,
   stints: List<Stint> = [],  // All that it ran in the last round, in order.
@@ -63,7 +64,7 @@ type Simulation {
   cores: [Core],
   programs: [List<Instruction>],
   policy: Policy,
-  has_core_aside: Bool,
+  cores_in_use: List<Core>,  // All but those that are set aside.
   seats: List<Seat>,
   queue: List<Waiting?> = [],
   outcomes: List<Outcome?>,
@@ -211,9 +212,10 @@ pub fn run(cores: Chip, workload: Workload, policy: Policy) -> Run {
     cores,
     programs,
     policy,
-    has_core_aside: cores.any(core => policy.sets_aside(core)),
+    cores_in_use: cores.filter(core => not policy.sets_aside(core)),
     seats: cores.map(core => Seat {
       kind: cores.find(core) else panic("it's one of them"),
+      is_in_use: not policy.sets_aside(core),
       processor: Processor(core),
     }),
     outcomes: List.filled(job_count, none),
@@ -312,7 +314,9 @@ fn Simulation.take_from_queue(edit self, core: Size) -> Bool {
 
   while @seats[core].next_in_queue < @queue.size {
     at = @seats[core].next_in_queue
-    is_suitable = @queue[at] is some(waiting) and @may_take(core, waiting)
+    is_suitable = @queue[at] is some(waiting)
+      and (@seats[core].is_in_use or waiting.needs_core_aside)
+      and @can_take(core, waiting.job)
     @seats[core].next_in_queue += 1
     if is_suitable {
       Waiting { job, ready_at, .. } = @queue[at].take() else panic("it was just there")
@@ -322,14 +326,6 @@ fn Simulation.take_from_queue(edit self, core: Size) -> Bool {
   }
 
   false
-}
-
-fn Simulation.may_take(self, core: Size, waiting: Waiting) -> Bool {
-  (waiting.needs_core_aside or @is_in_use(core)) and @can_take(core, waiting.job)
-}
-
-fn Simulation.is_in_use(self, core: Size) -> Bool {
-  not (@has_core_aside and @policy.sets_aside(@cores[core]))
 }
 
 fn Simulation.can_take(self, core: Size, job: Job) -> Bool {
@@ -440,8 +436,8 @@ fn Simulation.enqueue(edit self, take job: Job, ready_at: Int) {
 
   if @queue.size == 2 * @outcomes.size { @close_gaps_in_queue() }
   next = @programs[job.program][job.context.pc]
-  needs_core_aside = @has_core_aside
-    and @cores.all(core => @policy.sets_aside(core) or not substitutes.can_perform(core, next))
+  needs_core_aside = @cores_in_use.size < @cores.size
+    and not @cores_in_use.any(core => substitutes.can_perform(core, next))
   @queue.push(Waiting { job, ready_at, needs_core_aside })
 }
 
@@ -489,7 +485,7 @@ fn Simulation.rebalance(edit self, now: Int) {
   // Idle cores of one kind are as good as each other, so a job needs to consider only one of each.
   var idle = Map<Size, List<Size>>()
   for core, seat in reverse @seats {
-    if seat.is_idle(now) and @is_in_use(core) { idle.get_or_insert(seat.kind, []).push(core) }
+    if seat.is_idle(now) and seat.is_in_use { idle.get_or_insert(seat.kind, []).push(core) }
   }
 
   count = @seats.size
@@ -498,8 +494,9 @@ fn Simulation.rebalance(edit self, now: Int) {
 
     // A swap moves a job each way, so both cores have to be in use.
     neighbors = [Size((core + count - 1) % count), Size((core + 1) % count)]
-    var others =
-      neighbors.filter(other => @is_in_use(core) and @is_in_use(other) and @is_open_to_swap(other))
+    var others = neighbors.filter(
+      other => @seats[core].is_in_use and @seats[other].is_in_use and @is_open_to_swap(other)
+    )
     for _, alike in idle {
       if alike.last() is some(other) { others.push(other) }
     }
