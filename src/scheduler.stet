@@ -24,7 +24,12 @@ pub data Policy {
   max_dead: Size = chip.core_part_count,
 }
 
-pub fn Policy.sets_aside(self, core: Core) -> Bool { core.dead_part_count() > @max_dead }
+pub fn Policy.sets_aside(self, core: Core) -> Bool {
+  // A healthy core is always in use, and so is every core unless a limit below 24 is given.
+  claim if core == (Core {}) or @max_dead >= 24 { not result }
+
+  core.dead_part_count() > @max_dead
+}
 
 pub data CoreUse { steps: Int = 0, cycles: Int = 0 }
 
@@ -82,6 +87,14 @@ type Simulation {
   claim every core, seat in @seats {
     seat.processor.hardware.core == @cores[core] and @cores.get(seat.kind) == @cores[core]
   }
+  claim every core, seat in @seats { seat.is_in_use == not @policy.sets_aside(@cores[core]) }
+  claim @cores_in_use == @cores.filter(core => not @policy.sets_aside(core))
+  // A core that's set aside runs nothing, so long as one that's in use has two working registers.
+  claim every seat in @seats {
+    if not seat.is_in_use and has_able_core_in_use(@cores, @policy) {
+      seat.tenant is none and seat.use == CoreUse {}
+    }
+  }
   // A core runs only its own translation of its job's program.
   claim every core, seat in @seats {
     if seat.tenant is some(tenant) {
@@ -110,7 +123,7 @@ type Simulation {
         and outcome.is_true(@cores, program, @policy.max_steps)
     }
   }
-  // No job is forgotten in the queue: some core can take it, and no such core has passed it over.
+  // No job is forgotten in the queue: some core may take it, and no such core has passed it over.
   claim every seat in @seats {
     if seat.tenant is some(tenant) {
       any core in @cores { can_go_on(core, @programs, tenant.job) }
@@ -119,12 +132,18 @@ type Simulation {
   claim every seat in @seats { seat.next_in_queue <= @queue.size }
   claim every entry in @queue {
     if entry is some(waiting) {
-      any core in @cores { can_go_on(core, @programs, waiting.job) }
+      any core in @cores { @may_have(core, waiting.job) }
+    }
+  }
+  claim every entry in @queue {
+    if entry is some(waiting) {
+      waiting.needs_core_aside == @is_stuck_in_use(waiting.job)
+        and not (waiting.needs_core_aside and has_able_core_in_use(@cores, @policy))
     }
   }
   claim every core, seat in @seats {
     every at in 0..seat.next_in_queue {
-      if @queue[at] is some(waiting) { not can_go_on(@cores[core], @programs, waiting.job) }
+      if @queue[at] is some(waiting) { not @may_have(@cores[core], waiting.job) }
     }
   }
   // The queue's memory depends on how many jobs there are, and not on how often they move.
@@ -138,6 +157,23 @@ spec fn can_go_on(core: Core, programs: [List<Instruction>], job: Job) -> Bool {
     and substitutes.perform_on(core, next) is not none
 }
 
+// Whether no core that's in use can take the job further.
+spec fn Simulation.is_stuck_in_use(self, job: Job) -> Bool {
+  every core in @cores {
+    @policy.sets_aside(core) or not can_go_on(core, @programs, job)
+  }
+}
+
+spec fn Simulation.may_have(self, core: Core, job: Job) -> Bool {
+  can_go_on(core, @programs, job) and (not @policy.sets_aside(core) or @is_stuck_in_use(job))
+}
+
+spec fn has_able_core_in_use(cores: [Core], policy: Policy) -> Bool {
+  any core in cores {
+    not policy.sets_aside(core) and core.working_register_count() >= 2
+  }
+}
+
 spec fn unended(outcomes: [Outcome?], program: Int, program_count: Int) -> Int {
   range_list(0, outcomes.size)
     .count(id => program_of(id, program_count) == program and outcomes[id] is none)
@@ -147,9 +183,17 @@ spec fn program_of(id: Int, program_count: Int) -> Int {
   if program_count > 0 { id % program_count } else { 0 }
 }
 
-// Whether each of the two cores could go on with the other's job, if it has one.
+// Whether each of the two cores could go on with the other's job, if it has one, and no job
+// would move to a core that's set aside.
 spec fn Simulation.can_exchange(self, core: Size, other: Size) -> Bool {
-  @could_move(core, other) and @could_move(other, core)
+  @could_move(core, other)
+    and @could_move(other, core)
+    and @seats[other].is_in_use
+    and (@seats[core].is_in_use or @seats[other].tenant is none)
+}
+
+spec fn Simulation.are_in_use(self, numbers: [Size]) -> Bool {
+  every core in numbers { core < @seats.size and @seats[core].is_in_use }
 }
 
 spec fn Simulation.could_move(self, from: Size, to: Size) -> Bool {
@@ -197,6 +241,12 @@ pub fn run(cores: Chip, workload: Workload, policy: Policy) -> Run {
 
   claim every outcome in result.outcomes {
     outcome.is_true(cores, workload.programs[outcome.program], policy.max_steps)
+  }
+
+  // No core that's set aside does any work, so long as one that's in use has two working registers.
+  claim result.core_uses.size == cores.size
+  claim every core, use in result.core_uses {
+    if policy.sets_aside(cores[core]) and has_able_core_in_use(cores, policy) { use == CoreUse {} }
   }
 
   programs = workload.programs
@@ -336,8 +386,10 @@ fn Simulation.seat(edit self, core: Size, take job: Job, ready_at: Int) {
   require @seats[core].tenant is none
   proved require @is_intact(job, false)
 
-  // A job is never given to a core that can't take it further.
-  proved require can_go_on(@cores[core], @programs, job)
+  // A job is never given to a core that can't take it further, nor to one that's set aside if any
+  // that's in use could.
+  proved require @may_have(@cores[core], job)
+  proved require @seats[core].is_in_use or not has_able_core_in_use(@cores, @policy)
   claim @differs_by(old self, job.id, 1)
 
   if job.progress.last_core is none {
@@ -485,18 +537,19 @@ fn Simulation.rebalance(edit self, now: Int) {
   // Idle cores of one kind are as good as each other, so a job needs to consider only one of each.
   var idle = Map<Size, List<Size>>()
   for core, seat in reverse @seats {
+    invariant every _, alike in idle { @are_in_use(alike) }
+
     if seat.is_idle(now) and seat.is_in_use { idle.get_or_insert(seat.kind, []).push(core) }
   }
 
   count = @seats.size
   for core in 0..count {
+    invariant every _, alike in idle { @are_in_use(alike) }
+
     if @cores[core].dead_part_count() == 0 or not @has_just_run(core) { continue }
 
-    // A swap moves a job each way, so both cores have to be in use.
     neighbors = [Size((core + count - 1) % count), Size((core + 1) % count)]
-    var others = neighbors.filter(
-      other => @seats[core].is_in_use and @seats[other].is_in_use and @is_open_to_swap(other)
-    )
+    var others = neighbors.filter(other => @seats[other].is_in_use and @is_open_to_swap(other))
     for _, alike in idle {
       if alike.last() is some(other) { others.push(other) }
     }
@@ -524,6 +577,7 @@ fn Simulation.is_open_to_swap(self, core: Size) -> Bool {
 
 // Counts the work that the core's job lost in the last round, and returns where it should go now.
 fn Simulation.choose_move(edit self, core: Size, others: [Size]) -> Size? {
+  proved require @are_in_use(others)
   claim if result is some(other) { @can_exchange(core, other) }
 
   proved require @has_each_job_once()
@@ -548,6 +602,7 @@ fn Simulation.choose_move(edit self, core: Size, others: [Size]) -> Size? {
 }
 
 fn Simulation.best_offer(edit self, core: Size, others: [Size]) -> Offer? {
+  proved require @are_in_use(others)
   claim if result is some(offer) { @can_exchange(core, offer.core) }
 
   if others.all(other => @seats[other].kind == @seats[core].kind) { return none }
@@ -564,6 +619,9 @@ fn Simulation.best_offer(edit self, core: Size, others: [Size]) -> Offer? {
 
     var offer = Offer { core: other, speed_before: speed, speed_after: speed_there }
     if @seats[other].tenant is not none {
+      // A swap would move the other job here.
+      if not @seats[core].is_in_use { continue }
+
       theirs = @profiles_of(other, 0)
       offer.speed_before += @speed_if_moved(other, theirs, other)
         else panic("it has just run there")
