@@ -26,6 +26,12 @@ printf 'mov r0, 7\nmul r0, r0, r0\nstore r0, 100\nhalt\n' > short.s
 "$PROGRAM" run many.txt short.bin --copies 100000 > out
 [ "$(grep -c 'short.bin  49' out)" = 100000 ]
 
+# As many jobs as are allowed, with most of the cores set aside. Those have to stay idle.
+"$PROGRAM" run many.txt short.bin --copies 1000000 --max-dead 3 > out
+grep -q '^broken  *1000000 of 1000000' out
+idle=$(awk '/^set aside/ { exit } $NF == "0" { printf "%s%s", comma, $1; comma = ", " }' out)
+grep -qx "set aside: $idle" out
+
 # One slow job, among 2,500 that each end just as a check comes, or before it.
 printf 'core 0: healthy\ncore 1: mul mulh\n' > two.txt
 printf 'mov r1, 50000\nx: mul r0, r0, r0\nsub r1, r1, 1\njnz x\nhalt\n' > slow.s

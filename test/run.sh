@@ -44,6 +44,14 @@ expect_text out 'throughput: 97.5% of a healthy chip'
 expect_exit 1 "$PROGRAM" run "$examples/wreck.txt" primes.bin
 expect_text out 'job 0 (primes.bin) is impossible: no core can perform instruction 7, store r1, r3'
 
+# README.md's example of setting a core aside.
+set -- "$PROGRAM" run "$examples/one_poor.txt" primes.bin crc.bin digits.bin circle.bin --no-swaps
+expect_exit 0 "$@"
+expect_text out 'throughput: 11.9% of a healthy chip'
+expect_exit 0 "$@" --max-dead 3
+expect_text out 'set aside: 3'
+expect_text out 'throughput: 63.7% of a healthy chip'
+
 # README.md's example of a lot, and the run that repeats one chip's worst order.
 expect_exit 1 "$PROGRAM" grade "$examples/lot.txt" primes.bin crc.bin digits.bin circle.bin
 expect_text out 'W1.b   75.4  100.0  slow     multipliers   100.0  circle.bin digits.bin crc.bin primes.bin'
