@@ -25,6 +25,27 @@ divided by the cycles until the last of them ended.
 A swap is a guess, since a neighbor is judged by all that it ran in the last round of 1,000 cycles. Where
 its new job is unlike its last, the swap may come a round late, or gain nothing.
 
+## Setting cores aside
+
+One poor core can cost more than it gives. With `--max-dead N`, `run` and `grade` set aside each core that
+has more than N dead parts. Each dead unit, register and spare is one part, so `multipliers` is two. N is a
+whole number from 0 to 24. A core has 24 parts, so that's the same as leaving the option out.
+
+    tmp/main run examples/one_poor.txt tmp/primes.bin tmp/crc.bin tmp/digits.bin tmp/circle.bin \
+      --no-swaps --max-dead 3
+
+That chip keeps 63.7% of a healthy one's throughput, and only 11.9% without `--max-dead`. The healthy chip
+always uses all of its cores.
+
+A core that's set aside takes no job from the queue, and no job moves to it. It keeps its number, its row
+and its place in the ring, so the cores on either side of it don't become neighbors. `run` lists such cores
+under the table of cores, as in `set aside: 1, 3`. `grade` counts a mended chip's dead parts afresh, so a
+mending can bring a core back into use.
+
+**There's one exception,** since a job is never called impossible while a core of the chip can perform its
+next instruction. If only set-aside cores can, one of them takes that job, and its row shows the work. So a
+chip whose cores are all set aside still runs its jobs, and can pass `grade`.
+
 ## Grading a lot
 
     tmp/main grade examples/lot.txt tmp/primes.bin tmp/crc.bin tmp/digits.bin tmp/circle.bin
@@ -49,7 +70,7 @@ cores. The spares count as `registers`. The `cause` is the kind that gives the b
 none helps, and `mended` is that grade's `worst`. The last three lines count the failing chips that would
 pass with each kind mended, whether or not it's their cause.
 
-`grade` takes `run`'s four options, and two more. `--pass` is the mark, from 0 to 100 with at most one
+`grade` takes `run`'s five options, and two more. `--pass` is the mark, from 0 to 100 with at most one
 decimal place, and is 90 by default. `--csv` prints only the heading and the rows, as CSV. It exits with 0
 if every chip passes, 1 if any doesn't, and otherwise as `run` does. A program that wouldn't finish on a
 healthy chip is refused, since it would skew every score.
@@ -121,9 +142,13 @@ Proved, for every program that the decoder accepts and every chip:
   or has one and the instruction is a shift or has a constant for b. NOTES.md says what one register
   isn't enough for.
 - **Every job is reported once.** It has one outcome and one row in the table of jobs, and is never in two
-  places or in none. A waiting job is still ahead of some core that can take it. A core is given a job
+  places or in none. A waiting job is still ahead of some core that may take it. A core is given a job
   only if it can perform the next instruction, and its translation agrees about which those are.
   However often jobs move, the queue is never longer than twice the number of jobs.
+- **A core that's set aside is given a job only if no core in use can perform its next instruction,** whether
+  from the queue or by a move. It does no work at all if a core in use has two working registers. A healthy
+  core is never set aside, and no core is when the limit is 24. Which damaged cores are set aside at a lower
+  limit is only tested.
 - **The percentage is right for the outcomes.** It comes from the finished jobs' instructions and the time
   when the last of them ended, as described above, and is rounded down. It's at most 100, and at most the
   broken chip's share of the finished instructions. The times themselves are only tested.
@@ -153,8 +178,8 @@ Only tested:
   tries each recipe for a shift on every word and count, and slow/every_product.stet, which the gate
   doesn't run, each one for a multiplication on all 2^32 pairs.
 - All counts of cycles, which substitute is cheapest, which values stay in memory, which core takes a job,
-  when jobs swap, and that `--max-steps` stops a job no later than it should. With swaps and without, each
-  job's cores and ending time are compared with a separate model, on random chips.
+  when jobs swap, and that `--max-steps` stops a job no later than it should. With swaps and without, and
+  with cores set aside, each job's cores and ending time are compared with a separate model, on random chips.
 - Which instruction each four bytes stand for, the assembler, the reading of the list of dead parts and
   the options, and the rest of the report's text.
 - For `grade`, the reading of the lot and the mark, the refusals, how a grade becomes a row, the counts and
@@ -174,7 +199,8 @@ half a second for one of 65,536 multiplications, even if little of it ran.
 
 A million short jobs on two cores took 2 seconds and 630 MB. Time also grows with cores times jobs, and
 with the square of the number of different cores, so a run can be within the limits and still take hours:
-100,000 jobs on 100,000 cores took a minute.
+100,000 jobs on 100,000 cores took a minute. A core that's set aside still looks through the queue, so a
+million jobs took 14 seconds on 1,024 cores with all but one set aside, and 4 with none.
 
 `grade` makes a run for each different order, which is 720 for six programs, and up to four times as many
 for a chip that doesn't pass. It spreads a chip's orders over all of the computer's threads, and each
