@@ -29,7 +29,7 @@ its new job is unlike its last, the swap may come a round late, or gain nothing.
 
 One poor core can cost more than it gives. With `--max-dead N`, `run` and `grade` set aside each core that
 has more than N dead parts. Each dead unit, register and spare is one part, so `multipliers` is two. N is a
-whole number from 0 to 24. A core has 24 parts, so that's the same as leaving the option out.
+whole number from 0 to 24. A core has 24 parts, so 24 is the same as leaving the option out.
 
     tmp/main run examples/one_poor.txt tmp/primes.bin tmp/crc.bin tmp/digits.bin tmp/circle.bin \
       --no-swaps --max-dead 3
