@@ -142,21 +142,23 @@ Proved, for every program that the decoder accepts and every chip:
   or has one and the instruction is a shift or has a constant for b. NOTES.md says what one register
   isn't enough for.
 - **Every job is reported once.** It has one outcome and one row in the table of jobs, and is never in two
-  places or in none. A waiting job is still ahead of some core that may take it. A core is given a job
-  only if it can perform the next instruction, and its translation agrees about which those are.
-  However often jobs move, the queue is never longer than twice the number of jobs.
+  places or in none. A waiting job is never passed over by all the cores that may take it, and a core is
+  given a job only if it can perform the next instruction. However often jobs move, the queue is never
+  longer than twice the number of jobs.
 - **A core that's set aside is given a job only if no core in use can perform its next instruction,** whether
   from the queue or by a move. It does no work at all if a core in use has two working registers. A healthy
   core is never set aside, and no core is when the limit is 24. Which damaged cores are set aside at a lower
   limit is only tested.
-- **The percentage is right for the outcomes.** It comes from the finished jobs' instructions and the time
-  when the last of them ended, as described above, and is rounded down. It's at most 100, and at most the
-  broken chip's share of the finished instructions. The times themselves are only tested.
+- **The percentage is worked out correctly from the two runs.** It's the broken chip's throughput over the
+  healthy one's, rounded down, and a broken chip that's done sooner is charged the healthy one's time. So
+  it's at most 100, and at most the broken chip's share of the finished instructions. The times are only
+  tested, and so is that the second run is on a healthy chip with as many cores.
 - **No bad chip passes.** If a chip's verdict is `pass`, then no order of the programs leaves a job
-  impossible or scores below the mark. `worst` and `best` are exactly the extremes over every order,
+  impossible or scores below the mark. `worst` and `best` are the lowest and highest scores of any order,
   `worst order` is the first that gives `worst`, and the verdict follows from them as described above.
+  That an order's score is the percentage that `run` prints is only tested.
 - **A chip's grade doesn't depend on the order in which programs are named.** Nor does a mended chip's.
-  Grading a chip isn't given the other chips.
+  That it doesn't depend on the lot's other chips is only tested.
 - **The cause is the best of the three mendings,** and the first in a tie. It's `unclear` just if none
   betters the chip's own grade. Which parts each mending restores is only tested.
 - **Nothing over a limit gets through.** Every file is read with a limit on its bytes, no run has too many
@@ -164,10 +166,9 @@ Proved, for every program that the decoder accepts and every chip:
   a limit is accepted, and `grade`'s limit of 6 programs are only tested.
 - No bytes can make the program decoder panic.
 
-Apart from the limits, the decoder's, and the end of building a substitute, these are about runs that come
-to a report. That a run ends, and doesn't panic, is only tested. Some of the proofs assume that looking for
-a substitute doesn't panic, so a test tries that for every form of instruction and every set of dead units.
-Those about grades assume that the run of each order comes to a report.
+That a run ends, and doesn't panic, is only tested. So the rules about runs and grades are proved for runs
+that come to a report. Some of the proofs also assume that looking for a substitute doesn't panic, which a
+test tries for every form of instruction and every set of dead units.
 
 Checked on every run: each job that isn't impossible ends with the same registers, flags, instruction
 count and hash of its memory as on the healthy chip. If one didn't, the run would panic.
