@@ -811,3 +811,75 @@ test "with --max-dead, each chip's row is still what run gives for it" (seed: u6
   max_dead = [0, 1, 2, 3, 9, 10, 11, 12, 19, 20][rng.below(10)]
   expect_rows_as_by_hand(edit rng, " --max-dead={max_dead}")
 }
+
+test "a chip doesn't pass if a core that's set aside did its work, and is mended like any other"
+    with scenarios {
+  with_programs(() => {
+    lot_text = """
+      chip A
+      core 0: r19
+      core 1: r19
+      chip B
+      core 0: healthy
+      core 1: r19
+      chip C
+      core 0: mul r19
+      core 1: shl r19
+      chip D
+      core 0: mul
+      core 1: r19
+      chip E
+      core 0: healthy
+      core 1: healthy
+      """
+
+    write_file("lot.txt", lot_text)
+    expect run_command("grade lot.txt muls shifts --pass=90 --max-dead=0") == CommandResult {
+      exit_code: 1,
+      stdout: """
+        chip  worst   best  verdict  cause        mended  worst order
+        A     100.0  100.0  aside    registers     100.0  muls shifts
+        B      60.8   60.8  slow     registers     100.0  muls shifts
+        C       7.7  100.0  aside    shifters       21.5  muls shifts
+        D      21.5  100.0  aside    multipliers    60.8  muls shifts
+        E     100.0  100.0  pass     -                 -  -
+
+        passed: 1 of 5 at 90.0%
+        with multipliers mended: 0 more
+        with shifters mended: 0 more
+        with registers mended: 2 more
+
+        """,
+    }
+  })
+}
+
+test "a chip that needs a core that's set aside doesn't pass, even at a mark of 0" with scenarios {
+  with_programs(() => {
+    lot_text = """
+      chip A
+      core 0: r1-r19
+      core 1: mul mulh r2-r19
+      chip B
+      core 0: healthy
+      core 1: mul mulh r2-r19
+      chip C
+      core 0: shl r1-r19
+      chip D
+      core 0: mul mulh r2-r19
+      """
+
+    write_file("lot.txt", lot_text)
+    expect run_command("grade lot.txt pair --pass=0 --max-dead=19 --csv") == CommandResult {
+      exit_code: 1,
+      stdout: """
+        chip,worst,best,verdict,cause,mended,worst order
+        A,25.0,25.0,aside,registers,100.0,pair
+        B,100.0,100.0,pass,-,-,-
+        C,0.0,0.0,lost,registers,100.0,pair
+        D,25.0,25.0,aside,registers,100.0,pair
+
+        """,
+    }
+  })
+}
