@@ -28,6 +28,16 @@ fn every_order(names: [Text]) -> List<List<Text>> {
     .map(positions => positions.map(at => names[at]))
 }
 
+// Whether the table of cores gives any instructions to one that's listed as set aside.
+fn shows_work_aside(report: Str) -> Bool {
+  (table_text, some(rest)) = report.cut_text("set aside: ") else return false
+  aside = rest.cut('\n').0.split_text(", ")
+  table_text.lines().any(line => {
+    cells = line.words().list()
+    aside.has(cells[0]) and cells[cells.size - 2] != "0"
+  })
+}
+
 fn result_of(defects: Defects, task: Task) -> Result {
   write_file("by_hand", listing(defects))
   var result = Result { verdict: "pass", worst: 1001, best: -1, order: [] }
@@ -36,6 +46,7 @@ fn result_of(defects: Defects, task: Task) -> Result {
     rest = report.cut_text("throughput: ").1 else panic("there's no score in {report}")
     score = rest.cut('%').0.replace(".", "").to_int() else panic("there's no score in {report}")
     if score < task.mark and result.verdict == "pass" { result.verdict = "slow" }
+    if shows_work_aside(report) and result.verdict != "lost" { result.verdict = "aside" }
     if report.contains("is impossible") { result.verdict = "lost" }
     if score < result.worst { result = Result { ..result, worst: score, order } }
     result.best = max(result.best, score)
@@ -48,7 +59,7 @@ fn is_better(a: Result, b: Result) -> Bool {
   if a.verdict == b.verdict {
     a.worst > b.worst
   } else {
-    a.verdict == "pass" or b.verdict == "lost"
+    a.verdict == "pass" or b.verdict == "lost" or (a.verdict == "slow" and b.verdict == "aside")
   }
 }
 

@@ -15,7 +15,10 @@ pub fn no_bad_chip_passes(cores: Chip, trial: Trial, order: List<Program>) -> Pr
   proof_only(
     if has_passed {
       score >= trial.mark
-        and every outcome in comparison.broken.outcomes { outcome.ending != :impossible }
+        and (every outcome in comparison.broken.outcomes { outcome.ending != :impossible })
+        and every core, use in comparison.broken.core_uses {
+          use.steps <= 0 or cores[core].dead_part_count() <= trial.policy.max_dead
+        }
     }
   )
 }
