@@ -1,12 +1,7 @@
 # Notes
 
 ## Open questions about the spec
-- **What should become of a job that only a set-aside core can take further?** The ticket for `--max-dead`
-  says that such a core takes no job, but also that it's still part of the chip. So by rule 4 the job isn't
-  impossible, and by rule 8 it can't wait for ever. Those rules are kept: a set-aside core takes that job,
-  and no other. This arises only if every core is set aside, or none of the rest has two working registers.
-  It means that a chip whose cores are all set aside still does its work, and can pass `grade`. If the lab
-  wants such a chip to be `lost`, rule 4 and SPEC.md have to say "no core in use".
+None.
 
 ## Rules that must always hold
 1. No instruction ever uses a unit or a register that's marked dead.
@@ -23,6 +18,7 @@
 11. A chip's row doesn't depend on the order in which programs are named, or on the other chips.
 12. Without `--max-dead`, or if no core has more dead parts than it allows, the option changes no answer.
 13. The healthy chip in the comparison uses all of its cores, whatever `--max-dead` is.
+14. No chip passes if a set-aside core did any of its work, in any order of the programs.
 
 ## Other rules that a user would notice
 - A core can "perform" an instruction if it can execute it, or every step of one of its substitutes.
@@ -67,8 +63,8 @@
 - `grade` compares scores as `run` prints them, rounded down to a tenth. A chip whose `worst` equals the
   mark passes.
 - A mark is digits, with or without a point and one more digit. So `90.50`, `.5` and `1e2` are refused.
-- One grade is better than another if its verdict is (`pass`, then `slow`, then `lost`), or the verdicts are
-  the same and its `worst` is higher. In a tie, the cause is the first of `multipliers`, `shifters` and
+- One grade is better than another if its verdict is (`pass`, `slow`, `aside`, then `lost`), or the verdicts
+  are the same and its `worst` is higher. In a tie, the cause is the first of `multipliers`, `shifters` and
   `registers`. It's `unclear` if no mending betters the chip's own grade.
 - Of the orders that give `worst`, the one shown is the first when names are compared in turn, byte by byte.
   As in `run`, the table replaces a name's control characters and bytes that aren't UTF-8. `--csv` keeps them.

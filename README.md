@@ -44,7 +44,7 @@ mending can bring a core back into use.
 
 **There's one exception,** since a job is never called impossible while a core of the chip can perform its
 next instruction. If only set-aside cores can, one of them takes that job, and its row shows the work. So a
-chip whose cores are all set aside still runs its jobs, and can pass `grade`.
+chip whose cores are all set aside still runs its jobs, but `grade` doesn't pass it.
 
 ## Grading a lot
 
@@ -63,7 +63,9 @@ chip whose cores are all set aside still runs its jobs, and can pass `grade`.
 
 `worst` and `best` are the lowest and highest percentages that `run` prints for the chip, over every order
 of the programs. Give `run` the `worst order` to repeat the bad run. A chip is `lost` if any job is
-impossible. Otherwise it's `pass` if `worst` is at least the mark, and `slow` if it isn't.
+impossible, or else `aside` if a set-aside core runs any instruction, in any order and whatever the mark.
+Otherwise it's `pass` if `worst` is at least the mark, and `slow` if it isn't. From the best, the verdicts
+are `pass`, `slow`, `aside` and `lost`.
 
 A chip that doesn't pass is graded again for each kind of defect, with just that kind mended on all of its
 cores. The spares count as `registers`. The `cause` is the kind that gives the best grade, or `unclear` if
@@ -154,9 +156,10 @@ Proved, for every program that the decoder accepts and every chip:
   it's at most 100, and at most the broken chip's share of the finished instructions. The times are only
   tested, and so is that the second run is on a healthy chip with as many cores.
 - **No bad chip passes.** If a chip's verdict is `pass`, then no order of the programs leaves a job
-  impossible or scores below the mark. `worst` and `best` are the lowest and highest scores of any order,
-  `worst order` is the first that gives `worst`, and the verdict follows from them as described above.
-  That an order's score is the percentage that `run` prints is only tested.
+  impossible, counts an instruction for a set-aside core or scores below the mark. `worst` and `best` are
+  the lowest and highest scores of any order, `worst order` is the first that gives `worst`, and the verdict
+  is as described above. That an order's score is the percentage that `run` prints is only tested, and so
+  are the counts of each core's instructions and dead parts.
 - **A chip's grade doesn't depend on the order in which programs are named.** Nor does a mended chip's.
   That it doesn't depend on the lot's other chips is only tested.
 - **The cause is the best of the three mendings,** and the first in a tie. It's `unclear` just if none

@@ -37,14 +37,14 @@ pub fn Program.why_it_cannot_finish(self, policy: Policy) -> Text? {
 pub data Trial { programs: List<Program>, copies: Size, policy: Policy, mark: Percent }
 
 // These go from the worst to the best.
-pub type Verdict = lost | slow | pass
+pub type Verdict = lost | aside | slow | pass
 
 pub data Grade { verdict: Verdict, worst: Percent, best: Percent, worst_order: List<Name> }
 
 fn names_of(order: [Program]) -> List<Name> { order.map(program => program.name) }
 
 // What `run` finds with the programs in one order.
-data Attempt { order: List<Name>, score: Percent, has_impossible_job: Bool }
+data Attempt { order: List<Name>, score: Percent, has_impossible_job: Bool, has_work_aside: Bool }
 
 fn attempt(cores: Chip, order: [Program], copies: Size, policy: Policy) -> Attempt {
   proved require order.size * copies <= 1_000_000
@@ -56,6 +56,7 @@ fn attempt(cores: Chip, order: [Program], copies: Size, policy: Policy) -> Attem
     result.score == theirs.score()
       and result.has_impossible_job
         == any outcome in theirs.broken.outcomes { outcome.ending == :impossible }
+      and result.has_work_aside == theirs.has_work_aside(cores, policy)
   }
 
   workload = Workload { programs: order.map(program => program.code), copies }
@@ -64,6 +65,7 @@ fn attempt(cores: Chip, order: [Program], copies: Size, policy: Policy) -> Attem
     order: names_of(order),
     score: comparison.score(),
     has_impossible_job: comparison.has_impossible_job(),
+    has_work_aside: comparison.has_work_aside(cores, policy),
   }
 }
 
@@ -77,10 +79,11 @@ fn grade_of(cores: Chip, trial: Trial) -> Grade {
       result.worst <= tried.score <= result.best
         and (tried.score > result.worst or names_of(order) >= result.worst_order)
         and (result.verdict == :lost or not tried.has_impossible_job)
+        and (result.verdict is :lost | :aside or not tried.has_work_aside)
     }
   }
 
-  // Some order does give each score, and some order loses a job if the chip is called lost.
+  // Some order does give each score, and some order gives the reason if the chip is lost or aside.
   claim any order: List<Program> {
     is_permutation(order, trial.programs)
       and names_of(order) == result.worst_order
@@ -97,6 +100,11 @@ fn grade_of(cores: Chip, trial: Trial) -> Grade {
       is_permutation(order, trial.programs)
         and attempt(cores, order, trial.copies, trial.policy).has_impossible_job
     }
+  } else if result.verdict == :aside {
+    any order: List<Program> {
+      is_permutation(order, trial.programs)
+        and attempt(cores, order, trial.copies, trial.policy).has_work_aside
+    }
   } else {
     (result.verdict == :pass) == (result.worst >= trial.mark)
   }
@@ -110,6 +118,8 @@ fn grade_of(cores: Chip, trial: Trial) -> Grade {
   best = attempts.max_by(each => each.score) else panic("there's always an order")
   verdict: Verdict = if attempts.any(each => each.has_impossible_job) {
     :lost
+  } else if attempts.any(each => each.has_work_aside) {
+    :aside
   } else if worst.score >= trial.mark {
     :pass
   } else {
@@ -123,7 +133,8 @@ fn grade_of(cores: Chip, trial: Trial) -> Grade {
 fn Grade.rank(self) -> (Int, Percent) { (Int(@verdict), @worst) }
 
 spec fn is_better(a: Grade, b: Grade) -> Bool {
-  if a.verdict == b.verdict { a.worst > b.worst } else { a.verdict == :pass or b.verdict == :lost }
+  if a.verdict == b.verdict { return a.worst > b.worst }
+  a.verdict == :pass or b.verdict == :lost or (a.verdict == :slow and b.verdict == :aside)
 }
 
 // A chip's grade once one kind of defect is mended on all of its cores.

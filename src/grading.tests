@@ -33,6 +33,12 @@ test "a chip with an impossible job is lost, whatever its score" {
   expect grade.verdict == :lost and grade.worst == 979
 }
 
+test "an impossible job makes a chip lost, even if a core that's set aside ran the others" {
+  var trial = trial_of([program(['p'], "add r0, r1, r2\nhalt"), repeating("s", "shl", 94)])
+  trial.policy.max_dead = 0
+  expect grade_of(chip_of(["r1-r19"]), trial).verdict == :lost
+}
+
 test "of the worst orders, the first is found by comparing names in turn, byte by byte" {
   // Joined with spaces, "a !" would come before "a".
   names: List<Name> = [['B'], ['a'], ['a', ' ', '!'], [0x80], [0xc3, 0xa9]]
@@ -55,13 +61,15 @@ fn cause_of(own: (Verdict, Percent), mended: [(Verdict, Percent); 3]) -> Defect?
 }
 
 test cause_of {
-  (:slow, 500), [(:slow, 600), (:slow, 700), (:slow, 650)] => :shifters
-  (:slow, 500), [(:pass, 950), (:pass, 950), (:pass, 951)] => :registers
-  (:slow, 500), [(:slow, 600), (:slow, 600), (:slow, 600)] => :multipliers
-  (:slow, 500), [(:slow, 500), (:slow, 600), (:slow, 600)] => :shifters
-  (:slow, 500), [(:slow, 500), (:slow, 499), (:slow, 500)] => none
-  (:lost, 900), [(:lost, 990), (:lost, 900), (:slow, 100)] => :registers
-  (:lost, 500), [(:lost, 501), (:lost, 500), (:lost, 500)] => :multipliers
+  (:slow, 500), [(:slow, 600), (:slow, 700), (:slow, 650)]     => :shifters
+  (:slow, 500), [(:pass, 950), (:pass, 950), (:pass, 951)]     => :registers
+  (:slow, 500), [(:slow, 600), (:slow, 600), (:slow, 600)]     => :multipliers
+  (:slow, 500), [(:slow, 500), (:slow, 600), (:slow, 600)]     => :shifters
+  (:slow, 500), [(:slow, 500), (:slow, 499), (:slow, 500)]     => none
+  (:lost, 900), [(:lost, 990), (:lost, 900), (:slow, 100)]     => :registers
+  (:lost, 500), [(:lost, 501), (:lost, 500), (:lost, 500)]     => :multipliers
+  (:aside, 999), [(:lost, 1000), (:slow, 100), (:aside, 1000)] => :shifters
+  (:lost, 900), [(:lost, 990), (:lost, 900), (:aside, 100)]    => :registers
 }
 
 test "a chip is cured by each kind that would make it pass, and not only by its cause" {

@@ -802,7 +802,7 @@ test "a chip isn't lost for a job that only a core that's set aside can perform"
   with_programs(() => {
     write_file("lot.txt", "chip A\ncore 0: r1-r19\ncore 1: multipliers r2-r19\n")
     result = run_command("grade lot.txt pair --pass=0 --max-dead={each(0, 19)}")
-    expect result.exit_code == 0 and result.stdout.contains("passed: 1 of 1")
+    expect result.exit_code == 1 and result.stdout.contains("A      25.0  25.0  aside  ")
   })
 }
 

@@ -19,6 +19,7 @@ pub fn compare(cores: Chip, workload: Workload, policy: Policy) -> Comparison {
   // Every job is reported, and its ending is true of the chip that was asked about.
   spec job_count = workload.programs.size * workload.copies
   claim result.broken.outcomes.size == job_count and result.healthy.outcomes.size == job_count
+  claim result.broken.core_uses.size == cores.size
   claim every outcome in result.broken.outcomes {
     outcome.is_true(cores, workload.programs[outcome.program], policy.max_steps)
   }
@@ -52,6 +53,20 @@ pub fn Comparison.has_all_finished(self) -> Bool {
 
 pub fn Comparison.has_impossible_job(self) -> Bool {
   @broken.outcomes.any(outcome => outcome.ending == :impossible)
+}
+
+// Whether a core that's set aside ran any instruction.
+pub fn Comparison.has_work_aside(self, cores: [Core], policy: Policy) -> Bool {
+  require cores.size == @broken.core_uses.size
+  claim result == any core, use in @broken.core_uses {
+    use.steps > 0 and cores[core].dead_part_count() > policy.max_dead
+  }
+
+  for core, use in @broken.core_uses {
+    if use.steps > 0 and policy.sets_aside(cores[core]) { return true }
+  }
+
+  false
 }
 
 // The percentage that the report gives. Some job has to have finished on the healthy chip.
