@@ -883,3 +883,82 @@ test "a chip that needs a core that's set aside doesn't pass, even at a mark of 
     }
   })
 }
+
+test "a lone CR ends a comment in a list of dead parts" with scenarios {
+  with_programs(() => {
+    write_file("chip.txt", "core 0: healthy # ok\rcore 1: multipliers\r")
+    expect run_command("run chip.txt muls --copies=2") == CommandResult {
+      stdout: """
+        core  dead parts  instructions  busy cycles
+           0  -                     22           62
+           1  mul mulh              20        1,040
+
+        job  program  r0  instructions  cycles  if healthy  ran on
+          0  muls      0            21      61          61  0
+          1  muls      0            21   1,041          61  1 > 0
+
+        chip     jobs finished  instructions  cycles  per cycle
+        broken          2 of 2            42   1,241      0.034
+        healthy         2 of 2            42      61      0.689
+
+        throughput: 4.9% of a healthy chip
+
+        """,
+    }
+  })
+}
+
+test "a lone CR ends a comment in a lot" with scenarios {
+  with_programs(() => {
+    lot_text = """
+      chip A
+      core 0: healthy
+      core 1: healthy
+      core 2: healthy
+      core 3: healthy
+      chip B
+      core 0: healthy
+      core 1: mul mulh
+      chip C
+      core 0: healthy
+      chip D
+      core 0: healthy
+      core 1: r19
+
+      """
+
+    write_file("lot.txt", lot_text.replace("\n", " # seen\r"))
+    expect run_command("grade lot.txt adds muls shifts --pass=100 --copies=2") == CommandResult {
+      exit_code: 1,
+      stdout: """
+        chip  worst   best  verdict  cause        mended  worst order
+        A     100.0  100.0  pass     -                 -  -
+        B      28.6  100.0  slow     multipliers   100.0  adds muls shifts
+        C     100.0  100.0  pass     -                 -  -
+        D     100.0  100.0  pass     -                 -  -
+
+        passed: 3 of 4 at 100.0%
+        with multipliers mended: 1 more
+        with shifters mended: 0 more
+        with registers mended: 0 more
+
+        """,
+    }
+  })
+}
+
+test "a lone CR ends a comment in an assembly source" with scenarios {
+  with_tool(() => {
+    write_file("job.s", "add r0, r1, r2 # one\rnext: mul r3, r0, r1\r\n\rhalt\r")
+    expect run_command("assemble job.s").stdout.bytes == [4, 1, 2, 0, 12, 0x30, 1, 0, 0, 0, 0, 0]
+  })
+}
+
+test "a refusal counts one line for each LF, CR LF or lone CR" with scenarios {
+  with_programs(() => {
+    write_file("lot.txt", "chip A\r\ncore 0: healthy # ok\r\rchip B\ncore 0: mull\r")
+    expect run_command("grade lot.txt pair") == refusal(
+      "lot.txt: line 5: 'mull' isn't mul, mulh, multipliers, shl, shr, shifters or within r0-r19"
+    )
+  })
+}
