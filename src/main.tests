@@ -962,3 +962,33 @@ test "a refusal counts one line for each LF, CR LF or lone CR" with scenarios {
     )
   })
 }
+
+test "each text format is read the same, and refused at the same line, however its lines end" (
+  seed: u64,
+) with scenarios {
+  (command, entries) = each(
+    ("run text h", ["core 0: healthy", "core 1: mul", "core 2: r3", "core 3: shl"]),
+    ("grade text h", ["chip A", "core 0: mul", "chip B", "core 0: healthy"]),
+    ("assemble text", ["top:", "add r0, r1, r2", "jz top", "halt"]),
+  )
+
+  var rng = random.new(seed)
+  var lines = entries.map(entry => entry + ["", " # a note"][rng.below(2)])
+  for _ in 0..rng.below(5) {
+    lines.insert(rng.below(lines.size + 1), ["", "", "# a note", "a mistake"][rng.below(4)])
+  }
+
+  var mixed = ["", "\u{feff}"][rng.below(2)] + lines[0]
+  for line in lines[1..] {
+    // An LF just after a CR would be part of the same ending.
+    mixed.add(["\r", "\r\n", "\n"][rng.below(if mixed.ends_with("\r") { 2 } else { 3 })] + line)
+  }
+
+  mixed.add(["", "\r", "\r\n", "\n"][rng.below(4)])
+  with_programs(() => {
+    write_file("text", lines.join("\n"))
+    expected = run_command(command)
+    write_file("text", mixed)
+    expect run_command(command) == expected
+  })
+}
