@@ -98,6 +98,10 @@ and `shr`, which also does `sar`), the registers `r0` to `r15`, and the spares `
 In a lot, a line `chip NAME` comes before each chip's list, as in examples/lot.txt. A name is 1 to 32 ASCII
 letters, digits, `-`, `_` or `.`. Case matters, and no two chips can have the same name.
 
+In a list, a lot or an assembly source, LF, CR LF and a lone CR each end one line. A list that's cut short
+between two words can't be told from a whole one, so it's accepted, without the parts and cores that are
+missing. The same goes for a lot.
+
 ## The machine
 
 Words have 16 bits. Each job has the registers r0 to r15, the flags Z, N, C and V, and its own 65,536

@@ -9,7 +9,7 @@ pub fn assemble(source: Str) -> List<Instruction> fails BadLine {
   claim if succeeds { result.size <= isa.max_instructions }
 
   var statements = List<Statement>(), labels = Map<Text, Size>()
-  for index, line in source.lines() {
+  for index, line in lines.split(source) {
     var text = lines.without_comment(line)
     if text.cut(':') is (before, some(rest)) {
       label = before.trim()

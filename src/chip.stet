@@ -80,7 +80,7 @@ data Mistake { message: Text }
 
 pub fn parse(text: Str) -> Chip fails BadLine {
   var cores = List<Core>()
-  for index, line in text.lines() {
+  for index, line in lines.split(text) {
     entry = lines.without_comment(line)
     if entry.is_empty() { continue }
     cores.push(parse_core_on_line(entry, cores.size, index + 1))

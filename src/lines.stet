@@ -6,6 +6,16 @@ pub BadLine is Shown {
   fn text(self) -> Text { "line {@number}: {@message}" }
 }
 
+// LF, CR LF and a lone CR each end one line.
+pub fn split(text: Str) -> List<Str> {
+  var lines = List<Str>()
+  for stretch in text.lines() {
+    for line in stretch.split('\r') { lines.push(line) }
+  }
+
+  lines
+}
+
 pub fn without_comment(line: Str) -> Str { line.cut('#').0.trim() }
 
 // Reads a name such as r7, if its number is below `count`.

@@ -18,7 +18,7 @@ data Draft { name: Text, line_number: Size, cores: List<Core> = [] }
 
 pub fn parse(text: Str) -> List<NamedChip> fails BadLine {
   var chips = List<NamedChip>(), names = Set<Text>(), current: Draft? = none
-  for index, line in text.lines() {
+  for index, line in lines.split(text) {
     number = index + 1
     entry = lines.without_comment(line)
     if entry.is_empty() { continue }
