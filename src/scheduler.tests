@@ -59,6 +59,22 @@ test "a job that's passed back and forth takes no more memory as it goes on" {
   expect move_count == 59_999
 }
 
+// Core 1 starts most of these jobs, which then wait for core 0 with all that they've stored.
+fn expect_small_while_waiting(stores: Str) {
+  program = assembler.assemble(stores + "add r0, r1, r2\n".repeat(50) + "halt")
+  cores = chip.parse("core 0: healthy\ncore 1: r1-r19")
+  move_count = tasks.isolated(
+    limits: tasks.Limits { memory: 2 << 20 },
+    () => moves(run(cores, Workload { programs: [program], copies: 300 }, free_moves)),
+  )
+
+  expect move_count > 200
+}
+
+test "jobs that have stored a word at the top of memory take as little room as at the bottom" {
+  expect_small_while_waiting("store r0, {each(0, 65535)}\n")
+}
+
 test "a job waits for a busy core that can perform it, and isn't called impossible" {
   sources = [repeated(5000, "mov r0, 1"), "mov r0, 1\nadd r0, r0, r1\nhalt"]
   outcomes = run_sources(["r0-r19", "r1-r19", "r0-r19", "healthy"], sources).outcomes
