@@ -75,6 +75,12 @@ test "jobs that have stored a word at the top of memory take as little room as a
   expect_small_while_waiting("store r0, {each(0, 65535)}\n")
 }
 
+test "jobs that have stored a few words take little room, wherever those are" (seed: u64) {
+  var rng = random.new(seed)
+  stores = List.filled_by(1 + rng.below(8), _ => "store r0, {model.random_word(edit rng)}\n")
+  expect_small_while_waiting("mov r0, 7\n" + stores.join(""))
+}
+
 test "a job waits for a busy core that can perform it, and isn't called impossible" {
   sources = [repeated(5000, "mov r0, 1"), "mov r0, 1\nadd r0, r0, r1\nhalt"]
   outcomes = run_sources(["r0-r19", "r1-r19", "r0-r19", "healthy"], sources).outcomes

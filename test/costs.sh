@@ -17,11 +17,18 @@ expect_about() {
 }
 
 echo 'core 0: healthy' > chip
+printf 'chip A\ncore 0: mul\n' > lot
 
-storing() { printf 'mov r0, 1\nstore r0, %s\nhalt\n' "$1" | "$PROGRAM" assemble /dev/stdin > "at$1"; }
+# Writes the program `job`, which stores a word at each of these addresses.
+storing() {
+  { echo 'mov r0, 1'; printf 'store r0, %s\n' "$@"; echo halt; } | "$PROGRAM" assemble /dev/stdin > job
+}
 
 storing 0
-storing 65535
-usual=$(seconds run chip at0 --copies 1000000)
-expect_about "$usual" run chip at65535 --copies 1000000
-grep -q '^broken  *1000000 of 1000000' out
+usual=$(seconds run chip job --copies 1000000)
+for addresses in 65535 32767 32768 '0 21845 43690 65535'; do
+  storing $addresses
+  expect_about "$usual" run chip job --copies 1000000
+  grep -q '^broken  *1000000 of 1000000' out
+  expect_about "$usual" grade lot job --copies 1000000
+done
