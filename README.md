@@ -198,9 +198,11 @@ Only tested:
 
 It runs some 300 million steps a second, on one thread. Idle cores cost time too: one job of a million
 instructions took a second on 1,024 cores. Each job that's waiting or reported takes under a kilobyte,
-plus its memory while it's under way. A program is translated once for each different core that it might
-go to: 64 copies of a 65,536-instruction program that's mostly substitutes, on 64 different cores, took
-6 seconds and 1 GB.
+plus its memory while it's under way. That's about 128 bytes for each page of 64 words that it has written,
+at any address, and from 512 bytes to 9 KB to find them.
+
+A program is translated once for each different core that it might go to: 64 copies of a
+65,536-instruction program that's mostly substitutes, on 64 different cores, took 6 seconds and 1 GB.
 
 Judging a neighbor means translating each program that it ran for the slow job's core too. That takes
 half a second for one of 65,536 multiplications, even if little of it ran.

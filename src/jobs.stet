@@ -45,15 +45,15 @@ pub fn Job.outcome(self, ending: Ending, time: Int) -> Outcome {
   claim result.state.pc == @context.pc and result.state.flags == @context.flags
   claim every register, word in result.state.registers { word == @context.save_area[register] }
 
-  var registers = [u16(0); isa.job_register_count], memory_hash: u64 = 0xcbf29ce484222325
+  var registers = [u16(0); isa.job_register_count]
   registers[..].copy_from(@context.save_area[..isa.job_register_count])
-  for address, word in @context.memory {
-    if word != 0 {
-      memory_hash = (memory_hash ^ u64((address << 16) | word)) *% 0x100000001b3
-    }
+  state = FinalState {
+    pc: @context.pc,
+    registers,
+    flags: @context.flags,
+    memory_hash: @context.memory.hash(),
   }
 
-  state = FinalState { pc: @context.pc, registers, flags: @context.flags, memory_hash }
   Outcome { id: @id, program: @program, ending, time, progress: @progress, state }
 }
 

@@ -60,12 +60,6 @@ pub spec fn is_taken(op: Op, flags: Flags) -> Bool {
   }
 }
 
-// Memory ends at the highest address written, and the rest is zero.
-pub spec fn stored(memory: [u16], address: u16, word: u16) -> [u16] {
-  if address < memory.size { return memory.with_item_at(address, word) }
-  memory + range_list(memory.size, address).map(_ => u16(0)) + [word]
-}
-
 // The state after one instruction, apart from where it goes next.
 pub spec fn State.after(self, instruction: Instruction) -> State {
   Instruction { op, d, a, b, .. } = instruction
@@ -76,7 +70,7 @@ pub spec fn State.after(self, instruction: Instruction) -> State {
   match op {
     :mov => next.registers[d] = @value(b)
     :load => next.registers[d] = @memory.get(@value(b)) else 0
-    :store => next.memory = stored(@memory, @value(b), @registers[a])
+    :store => if @value(b) < @memory.size { next.memory[@value(b)] = @registers[a] }
     :fill => next.registers[d] = @save_area.get(@value(b)) else 0
     :spill => if @value(b) < @save_area.size { next.save_area[@value(b)] = @registers[a] }
     else => {}
@@ -96,13 +90,15 @@ pub spec fn Place.after(self, instruction: Instruction) -> Place {
 
 pub const zeros: Words = [0; isa.register_numbers]
 
+pub spec fn blank_memory() -> [u16] { range_list(0, 65_536).map(_ => u16(0)) }
+
 // Where a job is after this many instructions on a healthy machine. It's none if the job would have
 // halted or left its program before that.
 pub spec fn after_steps(program: [Instruction], count: Int) -> Place? {
   if count <= 0 {
     return Place {
       at: 0,
-      state: State { registers: zeros, flags: Flags {}, save_area: zeros, memory: [] },
+      state: State { registers: zeros, flags: Flags {}, save_area: zeros, memory: blank_memory() },
     }
   }
 

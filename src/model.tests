@@ -3,6 +3,7 @@
 import random
 import ./chip { Core }
 import ./isa { Instruction, Op, Operand }
+import ./memory { Memory }
 import ./processor { Context, Flags }
 
 pub data Model {
@@ -94,11 +95,14 @@ pub fn Model.run(edit self, program: [Instruction], max_steps: Int) {
 }
 
 pub fn Model.matches(self, context: Context) -> Bool {
+  var written = Memory()
+  for address, word in @memory { written.store(address, word) }
+
   context.pc == @pc
     and context.save_area[..16] == @registers[..]
     and context.flags == @flags
-    and @memory.all((address, word) => context.memory.get(address) == word)
-    and context.memory.count(word => word != 0) == @memory.count((_, word) => word != 0)
+    and context.memory == written
+    and @memory.all((address, word) => context.memory.load(address) == word)
 }
 
 // Generated numbers lean toward small ones, so this makes programs from a seed. Each begins by

@@ -3,6 +3,7 @@ import ./chip { Core }
 import ./hardware { Hardware, Words }
 import ./isa { Instruction, Operand }
 import ./meaning { Place, State }
+import ./memory { Memory }
 import ./sequences
 
 pub data Flags {
@@ -17,7 +18,7 @@ pub data Context {
   pc: u32 = 0,  // The index of the next instruction in the job's own program.
   save_area: Words = [0; isa.register_numbers],  // Slots 0 to 15 are for the job's registers.
   flags: Flags = Flags {},
-  memory: List<u16> = [],  // This ends at the highest address written. The rest is zero.
+  memory: Memory = Memory(),
 }
 
 // Whether the job is just as it would be after this many instructions on a healthy machine.
@@ -27,7 +28,13 @@ pub spec fn Context.is_as_if_healthy(
   steps: Int,
   has_halted: Bool,
 ) -> Bool {
-  own = State { registers: @save_area, flags: @flags, save_area: meaning.zeros, memory: @memory }
+  own = State {
+    registers: @save_area,
+    flags: @flags,
+    save_area: meaning.zeros,
+    memory: @memory.contents(),
+  }
+
   meaning.after_steps(program, steps) is some(ideal)
     and ideal.at == @pc
     and ideal.has_halted == has_halted
@@ -134,7 +141,12 @@ pub fn Processor.execute(
 }
 
 pub spec fn state_of(hardware: Hardware, flags: Flags, job: Context) -> State {
-  State { registers: hardware.contents(), flags, save_area: job.save_area, memory: job.memory }
+  State {
+    registers: hardware.contents(),
+    flags,
+    save_area: job.save_area,
+    memory: job.memory.contents(),
+  }
 }
 
 // Executes one step, and returns whether it was a halt.
@@ -160,8 +172,8 @@ inline fn perform(
   match op {
     :halt => return true
     :mov => r.write(d, value(r, b))
-    :load => r.write(d, job.memory.get(value(r, b)) else 0)
-    :store => store(edit job.memory, value(r, b), r.read(a))
+    :load => r.write(d, job.memory.load(value(r, b)))
+    :store => job.memory.store(value(r, b), r.read(a))
     :add => r.write(d, flags.add(r.read(a), value(r, b), false))
     :adc => r.write(d, flags.add(r.read(a), value(r, b), flags.carry))
     :sub => r.write(d, flags.subtract(r.read(a), value(r, b), false))
@@ -200,13 +212,6 @@ inline fn value(registers: Hardware, operand: Operand) -> u16 {
     :register(register) => registers.read(register)
     :constant(constant) => constant
   }
-}
-
-inline fn store(edit memory: List<u16>, address: u16, word: u16) {
-  claim memory == meaning.stored(old memory, address, word)
-
-  if address >= memory.size { memory.grow_to(Int(address) + 1, 0) }
-  memory[address] = word
 }
 
 // Each of these sets all four flags, and returns the result.

@@ -46,5 +46,5 @@ test "the clock counts cycles, and a paused job goes on where it stopped" {
   expect not processor.execute(code, 0, edit job, 2, 100)
   expect processor.clock == 4 and job.pc == 2
   expect processor.execute(code, job.pc, edit job, 100, 100)
-  expect processor.clock == 7 and processor.trace == [0, 1, 2, 3] and job.memory[9] == 42
+  expect processor.clock == 7 and processor.trace == [0, 1, 2, 3] and job.memory.load(9) == 42
 }
