@@ -32,3 +32,18 @@ for addresses in 65535 32767 32768 '0 21845 43690 65535'; do
   grep -q '^broken  *1000000 of 1000000' out
   expect_about "$usual" grade lot job --copies 1000000
 done
+
+# A thousand healthy chips take no longer than one chip that has to be run in all 720 orders.
+examples=$(dirname "$0")/../examples
+for name in primes crc digits circle; do "$PROGRAM" assemble "$examples/$name.s" > $name; done
+cp crc crc2
+cp circle circle2
+set -- primes crc digits circle crc2 circle2
+
+four_cores() { printf 'chip %s\ncore 0: %s\n' "$1" "$2"; printf 'core %s: healthy\n' 1 2 3; }
+
+four_cores A r19 > lot
+usual=$(seconds grade lot "$@")
+for n in $(seq 1000); do four_cores "$n" healthy; done > lot
+expect_about "$usual" grade lot "$@" --csv
+[ "$(grep -c '^[0-9]*,100.0,100.0,pass,-,-,-$' out)" = 1000 ]
