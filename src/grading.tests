@@ -1,3 +1,5 @@
+import random
+import tasks
 import ./assembler
 
 fn program(name: Name, source: Str) -> Program { Program(name, assembler.assemble(source)) }
@@ -44,6 +46,22 @@ test "of the worst orders, the first is found by comparing names in turn, byte b
   names: List<Name> = [['B'], ['a'], ['a', ' ', '!'], [0x80], [0xc3, 0xa9]]
   programs = names.reversed().map(name => program(name, "halt"))
   expect grade_of(chip_of(["mul"]), trial_of(programs)).worst_order == names
+}
+
+// Even one run of so many jobs would take far more memory than this allows.
+test "any chip with nothing dead gets full marks, without the cost of a run" (seed: u64) {
+  var rng = random.new(seed)
+  programs = List.filled_by(1 + rng.below(6), _ => {
+    repeating("p{rng.below(9)}", ["add", "mul", "shl"][rng.below(3)], rng.below(50))
+  })
+
+  var trial = trial_of(programs, mark: Percent(rng.below(1001)))
+  trial.copies = 100_000
+  trial.policy.max_dead = rng.below(25)
+  cores = List.filled(1 + rng.below(8), Core {})
+  finding = tasks.isolated(limits: tasks.Limits { memory: 64 << 10 }, () => examine(cores, trial))
+  expect finding.grade
+    == Grade { verdict: :pass, worst: 1000, best: 1000, worst_order: names_of(programs).sorted() }
 }
 
 fn graded(verdict: Verdict, worst: Percent) -> Grade {
