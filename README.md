@@ -164,6 +164,7 @@ Proved, for every program that the decoder accepts and every chip:
   the lowest and highest scores of any order, `worst order` is the first that gives `worst`, and the verdict
   is as described above. That an order's score is the percentage that `run` prints is only tested, and so
   are the counts of each core's instructions and dead parts.
+- **A chip with nothing dead gets the grade that running every order would give it,** though it isn't run.
 - **A chip's grade doesn't depend on the order in which programs are named.** Nor does a mended chip's.
   That it doesn't depend on the lot's other chips is only tested.
 - **The cause is the best of the three mendings,** and the first in a tie. It's `unclear` just if none
@@ -213,8 +214,9 @@ with the square of the number of different cores, so a run can be within the lim
 million jobs took 14 seconds on 1,024 cores with all but one set aside, and 4 with none.
 
 `grade` makes a run for each different order, which is 720 for six programs, and up to four times as many
-for a chip that doesn't pass. It spreads a chip's orders over all of the computer's threads, and each
-needs a run's memory. On four threads:
+for a chip that doesn't pass. A chip with nothing dead needs no run, and nor does a mending that leaves
+nothing dead. It spreads a chip's orders over all of the computer's threads, and each needs a run's memory.
+On four threads:
 - 100 four-core chips took 11 seconds with the four examples.
 - A lot of 783,563 chips, at the size limit, took 21 seconds and 480 MB with one short program.
 - One chip with a million jobs of four short programs took 4 seconds and 2 GB.

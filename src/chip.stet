@@ -21,6 +21,8 @@ pub data Core {
 
 pub type Chip = List<Core> where it.size > 0
 
+pub fn is_healthy(cores: [Core]) -> Bool { cores.all(core => core == Core {}) }
+
 pub fn Core.has_unit_for(self, op: Op) -> Bool {
   not (op.unit is some(unit) and @dead_units[Int(unit)])
 }

@@ -59,6 +59,10 @@ fn attempt(cores: Chip, order: [Program], copies: Size, policy: Policy) -> Attem
       and result.has_work_aside == theirs.has_work_aside(cores, policy)
   }
 
+  claim if chip.is_healthy(cores) {
+    result.score == 1000 and not result.has_impossible_job and not result.has_work_aside
+  }
+
   workload = Workload { programs: order.map(program => program.code), copies }
   comparison = report.compare(cores, workload, policy)
   Attempt {
@@ -70,6 +74,31 @@ fn attempt(cores: Chip, order: [Program], copies: Size, policy: Policy) -> Attem
 }
 
 fn grade_of(cores: Chip, trial: Trial) -> Grade {
+  proved require trial.programs.size * trial.copies <= 1_000_000
+
+  // Sparing a healthy chip its runs changes nothing in its grade.
+  claim if try_every_order(cores, trial) returns tried { result == tried }
+
+  if chip.is_healthy(cores) { full_marks(trial.programs) } else { try_every_order(cores, trial) }
+}
+
+fn full_marks(programs: [Program]) -> Grade {
+  // Every order ties, so the one that's given is the first by name.
+  claim every order: List<Program> {
+    if is_permutation(order, programs) { result.worst_order <= names_of(order) }
+  } by {
+    if is_permutation(order, programs) { sorted_comes_first(result.worst_order, names_of(order)) }
+  }
+
+  Grade {
+    verdict: :pass,
+    worst: 1000,
+    best: 1000,
+    worst_order: names_of(programs.sorted_by(program => program.name)),
+  }
+}
+
+fn try_every_order(cores: Chip, trial: Trial) -> Grade {
   proved require trial.programs.size * trial.copies <= 1_000_000
 
   // No order scores outside the two, and none that scores the worst comes before the one given.
@@ -108,6 +137,9 @@ fn grade_of(cores: Chip, trial: Trial) -> Grade {
   } else {
     (result.verdict == :pass) == (result.worst >= trial.mark)
   }
+
+  // So a chip with nothing dead needn't be tried.
+  claim if chip.is_healthy(cores) { result == full_marks(trial.programs) }
 
   attempts = parallel.map(
     orders.all_of(trial.programs),

@@ -24,6 +24,11 @@ pub fn compare(cores: Chip, workload: Workload, policy: Policy) -> Comparison {
     outcome.is_true(cores, workload.programs[outcome.program], policy.max_steps)
   }
 
+  // A chip with nothing dead is its own standard.
+  claim if chip.is_healthy(cores) {
+    result.broken == result.healthy and not result.has_impossible_job()
+  }
+
   // This holds because it's checked below, on every run.
   claim every id, ours in result.broken.outcomes {
     ours.ending == :impossible
@@ -74,6 +79,8 @@ pub fn Comparison.score(self) -> Percent {
   claim before share_of_healthy(ours, theirs) {
     is_work_of(@broken, ours) and is_work_of(@healthy, theirs)
   }
+
+  claim if @broken == @healthy { result == 1000 }
 
   Percent(share_of_healthy(work_of(@broken), work_of(@healthy)))
 }

@@ -512,6 +512,7 @@ fn Simulation.end(edit self, take job: Job, ending: Ending, now: Int) {
   proved require if ending == :impossible {
     job.program < @programs.size
       and jobs.is_stuck_everywhere(@cores, @programs[job.program], job.context.pc)
+      and not @cores.has(Core {})
   }
 
   proved require if ending == :ran_off_end { job.context.pc >= @programs[job.program].size }

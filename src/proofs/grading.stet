@@ -43,3 +43,15 @@ pub proof fn naming_order_is_ignored(cores: Chip, a: Trial, b: Trial) {
     prove theirs.worst_order <= ours.worst_order
   }
 }
+
+proof fn sorted_comes_first(sorted: [Name], other: [Name]) {
+  require is_permutation(sorted, other), sorted.is_sorted()
+  claim sorted <= other
+  decreases sorted.size
+
+  if sorted.size > 0 {
+    prove sorted.has(other[0])
+    prove sorted[0] <= other[0]
+    if sorted[0] == other[0] { sorted_comes_first(sorted[1..], other[1..]) }
+  }
+}
