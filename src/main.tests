@@ -992,3 +992,82 @@ test "each text format is read the same, and refused at the same line, however i
     expect run_command(command) == expected
   })
 }
+
+test "a steady loop ends on the core where it's really faster, whichever is listed first"
+    with scenarios {
+  with_tool(() => {
+    write_program(
+      "scale",
+      """
+        mov r3, 8
+        mov r4, 3
+        mov r1, 20000
+        next: mul r2, r1, r4
+        shr r2, r2, r3
+        add r0, r0, r2
+        sub r1, r1, 1
+        jnz next
+        halt
+        """,
+    )
+
+    (first, second, route, score) =
+      each(("mulh shr", "mul shl", "0", "25.9"), ("mul shl", "mulh shr", "0 > 1", "25.8"))
+    write_file("chip", "core 0: {first}\ncore 1: {second}\n")
+    report = run_command("run chip scale").stdout
+    expect report.contains("  {route}\n\nchip ") and report.contains("throughput: {score}%")
+  })
+}
+
+// With zeros, these are faster on `mulh shr`, though their worst case is better on `mul shl`.
+fn write_scaling() {
+  write_program("scale", "mul r2, r1, r4\nshr r2, r2, r3\n".repeat(300) + "halt")
+}
+
+test "a job doesn't move to an idle core that's faster only for other values" with scenarios {
+  with_tool(() => {
+    write_file("chip.txt", "core 0: mulh shr\ncore 1: mul shl\n")
+    write_scaling()
+    expect run_command("run chip.txt scale") == CommandResult {
+      stdout: """
+        core  dead parts  instructions  busy cycles
+           0  mulh shr             601        4,201
+           1  mul shl                0            0
+
+        job  program  r0  instructions  cycles  if healthy  ran on
+          0  scale     0           601   4,201       1,201  0
+
+        chip     jobs finished  instructions  cycles  per cycle
+        broken          1 of 1           601   4,201      0.143
+        healthy         1 of 1           601   1,201      0.500
+
+        throughput: 28.5% of a healthy chip
+
+        """,
+    }
+  })
+}
+
+test "a job moves to an idle core that's faster for the values that it has" with scenarios {
+  with_tool(() => {
+    write_file("chip.txt", "core 0: mul shl\ncore 1: mulh shr\n")
+    write_scaling()
+    expect run_command("run chip.txt scale") == CommandResult {
+      stdout: """
+        core  dead parts  instructions  busy cycles
+           0  mul shl               43        1,033
+           1  mulh shr             558        3,904
+
+        job  program  r0  instructions  cycles  if healthy  ran on
+          0  scale     0           601   4,937       1,201  0 > 1
+
+        chip     jobs finished  instructions  cycles  per cycle
+        broken          1 of 1           601   5,137      0.117
+        healthy         1 of 1           601   1,201      0.500
+
+        throughput: 23.3% of a healthy chip
+
+        """,
+    }
+  })
+}
