@@ -482,6 +482,68 @@ test "with swaps, each job runs where and when it does on the model" (seed: u64)
   expect_timetable(cores, Workload { programs, copies: 1 + rng.below(15) }, policy)
 }
 
+// A loop whose substitutes take more or less time as its values change. Those come from its
+// registers, its flags and its memory.
+fn valued_program(edit rng: random.Rng) -> List<Instruction> {
+  lines = [
+    "mul r0, r1, r2",
+    "mulh r0, r2, r1",
+    "mul r0, r1, 0x1234",
+    "shl r0, r1, r2",
+    "shr r0, r2, r1",
+    "sar r0, r1, r2",
+    "adc r1, r1, r2",
+    "sbb r2, r2, r2",
+    "load r1, 9",
+    "load r2, r1",
+    "load r2, 9\nadd r2, r2, 0x0777\nstore r2, 9",
+    "store r2, r1",
+    "jc top",
+  ]
+
+  var source = ""
+  for register in 1..=2 {
+    source.add("mov r{register}, {model.random_word(edit rng)}\n")
+  }
+
+  source.add("store r2, 9\ntop:\n")
+  for _ in 0..2 + rng.below(8) { source.add("{lines[rng.below(lines.size)]}\n") }
+  assembler.assemble(source + "jmp top")
+}
+
+fn core_with_substitutes(edit rng: random.Rng) -> Core {
+  var core = Core {}
+  for edit is_dead in core.dead_units { is_dead = rng.below(3) > 0 }
+  core.dead_registers[[3, 5, 20, 20][rng.below(4)]..].fill(true)
+  core
+}
+
+test "a job that moves to an idle core would have done its work sooner there" (seed: u64) {
+  var rng = random.new(seed)
+  for _ in 0..10 {
+    cores = List.filled_by(2, _ => core_with_substitutes(edit rng))
+    workload = Workload { programs: [valued_program(edit rng)], copies: 1 }
+    result = run(cores, workload, Policy { ..free_moves, max_steps: 200 })
+    left = result.outcomes[0].progress.first_core else panic("it has run")
+    CoreUse { steps, cycles } = result.core_uses[left]
+
+    // If it moved at the first check, all that it had done can be timed on the other core alone.
+    if moves(result) == 1 and cycles < 2000 {
+      there = run([cores[1 - left]], workload, Policy { ..usual, max_steps: steps })
+      expect there.outcomes[0].time < cycles
+    }
+  }
+}
+
+test "when time depends on values, each job runs where and when it does on the model" (seed: u64) {
+  var rng = random.new(seed)
+  cores = List.filled_by(2 + rng.below(3), _ => core_with_substitutes(edit rng))
+  programs = List.filled_by(1 + rng.below(cores.size + 1), _ => valued_program(edit rng))
+  move_cost = u32([0, 0, 20, 200][rng.below(4)])
+  policy = Policy { move_cost, max_steps: 100 + rng.below(600), may_swap: true }
+  expect_timetable(cores, Workload { programs, copies: 1 }, policy)
+}
+
 fn allowing(max_dead: Size) -> Policy { Policy { ..usual, max_dead } }
 
 fn steps_by_core(result: Run) -> List<Int> { result.core_uses.map(use => use.steps) }

@@ -19,7 +19,7 @@ data Traveler {
   lost_work: Int = 0,
 }
 
-data Executed { program: Size, pc: u32, cycles: Int }
+data Executed { program: Size, before: Context, cycles: Int }
 
 data Station {
   job: Size? = none,
@@ -134,9 +134,9 @@ fn Timetable.step(edit self, core: Size) {
   id = @stations[core].job else return
   edit job = @jobs[id]
   var processor = Processor(@cores[core])
-  pc = job.context.pc
+  before = job.context
   has_halted = @translations[job.program][core].run(edit processor, edit job.context, 1, 1)
-  executed = Executed { program: job.program, pc, cycles: processor.clock }
+  executed = Executed { program: job.program, before, cycles: processor.clock }
   job.steps += 1
   job.has_to_run = false
   job.recent.push(executed)
@@ -154,11 +154,22 @@ fn Timetable.step(edit self, core: Size) {
 
 const healthy_speed = 65536
 
-fn Timetable.speed(self, work: [Executed], core: Size) -> Int? {
+// What the instruction takes on the core with the values that it had, or else at worst.
+fn Timetable.cycles(self, executed: Executed, core: Size, is_guess: Bool) -> Int? {
+  translation = @translations[executed.program][core]
+  worst = try translation.costs[executed.before.pc]
+  if is_guess { return worst }
+
+  var processor = Processor(@cores[core]), context = copy executed.before
+  _ = translation.run(edit processor, edit context, 1, 1)
+  processor.clock
+}
+
+fn Timetable.speed(self, work: [Executed], core: Size, is_guess: Bool) -> Int? {
   var healthy = 0, here = 0
   for executed in work {
-    healthy += @programs[executed.program][executed.pc].op.cycles
-    here += try @translations[executed.program][core].costs[executed.pc]
+    healthy += @programs[executed.program][executed.before.pc].op.cycles
+    here += try @cycles(executed, core, is_guess)
   }
 
   if work.is_empty() { none } else { healthy_speed * healthy / here }
@@ -210,7 +221,8 @@ fn Timetable.prospect(self, id: Size, core: Size, other: Size) -> Prospect? {
   if @is_set_aside(other) { return none }
 
   ours = @jobs[id].recent
-  var before = try @speed(ours, core), after = try @speed(ours, other)
+  is_swap = @stations[other].job is not none
+  var before = try @speed(ours, core, is_swap), after = try @speed(ours, other, is_swap)
   if before >= healthy_speed or after <= before or not @can_take(other, id) { return none }
 
   var cycles = ours.sum(executed => executed.cycles)
@@ -218,8 +230,8 @@ fn Timetable.prospect(self, id: Size, core: Size, other: Size) -> Prospect? {
   if job is some(theirs) {
     if @is_set_aside(core) { return none }
     if is_sending or @jobs[theirs].has_to_run or not @can_take(core, theirs) { return none }
-    before += try @speed(recent, other)
-    after += try @speed(recent, core)
+    before += try @speed(recent, other, is_swap)
+    after += try @speed(recent, core, is_swap)
     cycles = min(cycles, recent.sum(executed => executed.cycles))
   }
 
