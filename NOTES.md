@@ -19,6 +19,8 @@ None.
 12. Without `--max-dead`, or if no core has more dead parts than it allows, the option changes no answer.
 13. The healthy chip in the comparison uses all of its cores, whatever `--max-dead` is.
 14. No chip passes if a set-aside core did any of its work, in any order of the programs.
+15. A job that could stay on its core moves to an idle one only if the work that it has just done would
+    really have taken fewer cycles there.
 
 ## Other rules that a user would notice
 - A core can "perform" an instruction if it can execute it, or every step of one of its substitutes.
@@ -46,6 +48,8 @@ None.
   time, however few. It moves once the work lost by staying is more than the move would cost, and that count
   starts again whenever no move looks better. Only the total counts, so a swap may slow one job to speed
   another up by more.
+- A job is slow if that work took longer than it would on a healthy core. For a move to an idle core, the
+  speeds are real ones. For a swap, all of them are worst cases. The job takes whichever gains most.
 - A neighbor is judged by every instruction that it ran in that time, in whichever jobs. There's no swap if
   it ran nothing, or anything that the slow job's core couldn't perform. Work counts as lost for the lesser
   of the slow job's cycles and the neighbor's busy cycles.

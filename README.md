@@ -22,8 +22,12 @@ options. It exits with 0 if every job finished, 1 if any didn't, 2 for bad input
 write its report, and 102 if it's refused memory. Throughput is the finished jobs' own instructions,
 divided by the cycles until the last of them ended.
 
-A swap is a guess, since a neighbor is judged by all that it ran in the last round of 1,000 cycles. Where
-its new job is unlike its last, the swap may come a round late, or gain nothing.
+Moves are considered after each round of 1,000 cycles. A slow job goes to an idle core only if its last
+round's work, with the values that it had, really takes fewer cycles there.
+
+A swap between busy cores is a guess. It assumes that every substitute takes its worst case, on both cores
+and whatever the values, and that each core's next work will be like all that it ran in the last round. So
+a swap may come a round late, gain nothing or even slow both jobs.
 
 ## Setting cores aside
 
@@ -189,6 +193,8 @@ Only tested:
 - All counts of cycles, which substitute is cheapest, which values stay in memory, which core takes a job,
   when jobs swap, and that `--max-steps` stops a job no later than it should. With swaps and without, and
   with cores set aside, each job's cores and ending time are compared with a separate model, on random chips.
+- That a job moves to an idle core only if its work is really faster there. The model runs each instruction
+  again on that core, from the state that it had.
 - Which instruction each four bytes stand for, the assembler, the reading of the list of dead parts and
   the options, and the rest of the report's text.
 - For `grade`, the reading of the lot and the mark, the refusals, how a grade becomes a row, the counts and

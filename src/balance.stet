@@ -41,8 +41,10 @@ pub fn Profile.cycles_with(self, costs: [u16?]) -> Int? {
   cycles
 }
 
-// Estimates the speed of all this work on one core. The core that did it is estimated too, and not
-// measured, so that a swap and its reverse can't both look like gains.
+pub fn Profile.speed_in(self, cycles: Int) -> Int { full_speed * @healthy_cycles / cycles }
+
+// Estimates the speed of all this work on one core, for a swap. The core that did it is estimated
+// too, and not measured, so that a swap and its reverse can't both look like gains.
 pub fn speed_of(work: [Profile], cycles_there: fn(Profile) -> Int?) -> Int? {
   require work.size > 0
 

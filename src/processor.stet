@@ -21,6 +21,18 @@ pub data Context {
   memory: Memory = Memory(),
 }
 
+pub fn Context.without_memory(self) -> Context {
+  Context { pc: @pc, save_area: @save_area, flags: @flags }
+}
+
+// Puts back enough memory for a job that went on to make these loads to do the same again. Each
+// address gets the first word that was loaded from it. If the job had stored that, it will again.
+pub fn Context.with_loaded(self, loads: [(u16, u16)]) -> Context {
+  var job = self
+  for (address, word) in reverse loads { job.memory.store(address, word) }
+  job
+}
+
 // Whether the job is just as it would be after this many instructions on a healthy machine.
 pub spec fn Context.is_as_if_healthy(
   self,
@@ -47,7 +59,8 @@ pub data Step { instruction: Instruction, begins: u32? }
 pub data Processor {
   hardware: Hardware,
   clock: Int = 0,
-  trace: List<u32> = [],  // The index of each job instruction that it has executed.
+  trace: List<u32> = [],         // The index of each job instruction that it has executed.
+  loads: List<(u16, u16)> = [],  // The address and the word of each load that it has executed.
 }
 
 pub fn Processor.new(core: Core) -> Processor { Processor { hardware: Hardware(core) } }
@@ -131,7 +144,8 @@ pub fn Processor.execute(
     }
 
     clock += step.instruction.op.cycles
-    has_halted = perform(step.instruction, edit at, edit @hardware, edit flags, edit job)
+    has_halted =
+      perform(step.instruction, edit at, edit @hardware, edit flags, edit job, edit @loads)
     if has_halted { break }
   }
 
@@ -156,6 +170,7 @@ inline fn perform(
   edit r: Hardware,
   edit flags: Flags,
   edit job: Context,
+  edit loads: List<(u16, u16)>,
 ) -> Bool {
   proved require r.core.can_execute(instruction)
   claim r.core == old r.core and job.pc == old job.pc
@@ -172,7 +187,12 @@ inline fn perform(
   match op {
     :halt => return true
     :mov => r.write(d, value(r, b))
-    :load => r.write(d, job.memory.load(value(r, b)))
+    :load => {
+      address = value(r, b)
+      word = job.memory.load(address)
+      loads.push((address, word))
+      r.write(d, word)
+    }
     :store => job.memory.store(value(r, b), r.read(a))
     :add => r.write(d, flags.add(r.read(a), value(r, b), false))
     :adc => r.write(d, flags.add(r.read(a), value(r, b), flags.carry))

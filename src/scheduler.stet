@@ -8,7 +8,7 @@ import ./balance { Offer, Profile }
 import ./chip { Chip, Core }
 import ./isa { Instruction }
 import ./jobs { Ending, Job, Outcome }
-import ./processor { Processor }
+import ./processor { Context, Processor }
 import ./substitutes
 import ./translation { Translation }
 
@@ -55,7 +55,9 @@ data Seat {
   processor: Processor,
   tenant: Tenant? = none,
   stints: List<Stint> = [],  // All that it ran in the last round, in order.
-  next_in_queue: Size = 0,   // It has taken or passed over all the entries before this one.
+  // How its last stint began, but for memory. The processor has its loads.
+  start: Context = Context {},
+  next_in_queue: Size = 0,  // It has taken or passed over all the entries before this one.
   use: CoreUse = CoreUse {},
 }
 
@@ -433,6 +435,9 @@ fn Simulation.advance(edit self, core: Size, end: Int) {
   if tenant.is_leaving() { return }
   edit job = tenant.job
 
+  seat.start = job.context.without_memory()
+  seat.processor.loads.clear()
+
   start = seat.processor.clock
   from = seat.processor.trace.size
   steps_left = @policy.max_steps - job.progress.steps
@@ -615,24 +620,65 @@ fn Simulation.best_offer(edit self, core: Size, others: [Size]) -> Offer? {
 
   var best: Offer? = none
   for other in others {
-    speed_there = @speed_if_moved(core, ours, other) else continue
-    if speed_there <= speed { continue }
-
-    var offer = Offer { core: other, speed_before: speed, speed_after: speed_there }
-    if @seats[other].tenant is not none {
-      // A swap would move the other job here.
-      if not @seats[core].is_in_use { continue }
-
-      theirs = @profiles_of(other, 0)
-      offer.speed_before += @speed_if_moved(other, theirs, other)
-        else panic("it has just run there")
-      offer.speed_after += @speed_if_moved(other, theirs, core) else continue
+    offer = if @seats[other].tenant is none {
+      @offer_to_move(core, ours[0], other) else continue
+    } else {
+      @offer_to_swap(core, ours, speed, other) else continue
     }
 
     if offer.gain() > (best?.gain() else 0) { best = offer }
   }
 
   best
+}
+
+// A move to an idle core is judged by what the job's last stint really takes, here and there.
+fn Simulation.offer_to_move(edit self, core: Size, ours: Profile, other: Size) -> Offer? {
+  claim if result is some(offer) { offer.core == other and @could_move(core, other) }
+
+  tenant = @seats[core].tenant else panic("the core has a job")
+  (program, pc) = (tenant.job.program, tenant.job.context.pc)
+  speed = ours.speed_in(tenant.recent_cycles)
+  if speed >= balance.full_speed or @seats[other].kind == @seats[core].kind { return none }
+
+  there = @translation_for(program, other)
+  if not there.can_perform(pc) { return none }
+
+  seat = @seats[core]
+  stint = seat.stints.last() else panic("it has just run")
+  cycles = try there.cycles_for(seat.start.with_loaded(seat.processor.loads), stint.to - stint.from)
+  Offer { core: other, speed_before: speed, speed_after: ours.speed_in(cycles) }
+}
+
+// A swap is judged by worst cases. `speed` is that of `ours` on its own core.
+fn Simulation.offer_to_swap(
+  edit self,
+  core: Size,
+  ours: [Profile],
+  speed: Int,
+  other: Size,
+) -> Offer? {
+  claim if result is some(offer) {
+    offer.core == other
+      and @could_move(core, other)
+      and @could_move(other, core)
+      and @seats[core].is_in_use
+  }
+
+  // It would move the other job here.
+  if not @seats[core].is_in_use { return none }
+
+  speed_there = try @speed_if_moved(core, ours, other)
+  if speed_there <= speed { return none }
+
+  theirs = @profiles_of(other, 0)
+  their_speed = @speed_if_moved(other, theirs, other) else panic("it has just run there")
+  their_speed_here = try @speed_if_moved(other, theirs, core)
+  Offer {
+    core: other,
+    speed_before: speed + their_speed,
+    speed_after: speed_there + their_speed_here,
+  }
 }
 
 fn Simulation.profiles_of(edit self, core: Size, first_stint: Size) -> List<Profile> {

@@ -265,6 +265,14 @@ pub fn Translation.run(
   has_halted
 }
 
+// What the job's next `count` instructions would take on this core, or none if it can't perform
+// them all.
+pub fn Translation.cycles_for(self, take job: Context, count: Int) -> Int? {
+  var processor = Processor(@core())
+  _ = @run(edit processor, edit job, Int.max_value(), count)
+  if processor.trace.size == count { processor.clock } else { none }
+}
+
 // Shows which of the job's registers were moved, and what each instruction became.
 pub fn Translation.listing(self, program: [Instruction]) -> Text {
   var text = ""
