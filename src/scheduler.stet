@@ -643,6 +643,7 @@ fn Simulation.offer_to_move(edit self, core: Size, ours: Profile, other: Size) -
 
   there = @translation_for(program, other)
   if not there.can_perform(pc) { return none }
+  if (try ours.cycles_with(there.least_costs)) >= tenant.recent_cycles { return none }
 
   seat = @seats[core]
   stint = seat.stints.last() else panic("it has just run")

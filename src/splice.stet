@@ -141,3 +141,15 @@ pub spec fn run_parts(
 
 // No part jumps backward, so this is the most that one can take.
 pub fn cycles(part: [Instruction]) -> Int { part.sum(instruction => Int(instruction.op.cycles)) }
+
+// The least that a part can take, if each of its jumps goes whichever way is quicker.
+pub fn least_cycles(part: [Instruction]) -> Int {
+  var to_end = List.filled(part.size + 1, 0)
+  for at, step in reverse part {
+    // A jump that's a whole part is one of the job's own, and its target is elsewhere.
+    next = if step.op.form == :jump and part.size > 1 { step.target } else { at + 1 }
+    to_end[at] = step.op.cycles + min(to_end[at + 1], to_end[next])
+  }
+
+  to_end[0]
+}

@@ -18,6 +18,7 @@ pub type Translation {
   starts: List<u32>,
   // A cost is the most cycles that it can take, or none if the core can't perform it.
   pub readonly costs: List<u16?>,
+  pub readonly least_costs: List<u16?>,  // Whatever the values, it takes no fewer than these.
 }
   // No step uses a unit or a register that's dead on its core.
   claim every step in @code { @map.core.can_execute(step.instruction) }
@@ -126,7 +127,9 @@ pub fn Translation.new(program: [Instruction], core: Core) -> Translation {
     }
   }
 
-  Translation { program: proof_only(program), map, code, starts, costs }
+  least_costs =
+    List.filled_by(costs.size, pc => costs[pc].map(_ => u16(splice.least_cycles(parts[pc]))))
+  Translation { program: proof_only(program), map, code, starts, costs, least_costs }
 }
 
 // The last of `starts` is where the code ends.

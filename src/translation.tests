@@ -68,6 +68,28 @@ test "an instruction's cost counts its fills and spills" {
   expect translation.costs == [7, 1, none]
 }
 
+test "an instruction's least cost leaves out the steps that a jump can pass over" {
+  program = assembler.assemble("x: mul r0, r1, r2\njz x")
+  translation = Translation(program, chip.parse("core 0: multipliers")[0])
+  expect translation.costs == [84, 1, none] and translation.least_costs == [84 - 16 * 2, 1, none]
+}
+
+test "each instruction takes from its least cost to its cost, whatever its values" (seed: u64) {
+  var rng = random.new(seed), job = Context {}
+  core = model.random_core(edit rng)
+  translation = Translation(model.random_program(edit rng), core)
+  for _ in 0..100 {
+    (some(least), some(most)) =
+      (translation.least_costs[job.pc], translation.costs[job.pc]) else break
+    var processor = processor_with(core, exactness.junk(edit rng))
+
+    // What's left in a core's registers makes no difference.
+    expected = translation.cycles_for(job, 1)
+    _ = translation.run(edit processor, edit job, 1, 1)
+    expect least <= processor.clock <= most and expected == processor.clock
+  }
+}
+
 // The claims are about calls that return, so this looks for a panic: too many scratch values, too
 // few shuttles or a cost that doesn't fit.
 test "every form translates on every kind of core" {
