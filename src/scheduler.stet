@@ -83,6 +83,7 @@ type Simulation {
   // A neighbor is also judged by programs whose last job ended in this round. There may be many, so
   // just their costs are kept, by program and kind of core.
   ended_costs: Map<(Size, Size), List<u16?>> = Map(),
+  paces: Map<(Size, Size), Size> = Map(),  // What `pace_of` has found, by program and kind of core.
 }
   claim every program in @programs { isa.is_program(program) }
   claim @seats.size == @cores.size and @translations.size == @programs.size
@@ -618,10 +619,10 @@ fn Simulation.best_offer(edit self, core: Size, others: [Size]) -> Offer? {
   speed = @speed_if_moved(core, ours, core) else panic("it has just run there")
   if speed >= balance.full_speed { return none }
 
-  var best: Offer? = none
+  var best: Offer? = none, paces_tried = List<Size>()
   for other in others {
     offer = if @seats[other].tenant is none {
-      @offer_to_move(core, ours[0], other) else continue
+      @offer_to_move(core, ours[0], other, edit paces_tried) else continue
     } else {
       @offer_to_swap(core, ours, speed, other) else continue
     }
@@ -633,7 +634,13 @@ fn Simulation.best_offer(edit self, core: Size, others: [Size]) -> Offer? {
 }
 
 // A move to an idle core is judged by what the job's last stint really takes, here and there.
-fn Simulation.offer_to_move(edit self, core: Size, ours: Profile, other: Size) -> Offer? {
+fn Simulation.offer_to_move(
+  edit self,
+  core: Size,
+  ours: Profile,
+  other: Size,
+  edit paces_tried: List<Size>,
+) -> Offer? {
   claim if result is some(offer) { offer.core == other and @could_move(core, other) }
 
   tenant = @seats[core].tenant else panic("the core has a job")
@@ -643,12 +650,32 @@ fn Simulation.offer_to_move(edit self, core: Size, ours: Profile, other: Size) -
 
   there = @translation_for(program, other)
   if not there.can_perform(pc) { return none }
+
+  // Running it again is slow, so that's left out where it couldn't give a better offer.
   if (try ours.cycles_with(there.least_costs)) >= tenant.recent_cycles { return none }
+  pace = @pace_of(program, other)
+  if pace == @pace_of(program, core) or paces_tried.has(pace) { return none }
+  paces_tried.push(pace)
 
   seat = @seats[core]
   stint = seat.stints.last() else panic("it has just run")
   cycles = try there.cycles_for(seat.start.with_loaded(seat.processor.loads), stint.to - stint.from)
   Offer { core: other, speed_before: speed, speed_after: ours.speed_in(cycles) }
+}
+
+// Cores have the same pace if any work of the program's takes just as long on each. It's the first
+// of their kinds to have had the program translated.
+fn Simulation.pace_of(edit self, program: Size, core: Size) -> Size {
+  (by_kind, kind) = (@translations[program], @seats[core].kind)
+  @paces.get_or_insert_by((program, kind), () => {
+    for earlier, translation in by_kind {
+      if earlier == kind or translation.is_timed_like(by_kind[kind], @programs[program]) {
+        return earlier
+      }
+    }
+
+    panic("the program has been translated for this core")
+  })
 }
 
 // A swap is judged by worst cases. `speed` is that of `ours` on its own core.

@@ -276,6 +276,17 @@ pub fn Translation.cycles_for(self, take job: Context, count: Int) -> Int? {
   if processor.trace.size == count { processor.clock } else { none }
 }
 
+// Whether two translations of the program differ at most in which registers they use, so that any
+// work takes just as long with either.
+pub fn Translation.is_timed_like(self, other: Translation, program: [Instruction]) -> Bool {
+  @costs == other.costs
+    and @map.homes.map(home => home is none) == other.map.homes.map(home => home is none)
+    and program.all(instruction => {
+      substitutes.perform_on(@core(), instruction)
+        == substitutes.perform_on(other.core(), instruction)
+    })
+}
+
 // Shows which of the job's registers were moved, and what each instruction became.
 pub fn Translation.listing(self, program: [Instruction]) -> Text {
   var text = ""

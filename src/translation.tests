@@ -90,6 +90,20 @@ test "each instruction takes from its least cost to its cost, whatever its value
   }
 }
 
+fn are_timed_alike(dead: Str, other: Str) -> Bool {
+  program = assembler.assemble("mul r0, r1, r2\nhalt")
+  [a, b] = [dead, other].map(each => Translation(program, chip.parse("core 0: {each}")[0]))
+    else panic("two cores")
+  a.is_timed_like(b, program)
+}
+
+test are_timed_alike {
+  "multipliers r1", "multipliers shifters r2 r16" => true
+  "multipliers r3-r19", "multipliers r0-r16"      => true
+  "multipliers r3-r19", "multipliers r4-r19"      => false
+  "multipliers", "mul"                            => false
+}
+
 // The claims are about calls that return, so this looks for a panic: too many scratch values, too
 // few shuttles or a cost that doesn't fit.
 test "every form translates on every kind of core" {

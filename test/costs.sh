@@ -47,3 +47,10 @@ usual=$(seconds grade lot "$@")
 for n in $(seq 1000); do four_cores "$n" healthy; done > lot
 expect_about "$usual" grade lot "$@" --csv
 [ "$(grep -c '^[0-9]*,100.0,100.0,pass,-,-,-$' out)" = 1000 ]
+
+# Slow jobs are weighed against many idle cores, all different, and none of them any faster.
+awk 'BEGIN {
+  for (n = 0; n < 64; n++) print "core " n ": multipliers r" n % 8 " r" 8 + int(n / 8)
+}' > chip
+usual=$(seconds run chip circle --copies 16 --no-swaps)
+expect_about "$usual" run chip circle --copies 16
