@@ -48,3 +48,19 @@ test "the clock counts cycles, and a paused job goes on where it stopped" {
   expect processor.execute(code, job.pc, edit job, 100, 100)
   expect processor.clock == 7 and processor.trace == [0, 1, 2, 3] and job.memory.load(9) == 42
 }
+
+test "a job does the same work again from how it began and what it loaded" {
+  source =
+    "x: load r1, 9\nadd r1, r1, 5\nstore r1, 9\nload r2, r1\nstore r2, 20\nadc r0, r0, r2\njmp x"
+  code = untranslated(assembler.assemble(source))
+  var job = Context { pc: u32(each(0..7)), flags: Flags { carry: true } }
+  for address in 0..100 { job.memory.store(u16(address), u16(address + 1)) }
+
+  var processor = Processor(Core {}), other = Processor(Core {})
+  start = job.without_memory()
+  _ = processor.execute(code, job.pc, edit job, 1000, 50)
+
+  var again = start.with_loaded(processor.loads)
+  _ = other.execute(code, again.pc, edit again, 1000, 50)
+  expect other == processor and again.without_memory() == job.without_memory()
+}
