@@ -212,7 +212,9 @@ A program is translated once for each different core that it might go to: 64 cop
 65,536-instruction program that's mostly substitutes, on 64 different cores, took 6 seconds and 1 GB.
 
 Judging a neighbor means translating each program that it ran for the slow job's core too. That takes
-half a second for one of 65,536 multiplications, even if little of it ran.
+half a second for one of 65,536 multiplications, even if little of it ran. Judging an idle core means
+running the slow job's last round again, unless that core's best case is no faster, or it has the same
+substitutes and values in memory as the job's own core or one that was just tried.
 
 A million short jobs on two cores took 2 seconds and 630 MB. Time also grows with cores times jobs, and
 with the square of the number of different cores, so a run can be within the limits and still take hours:
@@ -224,6 +226,7 @@ for a chip that doesn't pass. A chip with nothing dead needs no run, and nor doe
 nothing dead. It spreads a chip's orders over all of the computer's threads, and each needs a run's memory.
 On four threads:
 - 100 four-core chips took 11 seconds with the four examples.
+- 1,000 healthy chips took 0.02 seconds with six programs.
 - A lot of 783,563 chips, at the size limit, took 21 seconds and 480 MB with one short program.
 - One chip with a million jobs of four short programs took 4 seconds and 2 GB.
 - One failing chip took 24 seconds with four programs of 65,535 multiplications.
