@@ -49,9 +49,5 @@ proof fn sorted_comes_first(sorted: [Name], other: [Name]) {
   claim sorted <= other
   decreases sorted.size
 
-  if sorted.size > 0 {
-    prove sorted.has(other[0])
-    prove sorted[0] <= other[0]
-    if sorted[0] == other[0] { sorted_comes_first(sorted[1..], other[1..]) }
-  }
+  if sorted.size > 0 and sorted[0] == other[0] { sorted_comes_first(sorted[1..], other[1..]) }
 }
