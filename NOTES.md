@@ -10,17 +10,16 @@ None.
 4. A job is declared impossible only when no core can perform its next instruction.
 5. No job is lost or changed by being moved, even one that hasn't yet run: each is reported once, and one
    that finishes ends just as it would on a healthy machine.
-6. Losing jobs never makes a chip look faster than a healthy one.
+6. The standard is a healthy chip that uses all of its cores, whatever `--max-dead` is, and losing jobs never
+   makes a chip look faster than that one.
 7. However work is divided into jobs, a neighbor is judged by everything that it ran since the last check.
-8. Every run ends.
-9. Input over a limit is refused, and never crashes. README.md gives the limits.
-10. No chip passes if, in any order of the programs, `run` would find a job impossible or score it below the mark.
-11. A chip's row doesn't depend on the order in which programs are named, or on the other chips.
-12. Without `--max-dead`, or if no core has more dead parts than it allows, the option changes no answer.
-13. The healthy chip in the comparison uses all of its cores, whatever `--max-dead` is.
-14. No chip passes if a set-aside core did any of its work, in any order of the programs.
-15. A job that could stay on its core moves to an idle one only if the work that it has just done would
-    really have taken fewer cycles there.
+8. A job that could stay on its core moves to an idle one only if the work that it has just done would
+   really have taken fewer cycles there.
+9. Every run ends.
+10. Input over a limit is refused, and never crashes. README.md gives the limits.
+11. No chip passes if, in any order of the programs, `run` would find a job impossible, give a set-aside
+    core any of its work, or score it below the mark.
+12. A chip's row doesn't depend on the order in which programs are named, or on the other chips.
 
 ## Other rules that a user would notice
 - A core can "perform" an instruction if it can execute it, or every step of one of its substitutes.
@@ -31,8 +30,7 @@ None.
   impossible if no core has two registers.
 - The cores form a ring, and only adjacent ones swap jobs. A job can still go to any idle core, however
   far away, unless that core is set aside.
-- A core with more than `--max-dead` dead parts is set aside. It keeps its place in the ring, and is given a
-  job only if no core in use can perform that job's next instruction. Busy cores count as in use.
+- A job waits for a busy core in use that can perform its next instruction, though a set-aside one is idle.
 - A set-aside core that has had to take a job keeps it, until the job ends, can't go on there, or moves to
   an idle core in use by the usual rule. It never swaps, and the report still lists it as set aside.
 - A job is stopped after `--max-steps` of its own instructions, and isn't called impossible.
@@ -48,8 +46,8 @@ None.
   time, however few. It moves once the work lost by staying is more than the move would cost, and that count
   starts again whenever no move looks better. Only the total counts, so a swap may slow one job to speed
   another up by more.
-- A job is slow if that work took longer than it would on a healthy core. For a move to an idle core, the
-  speeds are real ones. For a swap, all of them are worst cases. The job takes whichever gains most.
+- A job is slow if that work took longer than it would on a healthy core. Of the moves and swaps that are
+  open to it, it takes whichever gains most.
 - A neighbor is judged by every instruction that it ran in that time, in whichever jobs. There's no swap if
   it ran nothing, or anything that the slow job's core couldn't perform. Work counts as lost for the lesser
   of the slow job's cycles and the neighbor's busy cycles.
@@ -60,19 +58,13 @@ None.
   when the move is over, and in a tie, the job from the core with the fewest dead parts is ahead.
 - A move stops the job, and the core that it leaves, for `--move-cost` cycles. That core isn't free or
   idle until then. Starting a job is free.
-- A broken chip is charged at least the healthy chip's time, and the report says when that applies. The
-  percentage is rounded down.
 - A program with bytes that aren't an instruction, or a jump outside itself, is refused before anything
   runs. One that runs past its last instruction can't finish.
-- `grade` compares scores as `run` prints them, rounded down to a tenth. A chip whose `worst` equals the
-  mark passes.
 - A mark is digits, with or without a point and one more digit. So `90.50`, `.5` and `1e2` are refused.
-- One grade is better than another if its verdict is (`pass`, `slow`, `aside`, then `lost`), or the verdicts
-  are the same and its `worst` is higher. In a tie, the cause is the first of `multipliers`, `shifters` and
-  `registers`. It's `unclear` if no mending betters the chip's own grade.
+- One grade is better than another if its verdict is, or the verdicts are the same and its `worst` is higher.
+  In a tie, the cause is the first of `multipliers`, `shifters` and `registers`.
 - Of the orders that give `worst`, the one shown is the first when names are compared in turn, byte by byte.
   As in `run`, the table replaces a name's control characters and bytes that aren't UTF-8. `--csv` keeps them.
 - A lot is refused at its first mistake, and a chip with no cores at its own `chip` line. Like a list of dead
   parts, a lot that isn't UTF-8 is refused as a whole, with no line number.
-- `grade` refuses a program that runs past its last instruction, or that `--max-steps` would stop. If there
-  are several, it names the first.
+- If several programs wouldn't finish on a healthy chip, `grade` names the first.
