@@ -1071,3 +1071,167 @@ test "a job moves to an idle core that's faster for the values that it has" with
     }
   })
 }
+
+test "run's report accounts for jobs that can't finish, each in its own way" with scenarios {
+  with_tool(() => {
+    write_file("chip.txt", "core 0: r1-r19\ncore 1: mul r1-r19\n")
+    write_repeated("adds", "add", 9)
+    write_program("pairs", "add r0, r0, r0\n".repeat(3) + "add r0, r1, r2\n".repeat(86) + "halt")
+    write_program("spin", "top: add r0, r0, r0\njmp top")
+    write_program("open", "add r0, r0, r0\n".repeat(2))
+    expect run_command("run chip.txt adds pairs spin open --max-steps=100") == CommandResult {
+      exit_code: 1,
+      stdout: """
+        core  dead parts  instructions  busy cycles
+           0  r1-r19                12           12
+           1  mul r1-r19           103          103
+
+        job  program  r0  instructions  cycles  if healthy  ran on
+          0  adds      0            10      10          10  0
+          1  pairs     -             3       3          90  1
+          2  spin      -           100     100         100  1
+          3  open      -             2       2           2  0
+
+        job 1 (pairs) is impossible: no core can perform instruction 3, add r0, r1, r2
+        job 2 (spin) was stopped by --max-steps, at instruction 0
+        job 3 (open) ran off the end of its program without a halt
+
+        chip     jobs finished  instructions  cycles  per cycle
+        broken          1 of 4            10      10      1.000
+        healthy         2 of 4           100      90      1.111
+
+        throughput: 10.0% of a healthy chip, over the time that the healthy one takes
+
+        """,
+    }
+  })
+}
+
+test "the throughput is unknown if no job finishes on a healthy chip" with scenarios {
+  with_tool(() => {
+    write_file("chip.txt", "core 0: healthy\n")
+    write_program("spin", "top: add r0, r0, r0\njmp top")
+    expect run_command("run chip.txt spin --max-steps=5") == CommandResult {
+      exit_code: 1,
+      stdout: """
+        core  dead parts  instructions  busy cycles
+           0  -                      5            5
+
+        job  program  r0  instructions  cycles  if healthy  ran on
+          0  spin      -             5       5           5  0
+
+        job 0 (spin) was stopped by --max-steps, at instruction 1
+
+        chip     jobs finished  instructions  cycles  per cycle
+        broken          0 of 1             0       0          -
+        healthy         0 of 1             0       0          -
+
+        throughput: unknown, since no job finishes on a healthy chip either
+
+        """,
+    }
+  })
+}
+
+test "a job is passed between cores even with --no-swaps, and pays for each move" with scenarios {
+  with_tool(() => {
+    write_file("chip.txt", "# Probed twice\n\ncore 0: mulh, r1-r19\ncore  1 : r1-r9,r10-r19 mul\n")
+    write_program("both", "mul r0, r0, r0\nmulh r0, r0, r0\nmul r0, r0, r0\nhalt")
+    expect run_command("run chip.txt both --move-cost=50 --no-swaps") == CommandResult {
+      stdout: """
+        core  dead parts   instructions  busy cycles
+           0  mulh r1-r19             3            7
+           1  mul r1-r19              1            3
+
+        job  program  r0  instructions  cycles  if healthy  ran on
+          0  both      0             4      10          10  0 > 0 (2 moves)
+
+        chip     jobs finished  instructions  cycles  per cycle
+        broken          1 of 1             4     110      0.036
+        healthy         1 of 1             4      10      0.400
+
+        throughput: 9.0% of a healthy chip
+
+        """,
+    }
+  })
+}
+
+test "show gives a dead register a spare, and then one that the program doesn't name"
+    with scenarios {
+  with_tool(() => {
+    write_file("chip.txt", "core 0: healthy\ncore 1: r1 r3 r16 r18-r19\n")
+    write_program("keep", "store r1, r3\nload r2, r3\nadd r1, r2, r1\nhalt")
+    expect run_command("show chip.txt 1 keep") == CommandResult {
+      stdout: """
+        core 1: r1 r3 r16 r18-r19
+        r1 is kept in r17
+        r3 is kept in r0
+            0  store r1, r3                0  store r17, r0
+            1  load r2, r3                 1  load r2, r0
+            2  add r1, r2, r1              2  add r17, r2, r17
+            3  halt                        3  halt
+
+        """,
+    }
+  })
+}
+
+test "show lists values that are kept in memory, and what can't be performed" with scenarios {
+  with_tool(() => {
+    write_file("chip.txt", "core 0: r0-r18\n")
+    write_program("mixed", "top: mov r0, r1\nadd r0, r1, r2\njz top\nhalt")
+    expect run_command("show chip.txt 0 mixed") == CommandResult {
+      stdout: """
+        core 0: r0-r18
+        r0 is kept in memory
+        r1 is kept in memory
+        r2 is kept in memory
+            0  mov r0, r1                  0  fill r19, 1
+                                           1  mov r19, r19
+                                           2  spill r19, 0
+            1  add r0, r1, r2              3  (can't be performed)
+            2  jz 0                        4  jz 0
+            3  halt                        5  halt
+
+        """,
+    }
+  })
+}
+
+test "a jump's label can come before it or after it" with scenarios {
+  with_tool(() => {
+    source = """
+      # Labels, either way
+      top:
+        cmp r1, r2
+        jge end
+        store r3,r4
+        jmp top
+      end: halt
+
+      """
+
+    write_file("job.s", source)
+    result = run_command("assemble job.s")
+    expect result.exit_code == 0
+    expect result.stdout.bytes == [8, 1, 2, 0, 25, 0, 4, 0, 3, 3, 4, 0, 17, 0, 0, 0, 0, 0, 0, 0]
+  })
+}
+
+test "a jump to a label that isn't there is refused with its line" with scenarios {
+  with_tool(() => {
+    write_file("job.s", "# No such label\n\ntop: add r0, r0, r0\njnz tops\nhalt\n")
+    expect run_command("assemble job.s") == refusal("job.s: line 4: there's no label called tops")
+  })
+}
+
+test "run refuses a program that jumps outside itself" with scenarios {
+  with_tool(() => {
+    write_file("chip.txt", "core 0: healthy\n")
+    write_repeated("adds", "add", 9)
+    write_file("astray", [4, 0, 0, 0, 17, 0, 3, 0, 0, 0, 0, 0])
+    expect run_command("run chip.txt adds astray")
+      == refusal("astray: instruction 1, at byte 4, jumps outside the program")
+  })
+}
