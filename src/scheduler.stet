@@ -5,6 +5,7 @@
 part proofs/scheduler
 
 import ./balance { Offer, Profile }
+import ./catalog { Catalog }
 import ./chip { Chip, Core }
 import ./isa { Instruction }
 import ./jobs { Ending, Job, Outcome }
@@ -50,7 +51,6 @@ data Stint { program: Size, from: Size, to: Size, cycles: Int }
 
 // A core, and what it's doing.
 data Seat {
-  kind: Size,       // The first core with the same defects. They share translations.
   is_in_use: Bool,  // It isn't set aside.
   processor: Processor,
   tenant: Tenant? = none,
@@ -76,20 +76,16 @@ type Simulation {
   queue: List<Waiting?> = [],
   outcomes: List<Outcome?>,
   tally: List<Size> = [],
-  // For each program, its jobs that haven't ended, and its translation for each kind of core so
-  // far.
-  live_jobs: List<Size>,
-  translations: List<Map<Size, Frozen<Translation>>>,
+  live_jobs: List<Size>,  // For each program, its jobs that haven't ended.
+  catalog: Catalog,
   // A neighbor is also judged by programs whose last job ended in this round. There may be many, so
   // just their costs are kept, by program and kind of core.
   ended_costs: Map<(Size, Size), List<u16?>> = Map(),
   paces: Map<(Size, Size), Size> = Map(),  // What `pace_of` has found, by program and kind of core.
 }
-  claim every program in @programs { isa.is_program(program) }
-  claim @seats.size == @cores.size and @translations.size == @programs.size
-  claim every core, seat in @seats {
-    seat.processor.hardware.core == @cores[core] and @cores.get(seat.kind) == @cores[core]
-  }
+  claim @catalog.cores == @cores and @catalog.programs == @programs
+  claim @seats.size == @cores.size
+  claim every core, seat in @seats { seat.processor.hardware.core == @cores[core] }
   claim every core, seat in @seats { seat.is_in_use == not @policy.sets_aside(@cores[core]) }
   claim @cores_in_use == @cores.filter(core => not @policy.sets_aside(core))
   // A core that's set aside runs nothing, so long as one that's in use has two working registers.
@@ -103,11 +99,6 @@ type Simulation {
     if seat.tenant is some(tenant) {
       tenant.translation.core() == @cores[core]
         and @programs.get(tenant.job.program) == tenant.translation.program
-    }
-  }
-  claim every program, by_kind in @translations {
-    every kind, translation in by_kind {
-      @cores.get(kind) == translation.core() and translation.program == @programs[program]
     }
   }
   // Wherever a job is, it has its own number and program, and the state that it would have on a
@@ -267,13 +258,12 @@ pub fn run(cores: Chip, workload: Workload, policy: Policy) -> Run {
     policy,
     cores_in_use: cores.filter(core => not policy.sets_aside(core)),
     seats: cores.map(core => Seat {
-      kind: cores.find(core) else panic("it's one of them"),
       is_in_use: not policy.sets_aside(core),
       processor: Processor(core),
     }),
     outcomes: List.filled(job_count, none),
     live_jobs: List.filled(programs.size, workload.copies),
-    translations: List.filled(programs.size, Map()),
+    catalog: Catalog(cores, programs),
   }
 
   for id in 0..job_count {
@@ -402,7 +392,7 @@ fn Simulation.seat(edit self, core: Size, take job: Job, ready_at: Int) {
   }
 
   job.progress.last_core = core
-  translation = @translation_for(job.program, core)
+  translation = @catalog.translation_for(job.program, core)
 
   edit seat = @seats[core]
   seat.tenant = Tenant { job, translation }
@@ -415,15 +405,6 @@ fn Simulation.unseat(edit self, core: Size) -> Job {
 
   tenant = @seats[core].tenant.take() else panic("the core has a job")
   take tenant.job
-}
-
-fn Simulation.translation_for(edit self, program: Size, core: Size) -> Frozen<Translation> {
-  claim result.core() == @cores[core] and result.program == @programs[program]
-
-  @translations[program].get_or_insert_by(
-    @seats[core].kind,
-    () => Frozen.of(Translation(@programs[program], @cores[core])),
-  )
 }
 
 // Runs the core's job, if it has one, until the round ends or the job has to leave.
@@ -534,7 +515,7 @@ fn Simulation.end(edit self, take job: Job, ending: Ending, now: Int) {
 
   @outcomes[job.id] = outcome
   @live_jobs[job.program] -= 1
-  if @live_jobs[job.program] == 0 { @translations[job.program].clear() }
+  if @live_jobs[job.program] == 0 { @catalog.forget(job.program) }
 }
 
 fn Simulation.rebalance(edit self, now: Int) {
@@ -546,7 +527,9 @@ fn Simulation.rebalance(edit self, now: Int) {
   for core, seat in reverse @seats {
     invariant every _, alike in idle { @are_in_use(alike) }
 
-    if seat.is_idle(now) and seat.is_in_use { idle.get_or_insert(seat.kind, []).push(core) }
+    if seat.is_idle(now) and seat.is_in_use {
+      idle.get_or_insert(@catalog.kind_of(core), []).push(core)
+    }
   }
 
   count = @seats.size
@@ -562,7 +545,7 @@ fn Simulation.rebalance(edit self, now: Int) {
     }
 
     other = @choose_move(core, others) else continue
-    if @seats[other].tenant is none { _ = idle[@seats[other].kind].pop() }
+    if @seats[other].tenant is none { _ = idle[@catalog.kind_of(other)].pop() }
     @exchange(core, other)
   }
 
@@ -612,7 +595,7 @@ fn Simulation.best_offer(edit self, core: Size, others: [Size]) -> Offer? {
   proved require @are_in_use(others)
   claim if result is some(offer) { @can_exchange(core, offer.core) }
 
-  if others.all(other => @seats[other].kind == @seats[core].kind) { return none }
+  if others.all(other => @catalog.kind_of(other) == @catalog.kind_of(core)) { return none }
 
   // The job has just run, so the core's last stint is its own.
   ours = @profiles_of(core, @seats[core].stints.size - 1)
@@ -646,9 +629,11 @@ fn Simulation.offer_to_move(
   tenant = @seats[core].tenant else panic("the core has a job")
   (program, pc) = (tenant.job.program, tenant.job.context.pc)
   speed = ours.speed_in(tenant.recent_cycles)
-  if speed >= balance.full_speed or @seats[other].kind == @seats[core].kind { return none }
+  if speed >= balance.full_speed or @catalog.kind_of(other) == @catalog.kind_of(core) {
+    return none
+  }
 
-  there = @translation_for(program, other)
+  there = @catalog.translation_for(program, other)
   if not there.can_perform(pc) { return none }
 
   // Running it again is slow, so that's left out where it couldn't give a better offer.
@@ -666,16 +651,10 @@ fn Simulation.offer_to_move(
 // Cores have the same pace if any work of the program's takes just as long on each. It's the first
 // of their kinds to have had the program translated.
 fn Simulation.pace_of(edit self, program: Size, core: Size) -> Size {
-  (by_kind, kind) = (@translations[program], @seats[core].kind)
-  @paces.get_or_insert_by((program, kind), () => {
-    for earlier, translation in by_kind {
-      if earlier == kind or translation.is_timed_like(by_kind[kind], @programs[program]) {
-        return earlier
-      }
-    }
-
-    panic("the program has been translated for this core")
-  })
+  @paces.get_or_insert_by(
+    (program, @catalog.kind_of(core)),
+    () => @catalog.first_kind_timed_like(program, core),
+  )
 }
 
 // A swap is judged by worst cases. `speed` is that of `ours` on its own core.
@@ -723,18 +702,18 @@ fn Simulation.speed_if_moved(edit self, core: Size, work: [Profile], to: Size) -
 
   tenant = @seats[core].tenant else panic("the core has a job")
   (program, pc) = (tenant.job.program, tenant.job.context.pc)
-  if not @translation_for(program, to).can_perform(pc) { return none }
+  if not @catalog.translation_for(program, to).can_perform(pc) { return none }
   balance.speed_of(work, profile => @cycles_on(to, profile))
 }
 
 fn Simulation.cycles_on(edit self, core: Size, profile: Profile) -> Int? {
   program = profile.program
-  if @live_jobs[program] > 0 {
-    return profile.cycles_with(@translation_for(program, core).costs)
+  if @catalog.keeps(program) {
+    return profile.cycles_with(@catalog.translation_for(program, core).costs)
   }
 
   costs = @ended_costs.get_or_insert_by(
-    (program, @seats[core].kind),
+    (program, @catalog.kind_of(core)),
     () => Translation(@programs[program], @cores[core]).costs,
   )
 
