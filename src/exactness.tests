@@ -4,7 +4,7 @@ import ./chip { Core }
 import ./hardware { Words }
 import ./isa { Instruction, Op, Operand }
 import ./model { Model }
-import ./processor { Context, Flags, Processor, Step }
+import ./processor { Context, Flags, Processor, Step, Trace }
 
 pub const breakable_ops: [Op; 5] = [:mul, :mulh, :shl, :shr, :sar]
 
@@ -56,7 +56,8 @@ pub fn is_exact(original: Instruction, code: [Instruction], a: u16, b: u16, seed
   var processor = processor_with(Core {}, words), job = Context { flags: expected.flags }
   var steps = code.map(instruction => Step { instruction, begins: none })
   steps.push(Step { instruction: Instruction { op: :trap }, begins: 1 })
-  _ = processor.execute(steps, 0, edit job, 1000, 1)
+  var trace = Trace {}
+  _ = processor.execute(steps, 0, edit job, edit trace, 1000, 1)
   job.save_area = words_in(processor)
   expected.step(original)
   expected.matches(job)

@@ -56,11 +56,12 @@ pub spec fn Context.is_as_if_healthy(
 // One of the job's instructions becomes one or more steps. The first of those has its index.
 pub data Step { instruction: Instruction, begins: u32? }
 
-pub data Processor {
-  hardware: Hardware,
-  clock: Int = 0,
-  trace: List<u32> = [],         // The index of each job instruction that it has executed.
-  loads: List<(u16, u16)> = [],  // The address and the word of each load that it has executed.
+pub data Processor { hardware: Hardware, clock: Int = 0 }
+
+// What a job has executed, in order.
+pub data Trace {
+  pcs: List<u32> = [],           // The index of each of its instructions.
+  loads: List<(u16, u16)> = [],  // The address and the word of each load.
 }
 
 pub fn Processor.new(core: Core) -> Processor { Processor { hardware: Hardware(core) } }
@@ -102,6 +103,7 @@ pub fn Processor.execute(
   code: [Step],
   start: u32,
   edit job: Context,
+  edit trace: Trace,
   clock_limit: Int,
   max_count: Int,
 ) -> Bool {
@@ -111,21 +113,21 @@ pub fn Processor.execute(
   // It stops after a whole number of the job's instructions, and the trace has an item for each.
   spec first = Place { at: start, state: state_of(old @hardware, (old job).flags, old job) }
   spec is_proper = is_sound(code) and begins_at(code, start) is not none
-  claim @trace.size >= old @trace.size
+  claim trace.pcs.size >= old trace.pcs.size
   claim if is_proper {
-    after_instructions(code, first, @trace.size - old @trace.size) is some(last)
+    after_instructions(code, first, trace.pcs.size - old trace.pcs.size) is some(last)
       and last.state == state_of(@hardware, job.flags, job)
       and last.has_halted == result
       and begins_at(code, last.at) == job.pc
   }
 
   var at: Int = start, clock = @clock, flags = job.flags, has_halted = false
-  trace_limit = @trace.size.saturating_add(max_count)  // No trace comes near the largest Int.
+  trace_limit = trace.pcs.size.saturating_add(max_count)  // No trace comes near the largest Int.
   loop {
     spec here = Place { at, state: state_of(@hardware, flags, job) }
 
     invariant if is_proper {
-      after_instructions(code, first, @trace.size - old @trace.size) is some(goal)
+      after_instructions(code, first, trace.pcs.size - old trace.pcs.size) is some(goal)
         and if begins_at(code, at) is none {
           finish_instruction(code, here) == goal
         } else {
@@ -136,16 +138,16 @@ pub fn Processor.execute(
     step = code[at]
     if step.begins is some(pc) {
       job.pc = pc
-      if clock >= clock_limit or @trace.size >= trace_limit or step.instruction.op == :trap {
+      if clock >= clock_limit or trace.pcs.size >= trace_limit or step.instruction.op == :trap {
         break
       }
 
-      @trace.push(pc)
+      trace.pcs.push(pc)
     }
 
     clock += step.instruction.op.cycles
     has_halted =
-      perform(step.instruction, edit at, edit @hardware, edit flags, edit job, edit @loads)
+      perform(step.instruction, edit at, edit @hardware, edit flags, edit job, edit trace.loads)
     if has_halted { break }
   }
 

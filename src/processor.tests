@@ -11,11 +11,12 @@ fn untranslated(program: [Instruction]) -> List<Step> {
 test "any program runs as it does on the model" (seed: u64) {
   var rng = random.new(seed)
   program = model.random_program(edit rng)
-  var expected = Model {}, processor = Processor(Core {}), job = Context {}
+  var expected = Model {}, processor = Processor(Core {}), job = Context {}, trace = Trace {}
   expected.run(program, 200)
-  expect processor.execute(untranslated(program), 0, edit job, 10_000, 200) == expected.has_halted
+  expect processor.execute(untranslated(program), 0, edit job, edit trace, 10_000, 200)
+    == expected.has_halted
   job.save_area = words_in(processor)
-  expect expected.matches(job) and processor.trace.size == expected.steps
+  expect expected.matches(job) and trace.pcs.size == expected.steps
 }
 
 test "each calculation agrees with the model at the edges" {
@@ -23,13 +24,14 @@ test "each calculation agrees with the model at the edges" {
     for a in model.edge_words {
       for b in model.edge_words {
         for carry in [false, true] {
-          var processor = Processor(Core {})
+          var processor = Processor(Core {}), trace = Trace {}
           var job = Context { flags: Flags { carry, overflow: true } }
           processor.hardware.write(0, a)
           _ = processor.execute(
             untranslated([Instruction { op, b: :constant(b) }]),
             0,
             edit job,
+            edit trace,
             9,
             9,
           )
@@ -42,11 +44,11 @@ test "each calculation agrees with the model at the edges" {
 
 test "the clock counts cycles, and a paused job goes on where it stopped" {
   code = untranslated(assembler.assemble("mov r0, 6\nmul r0, r0, 7\nstore r0, 9\nhalt"))
-  var processor = Processor(Core {}), job = Context {}
-  expect not processor.execute(code, 0, edit job, 2, 100)
+  var processor = Processor(Core {}), job = Context {}, trace = Trace {}
+  expect not processor.execute(code, 0, edit job, edit trace, 2, 100)
   expect processor.clock == 4 and job.pc == 2
-  expect processor.execute(code, job.pc, edit job, 100, 100)
-  expect processor.clock == 7 and processor.trace == [0, 1, 2, 3] and job.memory.load(9) == 42
+  expect processor.execute(code, job.pc, edit job, edit trace, 100, 100)
+  expect processor.clock == 7 and trace.pcs == [0, 1, 2, 3] and job.memory.load(9) == 42
 }
 
 test "a job does the same work again from how it began and what it loaded" {
@@ -56,11 +58,12 @@ test "a job does the same work again from how it began and what it loaded" {
   var job = Context { pc: u32(each(0..7)), flags: Flags { carry: true } }
   for address in 0..100 { job.memory.store(u16(address), u16(address + 1)) }
 
-  var processor = Processor(Core {}), other = Processor(Core {})
+  var processor = Processor(Core {}), trace = Trace {}
   start = job.without_memory()
-  _ = processor.execute(code, job.pc, edit job, 1000, 50)
+  _ = processor.execute(code, job.pc, edit job, edit trace, 1000, 50)
 
-  var again = start.with_loaded(processor.loads)
-  _ = other.execute(code, again.pc, edit again, 1000, 50)
-  expect other == processor and again.without_memory() == job.without_memory()
+  var again = start.with_loaded(trace.loads), other = Processor(Core {}), other_trace = Trace {}
+  _ = other.execute(code, again.pc, edit again, edit other_trace, 1000, 50)
+  expect other == processor and other_trace == trace
+  expect again.without_memory() == job.without_memory()
 }

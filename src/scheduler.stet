@@ -7,9 +7,10 @@ part proofs/scheduler
 import ./balance { Offer, Profile }
 import ./catalog { Catalog }
 import ./chip { Chip, Core }
+import ./history { History }
 import ./isa { Instruction }
 import ./jobs { Ending, Job, Outcome }
-import ./processor { Context, Processor }
+import ./processor { Processor }
 import ./substitutes
 import ./translation { Translation }
 
@@ -39,24 +40,18 @@ pub data Run { outcomes: List<Outcome>, core_uses: List<CoreUse> }
 data Tenant {
   job: Job,
   translation: Frozen<Translation>,
-  recent_cycles: Int = 0,  // How long it ran here in the last round.
   lost_work: Int = 0,  // What it would have gained by moving, since a move began to look better.
 }
 
 // A job that its core can't take further stays there for as long as a move takes, and then queues.
 fn Tenant.is_leaving(self) -> Bool { not @translation.can_perform(@job.context.pc) }
 
-// One job's part of a core's trace, and the cycles that it took. The job may be gone by now.
-data Stint { program: Size, from: Size, to: Size, cycles: Int }
-
 // A core, and what it's doing.
 data Seat {
   is_in_use: Bool,  // It isn't set aside.
   processor: Processor,
   tenant: Tenant? = none,
-  stints: List<Stint> = [],  // All that it ran in the last round, in order.
-  // How its last stint began, but for memory. The processor has its loads.
-  start: Context = Context {},
+  history: History = History(),
   next_in_queue: Size = 0,  // It has taken or passed over all the entries before this one.
   use: CoreUse = CoreUse {},
 }
@@ -318,8 +313,7 @@ fn Simulation.run_round(edit self, end: Int) {
 
   var turns = Heap<(Int, Int, Size)>(), unserved = List<Size>()
   for core in 0..@seats.size {
-    @seats[core].stints.clear()
-    @seats[core].processor.trace.clear()
+    @seats[core].history.begin_round()
     @advance(core, end)
     if @needs_queue(core, end) { turns.push(@turn_of(core), (a, b) => a < b) }
   }
@@ -396,6 +390,7 @@ fn Simulation.seat(edit self, core: Size, take job: Job, ready_at: Int) {
 
   edit seat = @seats[core]
   seat.tenant = Tenant { job, translation }
+  seat.history.begin_stint()
   seat.processor.clock = max(seat.processor.clock, ready_at)
 }
 
@@ -417,26 +412,21 @@ fn Simulation.advance(edit self, core: Size, end: Int) {
   if tenant.is_leaving() { return }
   edit job = tenant.job
 
-  seat.start = job.context.without_memory()
-  seat.processor.loads.clear()
-
-  start = seat.processor.clock
-  from = seat.processor.trace.size
   steps_left = @policy.max_steps - job.progress.steps
-  has_halted = tenant.translation.run(edit seat.processor, edit job.context, end, steps_left)
+  has_halted = seat.history.run(
+    job.program,
+    tenant.translation,
+    edit seat.processor,
+    edit job.context,
+    end,
+    steps_left,
+  )
 
-  now = seat.processor.clock
-  to = seat.processor.trace.size
-  steps = to - from
-  if steps > 0 {
-    seat.stints.push(Stint { program: job.program, from, to, cycles: now - start })
-  }
-
-  tenant.recent_cycles = now - start
+  (steps, cycles) = (seat.history.current.steps(), seat.history.current.cycles)
   job.progress.steps += steps
-  job.progress.cycles += now - start
+  job.progress.cycles += cycles
   seat.use.steps += steps
-  seat.use.cycles += now - start
+  seat.use.cycles += cycles
 
   if not has_halted and steps < steps_left and not tenant.is_leaving() { return }
 
@@ -450,6 +440,7 @@ fn Simulation.advance(edit self, core: Size, end: Int) {
   if ending is some(reason) {
     // This can't call `unseat`, since Simulation's claims allow no job that has ended on a core.
     ended = seat.tenant.take() else panic("the core has a job")
+    now = seat.processor.clock
     @end(take ended.job, reason, now)
   } else {
     seat.processor.clock += @policy.move_cost
@@ -554,7 +545,8 @@ fn Simulation.rebalance(edit self, now: Int) {
 
 // A job that has moved has to run before it can move again, so moving can't go on forever.
 fn Simulation.has_just_run(self, core: Size) -> Bool {
-  @seats[core].tenant is some(tenant) and tenant.recent_cycles > 0 and not tenant.is_leaving()
+  seat = @seats[core]
+  seat.tenant is some(tenant) and seat.history.current.steps() > 0 and not tenant.is_leaving()
 }
 
 // A neighbor is judged by all that it ran, so it can give up a new job that has yet to run.
@@ -562,7 +554,7 @@ fn Simulation.is_open_to_swap(self, core: Size) -> Bool {
   seat = @seats[core]
   tenant = seat.tenant else return false
   is_new = tenant.job.progress.moves == 0 and not tenant.is_leaving()
-  @has_just_run(core) or (is_new and not seat.stints.is_empty())
+  @has_just_run(core) or (is_new and seat.history.busy_cycles() > 0)
 }
 
 // Counts the work that the core's job lost in the last round, and returns where it should go now.
@@ -575,19 +567,19 @@ fn Simulation.choose_move(edit self, core: Size, others: [Size]) -> Size? {
 
   best = @best_offer(core, others)
   partner_cycles: Int? = if best is some(offer) and @seats[offer.core].tenant is not none {
-    @seats[offer.core].stints.sum(stint => stint.cycles)
+    @seats[offer.core].history.busy_cycles()
   } else {
     none
   }
 
+  cycles = @seats[core].history.current.cycles
   edit tenant = @seats[core].tenant else panic("the core has a job")
   offer = best else {
     tenant.lost_work = 0
     return none
   }
 
-  tenant.lost_work += offer.gain()
-    * min(tenant.recent_cycles, partner_cycles else tenant.recent_cycles)
+  tenant.lost_work += offer.gain() * min(cycles, partner_cycles else cycles)
   if offer.is_worth_it(tenant.lost_work, @policy.move_cost) { offer.core } else { none }
 }
 
@@ -597,8 +589,8 @@ fn Simulation.best_offer(edit self, core: Size, others: [Size]) -> Offer? {
 
   if others.all(other => @catalog.kind_of(other) == @catalog.kind_of(core)) { return none }
 
-  // The job has just run, so the core's last stint is its own.
-  ours = @profiles_of(core, @seats[core].stints.size - 1)
+  stint = @seats[core].history.current
+  ours = [Profile(stint.trace.pcs, stint.program, @programs[stint.program], edit @tally)]
   speed = @speed_if_moved(core, ours, core) else panic("it has just run there")
   if speed >= balance.full_speed { return none }
 
@@ -628,7 +620,8 @@ fn Simulation.offer_to_move(
 
   tenant = @seats[core].tenant else panic("the core has a job")
   (program, pc) = (tenant.job.program, tenant.job.context.pc)
-  speed = ours.speed_in(tenant.recent_cycles)
+  stint = @seats[core].history.current
+  speed = ours.speed_in(stint.cycles)
   if speed >= balance.full_speed or @catalog.kind_of(other) == @catalog.kind_of(core) {
     return none
   }
@@ -637,14 +630,12 @@ fn Simulation.offer_to_move(
   if not there.can_perform(pc) { return none }
 
   // Running it again is slow, so that's left out where it couldn't give a better offer.
-  if (try ours.cycles_with(there.least_costs)) >= tenant.recent_cycles { return none }
+  if (try ours.cycles_with(there.least_costs)) >= stint.cycles { return none }
   pace = @pace_of(program, other)
   if pace == @pace_of(program, core) or paces_tried.has(pace) { return none }
   paces_tried.push(pace)
 
-  seat = @seats[core]
-  stint = seat.stints.last() else panic("it has just run")
-  cycles = try there.cycles_for(seat.start.with_loaded(seat.processor.loads), stint.to - stint.from)
+  cycles = try stint.real_cycles_with(there)
   Offer { core: other, speed_before: speed, speed_after: ours.speed_in(cycles) }
 }
 
@@ -678,7 +669,7 @@ fn Simulation.offer_to_swap(
   speed_there = try @speed_if_moved(core, ours, other)
   if speed_there <= speed { return none }
 
-  theirs = @profiles_of(other, 0)
+  theirs = @profiles_of(other)
   their_speed = @speed_if_moved(other, theirs, other) else panic("it has just run there")
   their_speed_here = try @speed_if_moved(other, theirs, core)
   Offer {
@@ -688,12 +679,10 @@ fn Simulation.offer_to_swap(
   }
 }
 
-fn Simulation.profiles_of(edit self, core: Size, first_stint: Size) -> List<Profile> {
-  seat = @seats[core]
-  seat.stints[first_stint..].map(stint => {
-    trace = seat.processor.trace[stint.from..stint.to]
-    Profile(trace, stint.program, @programs[stint.program], edit @tally)
-  })
+fn Simulation.profiles_of(edit self, core: Size) -> List<Profile> {
+  @seats[core].history.map_stints(
+    (program, pcs) => Profile(pcs, program, @programs[program], edit @tally)
+  )
 }
 
 // Returns none if `to` couldn't have done that work, or couldn't go on with the job on `core`.

@@ -2,7 +2,7 @@
 // instruction at a time, and calls none of the code in scheduler or balance.
 import ./chip { Core }
 import ./isa { Instruction }
-import ./processor { Context, Processor }
+import ./processor { Context, Processor, Trace }
 import ./scheduler { Policy, Workload }
 import ./translation { Translation }
 
@@ -133,9 +133,10 @@ fn Timetable.give(edit self, core: Size, id: Size) {
 fn Timetable.step(edit self, core: Size) {
   id = @stations[core].job else return
   edit job = @jobs[id]
-  var processor = Processor(@cores[core])
+  var processor = Processor(@cores[core]), trace = Trace {}
   before = job.context
-  has_halted = @translations[job.program][core].run(edit processor, edit job.context, 1, 1)
+  has_halted =
+    @translations[job.program][core].run(edit processor, edit job.context, edit trace, 1, 1)
   executed = Executed { program: job.program, before, cycles: processor.clock }
   job.steps += 1
   job.has_to_run = false
@@ -160,8 +161,8 @@ fn Timetable.cycles(self, executed: Executed, core: Size, is_guess: Bool) -> Int
   worst = try translation.costs[executed.before.pc]
   if is_guess { return worst }
 
-  var processor = Processor(@cores[core]), context = copy executed.before
-  _ = translation.run(edit processor, edit context, 1, 1)
+  var processor = Processor(@cores[core]), trace = Trace {}, context = copy executed.before
+  _ = translation.run(edit processor, edit context, edit trace, 1, 1)
   processor.clock
 }
 

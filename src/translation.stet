@@ -4,7 +4,7 @@ part proofs/translation
 import ./chip { Core }
 import ./isa { Instruction }
 import ./meaning { Place, State }
-import ./processor { Context, Processor, Step, begins_at, finish_instruction, state_of }
+import ./processor { Context, Processor, Step, Trace, begins_at, finish_instruction, state_of }
 import ./registers { RegisterMap }
 import ./sequences { agree, is_forward, run }
 import ./splice
@@ -204,6 +204,7 @@ pub fn Translation.run(
   self,
   edit processor: Processor,
   edit job: Context,
+  edit trace: Trace,
   clock_limit: Int,
   max_count: Int,
 ) -> Bool {
@@ -212,9 +213,9 @@ pub fn Translation.run(
 
   // Whatever is dead, and whatever the last job left in the registers, the job goes on just as it
   // would on a healthy machine.
-  claim processor.trace.size >= old processor.trace.size
+  claim trace.pcs.size >= old trace.pcs.size
   claim every steps: Size {
-    count = processor.trace.size - old processor.trace.size
+    count = trace.pcs.size - old trace.pcs.size
     if (old job).is_as_if_healthy(@program, steps, false) {
       job.is_as_if_healthy(@program, steps + count, result)
     }
@@ -240,9 +241,10 @@ pub fn Translation.run(
 
   proof is_sound(self)
 
-  has_halted = processor.execute(@code, @starts[job.pc], edit job, clock_limit, max_count)
+  has_halted =
+    processor.execute(@code, @starts[job.pc], edit job, edit trace, clock_limit, max_count)
   spec last = state_of(processor.hardware, job.flags, job)
-  spec done = processor.trace.size - old processor.trace.size
+  spec done = trace.pcs.size - old trace.pcs.size
   prove every steps: Size {
     if @is_in_step(first, steps) {
       job.pc <= @program.size
@@ -271,9 +273,9 @@ pub fn Translation.run(
 // What the job's next `count` instructions would take on this core, or none if it can't perform
 // them all.
 pub fn Translation.cycles_for(self, take job: Context, count: Int) -> Int? {
-  var processor = Processor(@core())
-  _ = @run(edit processor, edit job, Int.max_value(), count)
-  if processor.trace.size == count { processor.clock } else { none }
+  var processor = Processor(@core()), trace = Trace {}
+  _ = @run(edit processor, edit job, edit trace, Int.max_value(), count)
+  if trace.pcs.size == count { processor.clock } else { none }
 }
 
 // Whether two translations of the program differ at most in which registers they use, so that any

@@ -33,17 +33,17 @@ test "a job that changes cores at any instruction still matches the model" (seed
 
     // Each register starts with junk, and the dead ones have to keep theirs.
     junk = exactness.junk(edit rng)
-    var processor = processor_with(core, junk)
+    var processor = processor_with(core, junk), trace = Trace {}
     limit = 1 + rng.below(15)
-    has_halted = translation.run(edit processor, edit job, 100_000, limit)
+    has_halted = translation.run(edit processor, edit job, edit trace, 100_000, limit)
     for register, is_dead in core.dead_registers {
       if is_dead { expect words_in(processor)[register] == junk[register] }
     }
 
-    expected.run(program, expected.steps + processor.trace.size)
+    expected.run(program, expected.steps + trace.pcs.size)
     expect expected.matches(job) and has_halted == expected.has_halted
     if has_halted or job.pc == program.size { break }
-    if processor.trace.size < limit { expect core.working_register_count() < 2 }
+    if trace.pcs.size < limit { expect core.working_register_count() < 2 }
   }
 }
 
@@ -81,11 +81,11 @@ test "each instruction takes from its least cost to its cost, whatever its value
   for _ in 0..100 {
     (some(least), some(most)) =
       (translation.least_costs[job.pc], translation.costs[job.pc]) else break
-    var processor = processor_with(core, exactness.junk(edit rng))
+    var processor = processor_with(core, exactness.junk(edit rng)), trace = Trace {}
 
     // What's left in a core's registers makes no difference.
     expected = translation.cycles_for(job, 1)
-    _ = translation.run(edit processor, edit job, 1, 1)
+    _ = translation.run(edit processor, edit job, edit trace, 1, 1)
     expect least <= processor.clock <= most and expected == processor.clock
   }
 }

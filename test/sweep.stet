@@ -1,7 +1,7 @@
 // Tries every recipe for an operation on all 65,536 values of operand a.
 import ../src/chip { Core }
 import ../src/isa { Instruction, Op, Operand }
-import ../src/processor { Context, Flags, Processor, Step }
+import ../src/processor { Context, Flags, Processor, Step, Trace }
 import ../src/recipes
 
 // Returns the right result and carry, by plain arithmetic.
@@ -26,7 +26,7 @@ pub fn find_mistake(op: Op, b: u16) -> Text? {
     for number, recipe in recipes.recipes_for(original, 16) {
       var code = recipe.map(instruction => Step { instruction, begins: none })
       code.push(Step { instruction: Instruction { op: :trap }, begins: 1 })
-      var processor = Processor(Core {}), job = Context {}
+      var processor = Processor(Core {}), job = Context {}, trace = Trace {}
       if not code.all(step => processor.hardware.core.can_execute(step.instruction)) {
         return "recipe {number} for {original} has more scratch values than a core has spares"
       }
@@ -34,7 +34,7 @@ pub fn find_mistake(op: Op, b: u16) -> Text? {
       processor.hardware.write(2, b)
       for a in 0..65536 {
         processor.hardware.write(1, u16(a))
-        _ = processor.execute(code, 0, edit job, 0, 0)
+        _ = processor.execute(code, 0, edit job, edit trace, 0, 0)
         (word, carry) = expected(op, a, b)
         flags = Flags { zero: word == 0, negative: word >= 32768, carry, overflow: false }
         if processor.hardware.read(1) != word
