@@ -57,6 +57,12 @@ pub fn Job.outcome(self, ending: Ending, time: Int) -> Outcome {
   Outcome { id: @id, program: @program, ending, time, progress: @progress, state }
 }
 
+pub spec fn can_go_on(core: Core, programs: [List<Instruction>], job: Job) -> Bool {
+  programs.get(job.program) is some(program)
+    and program.get(job.context.pc) is some(next)
+    and substitutes.perform_on(core, next) is not none
+}
+
 pub spec fn is_stuck_everywhere(cores: [Core], program: [Instruction], pc: u32) -> Bool {
   pc < program.size and every core in cores { not substitutes.can_perform(core, program[pc]) }
 }

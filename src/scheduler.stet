@@ -7,10 +7,10 @@ part proofs/scheduler
 import ./balance { Offer, Profile }
 import ./catalog { Catalog }
 import ./chip { Chip, Core }
-import ./history { History }
 import ./isa { Instruction }
-import ./jobs { Ending, Job, Outcome }
+import ./jobs { Ending, Job, Outcome, can_go_on }
 import ./processor { Processor }
+import ./seat { CoreUse, Seat, Tenant }
 import ./substitutes
 import ./translation { Translation }
 
@@ -33,28 +33,7 @@ pub fn Policy.sets_aside(self, core: Core) -> Bool {
   core.dead_part_count() > @max_dead
 }
 
-pub data CoreUse { steps: Int = 0, cycles: Int = 0 }
-
 pub data Run { outcomes: List<Outcome>, core_uses: List<CoreUse> }
-
-data Tenant {
-  job: Job,
-  translation: Frozen<Translation>,
-  lost_work: Int = 0,  // What it would have gained by moving, since a move began to look better.
-}
-
-// A job that its core can't take further stays there for as long as a move takes, and then queues.
-fn Tenant.is_leaving(self) -> Bool { not @translation.can_perform(@job.context.pc) }
-
-// A core, and what it's doing.
-data Seat {
-  is_in_use: Bool,  // It isn't set aside.
-  processor: Processor,
-  tenant: Tenant? = none,
-  history: History = History(),
-  next_in_queue: Size = 0,  // It has taken or passed over all the entries before this one.
-  use: CoreUse = CoreUse {},
-}
 
 data Waiting {
   job: Job,
@@ -140,12 +119,6 @@ type Simulation {
   claim @live_jobs.size == @programs.size
   claim every program, count in @live_jobs { count == unended(@outcomes, program, @programs.size) }
 
-spec fn can_go_on(core: Core, programs: [List<Instruction>], job: Job) -> Bool {
-  programs.get(job.program) is some(program)
-    and program.get(job.context.pc) is some(next)
-    and substitutes.perform_on(core, next) is not none
-}
-
 // Whether no core that's in use can take the job further.
 spec fn Simulation.is_stuck_in_use(self, job: Job) -> Bool {
   every core in @cores {
@@ -186,9 +159,7 @@ spec fn Simulation.are_in_use(self, numbers: [Size]) -> Bool {
 }
 
 spec fn Simulation.could_move(self, from: Size, to: Size) -> Bool {
-  from < @seats.size
-    and to < @seats.size
-    and if @seats[from].tenant is some(tenant) { can_go_on(@cores[to], @programs, tenant.job) }
+  from < @seats.size and to < @seats.size and @seats[from].could_move_to(@cores[to], @programs)
 }
 
 spec fn Simulation.is_intact(self, job: Job, has_halted: Bool) -> Bool {
@@ -298,9 +269,6 @@ fn Simulation.results(self) -> Run {
   }
 }
 
-// A core that has no job may still be stopped for a move.
-fn Seat.is_idle(self, now: Int) -> Bool { @tenant is none and @processor.clock <= now }
-
 fn Simulation.earliest_busy_clock(self, now: Int) -> Int? {
   @seats.filter_map(seat => if seat.is_idle(now) { none } else { seat.processor.clock }).min()
 }
@@ -315,7 +283,7 @@ fn Simulation.run_round(edit self, end: Int) {
   for core in 0..@seats.size {
     @seats[core].history.begin_round()
     @advance(core, end)
-    if @needs_queue(core, end) { turns.push(@turn_of(core), (a, b) => a < b) }
+    if @seats[core].needs_queue(end) { turns.push(@turn_of(core), (a, b) => a < b) }
   }
 
   while turns.pop((a, b) => a < b) is some((_, _, core)) {
@@ -331,14 +299,8 @@ fn Simulation.run_round(edit self, end: Int) {
       continue
     }
 
-    if @needs_queue(core, end) { turns.push(@turn_of(core), (a, b) => a < b) }
+    if @seats[core].needs_queue(end) { turns.push(@turn_of(core), (a, b) => a < b) }
   }
-}
-
-// A core whose turn comes after the round has to wait for it, since another's may come sooner.
-fn Simulation.needs_queue(self, core: Size, end: Int) -> Bool {
-  seat = @seats[core]
-  seat.processor.clock <= end and (seat.tenant?.is_leaving() else true)
 }
 
 fn Simulation.turn_of(self, core: Size) -> (Int, Int, Size) {
@@ -527,10 +489,11 @@ fn Simulation.rebalance(edit self, now: Int) {
   for core in 0..count {
     invariant every _, alike in idle { @are_in_use(alike) }
 
-    if @cores[core].dead_part_count() == 0 or not @has_just_run(core) { continue }
+    if @cores[core].dead_part_count() == 0 or not @seats[core].has_just_run() { continue }
 
     neighbors = [Size((core + count - 1) % count), Size((core + 1) % count)]
-    var others = neighbors.filter(other => @seats[other].is_in_use and @is_open_to_swap(other))
+    var others =
+      neighbors.filter(other => @seats[other].is_in_use and @seats[other].is_open_to_swap())
     for _, alike in idle {
       if alike.last() is some(other) { others.push(other) }
     }
@@ -541,20 +504,6 @@ fn Simulation.rebalance(edit self, now: Int) {
   }
 
   @ended_costs.clear()
-}
-
-// A job that has moved has to run before it can move again, so moving can't go on forever.
-fn Simulation.has_just_run(self, core: Size) -> Bool {
-  seat = @seats[core]
-  seat.tenant is some(tenant) and seat.history.current.steps() > 0 and not tenant.is_leaving()
-}
-
-// A neighbor is judged by all that it ran, so it can give up a new job that has yet to run.
-fn Simulation.is_open_to_swap(self, core: Size) -> Bool {
-  seat = @seats[core]
-  tenant = seat.tenant else return false
-  is_new = tenant.job.progress.moves == 0 and not tenant.is_leaving()
-  @has_just_run(core) or (is_new and seat.history.busy_cycles() > 0)
 }
 
 // Counts the work that the core's job lost in the last round, and returns where it should go now.
