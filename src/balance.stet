@@ -43,8 +43,7 @@ pub fn Profile.cycles_with(self, costs: [u16?]) -> Int? {
 
 pub fn Profile.speed_in(self, cycles: Int) -> Int { full_speed * @healthy_cycles / cycles }
 
-// Estimates the speed of all this work on one core, for a swap. The core that did it is estimated
-// too, and not measured, so that a swap and its reverse can't both look like gains.
+// The speed of all this work on one core, or none if some of it can't be done there.
 pub fn speed_of(work: [Profile], cycles_there: fn(Profile) -> Int?) -> Int? {
   require work.size > 0
 
@@ -53,12 +52,25 @@ pub fn speed_of(work: [Profile], cycles_there: fn(Profile) -> Int?) -> Int? {
   full_speed * work.sum(profile => profile.healthy_cycles) / cycles
 }
 
-// A move that a job could make. The speeds are totals over the one or two jobs that would move.
-pub data Offer { core: Size, speed_before: Int, speed_after: Int }
+// A move that a job could make. The speeds are totals over the one or two jobs that would move, and
+// `cycles` is how much of the last round they'd have gained for.
+pub data Offer { core: Size, speed_before: Int, speed_after: Int, cycles: Int }
 
 pub fn Offer.gain(self) -> Int { @speed_after - @speed_before }
 
 // Whether the work lost so far, as speed times cycles, is more than would be lost in moving.
-pub fn Offer.is_worth_it(self, lost_work: Int, move_cost: u32) -> Bool {
+fn Offer.is_worth_it(self, lost_work: Int, move_cost: u32) -> Bool {
   @gain() > 0 and lost_work > @speed_after * move_cost
+}
+
+// Counts the work that a job lost by staying for the last round, and returns the core that it
+// should go to now. The count starts again whenever no move looks better.
+pub fn weigh(best: Offer?, edit lost_work: Int, move_cost: u32) -> Size? {
+  offer = best else {
+    lost_work = 0
+    return none
+  }
+
+  lost_work += offer.gain() * offer.cycles
+  if offer.is_worth_it(lost_work, move_cost) { offer.core } else { none }
 }

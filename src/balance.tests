@@ -8,7 +8,7 @@ fn speed_on(dead: Str) -> Int? {
   var tally = List<Size>()
   profile = Profile([0, 1, 0], 0, program, edit tally)
   translation = Translation(program, chip.parse("core 0: {dead}")[0])
-  speed = try speed_of([profile], it => it.cycles_with(translation.costs))
+  speed = try speed_of([profile], it => it.cycles_with(translation.worst_costs))
   100 * speed / full_speed
 }
 
@@ -21,7 +21,7 @@ test speed_on {
 }
 
 test "a move is worth it only for a gain, and once more has been lost than it would cost" {
-  offer = Offer { core: 0, speed_before: 3, speed_after: 5 }
+  offer = Offer { core: 0, speed_before: 3, speed_after: 5, cycles: 1000 }
   expect not offer.is_worth_it(50, 10) and offer.is_worth_it(51, 10)
   expect not Offer { ..offer, speed_before: 5 }.is_worth_it(1_000_000, 0)
 }

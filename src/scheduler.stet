@@ -4,15 +4,15 @@
 // aside gets only the jobs that would otherwise be impossible.
 part proofs/scheduler
 
-import ./balance { Offer, Profile }
+import ./balance
 import ./catalog { Catalog }
 import ./chip { Chip, Core }
 import ./isa { Instruction }
 import ./jobs { Ending, Job, Outcome, can_go_on }
+import ./moves { Judge }
 import ./processor { Processor }
 import ./seat { CoreUse, Seat, Tenant }
 import ./substitutes
-import ./translation { Translation }
 
 const round_cycles = 1000
 
@@ -49,13 +49,9 @@ type Simulation {
   seats: List<Seat>,
   queue: List<Waiting?> = [],
   outcomes: List<Outcome?>,
-  tally: List<Size> = [],
   live_jobs: List<Size>,  // For each program, its jobs that haven't ended.
   catalog: Catalog,
-  // A neighbor is also judged by programs whose last job ended in this round. There may be many, so
-  // just their costs are kept, by program and kind of core.
-  ended_costs: Map<(Size, Size), List<u16?>> = Map(),
-  paces: Map<(Size, Size), Size> = Map(),  // What `pace_of` has found, by program and kind of core.
+  judge: Judge = Judge(),
 }
   claim @catalog.cores == @cores and @catalog.programs == @programs
   claim @seats.size == @cores.size
@@ -485,15 +481,12 @@ fn Simulation.rebalance(edit self, now: Int) {
     }
   }
 
-  count = @seats.size
-  for core in 0..count {
+  for core in 0..@seats.size {
     invariant every _, alike in idle { @are_in_use(alike) }
 
     if @cores[core].dead_part_count() == 0 or not @seats[core].has_just_run() { continue }
 
-    neighbors = [Size((core + count - 1) % count), Size((core + 1) % count)]
-    var others =
-      neighbors.filter(other => @seats[other].is_in_use and @seats[other].is_open_to_swap())
+    var others = @neighbors_to_swap_with(core)
     for _, alike in idle {
       if alike.last() is some(other) { others.push(other) }
     }
@@ -503,10 +496,19 @@ fn Simulation.rebalance(edit self, now: Int) {
     @exchange(core, other)
   }
 
-  @ended_costs.clear()
+  @judge.end_round()
 }
 
-// Counts the work that the core's job lost in the last round, and returns where it should go now.
+// A core that's set aside never swaps, since that would move the other job onto it.
+fn Simulation.neighbors_to_swap_with(self, core: Size) -> List<Size> {
+  if not @seats[core].is_in_use { return [] }
+
+  count = @seats.size
+  neighbors = [Size((core + count - 1) % count), Size((core + 1) % count)]
+  neighbors.filter(other => @seats[other].is_in_use and @seats[other].is_open_to_swap())
+}
+
+// Returns where the core's job should go now, if anywhere.
 fn Simulation.choose_move(edit self, core: Size, others: [Size]) -> Size? {
   proved require @are_in_use(others)
   claim if result is some(other) { @can_exchange(core, other) }
@@ -514,148 +516,9 @@ fn Simulation.choose_move(edit self, core: Size, others: [Size]) -> Size? {
   proved require @has_each_job_once()
   claim @has_each_job_once()
 
-  best = @best_offer(core, others)
-  partner_cycles: Int? = if best is some(offer) and @seats[offer.core].tenant is not none {
-    @seats[offer.core].history.busy_cycles()
-  } else {
-    none
-  }
-
-  cycles = @seats[core].history.current.cycles
+  best = @judge.best_offer(edit @catalog, @seats, core, others)
   edit tenant = @seats[core].tenant else panic("the core has a job")
-  offer = best else {
-    tenant.lost_work = 0
-    return none
-  }
-
-  tenant.lost_work += offer.gain() * min(cycles, partner_cycles else cycles)
-  if offer.is_worth_it(tenant.lost_work, @policy.move_cost) { offer.core } else { none }
-}
-
-fn Simulation.best_offer(edit self, core: Size, others: [Size]) -> Offer? {
-  proved require @are_in_use(others)
-  claim if result is some(offer) { @can_exchange(core, offer.core) }
-
-  if others.all(other => @catalog.kind_of(other) == @catalog.kind_of(core)) { return none }
-
-  stint = @seats[core].history.current
-  ours = [Profile(stint.trace.pcs, stint.program, @programs[stint.program], edit @tally)]
-  speed = @speed_if_moved(core, ours, core) else panic("it has just run there")
-  if speed >= balance.full_speed { return none }
-
-  var best: Offer? = none, paces_tried = List<Size>()
-  for other in others {
-    offer = if @seats[other].tenant is none {
-      @offer_to_move(core, ours[0], other, edit paces_tried) else continue
-    } else {
-      @offer_to_swap(core, ours, speed, other) else continue
-    }
-
-    if offer.gain() > (best?.gain() else 0) { best = offer }
-  }
-
-  best
-}
-
-// A move to an idle core is judged by what the job's last stint really takes, here and there.
-fn Simulation.offer_to_move(
-  edit self,
-  core: Size,
-  ours: Profile,
-  other: Size,
-  edit paces_tried: List<Size>,
-) -> Offer? {
-  claim if result is some(offer) { offer.core == other and @could_move(core, other) }
-
-  tenant = @seats[core].tenant else panic("the core has a job")
-  (program, pc) = (tenant.job.program, tenant.job.context.pc)
-  stint = @seats[core].history.current
-  speed = ours.speed_in(stint.cycles)
-  if speed >= balance.full_speed or @catalog.kind_of(other) == @catalog.kind_of(core) {
-    return none
-  }
-
-  there = @catalog.translation_for(program, other)
-  if not there.can_perform(pc) { return none }
-
-  // Running it again is slow, so that's left out where it couldn't give a better offer.
-  if (try ours.cycles_with(there.least_costs)) >= stint.cycles { return none }
-  pace = @pace_of(program, other)
-  if pace == @pace_of(program, core) or paces_tried.has(pace) { return none }
-  paces_tried.push(pace)
-
-  cycles = try stint.real_cycles_with(there)
-  Offer { core: other, speed_before: speed, speed_after: ours.speed_in(cycles) }
-}
-
-// Cores have the same pace if any work of the program's takes just as long on each. It's the first
-// of their kinds to have had the program translated.
-fn Simulation.pace_of(edit self, program: Size, core: Size) -> Size {
-  @paces.get_or_insert_by(
-    (program, @catalog.kind_of(core)),
-    () => @catalog.first_kind_timed_like(program, core),
-  )
-}
-
-// A swap is judged by worst cases. `speed` is that of `ours` on its own core.
-fn Simulation.offer_to_swap(
-  edit self,
-  core: Size,
-  ours: [Profile],
-  speed: Int,
-  other: Size,
-) -> Offer? {
-  claim if result is some(offer) {
-    offer.core == other
-      and @could_move(core, other)
-      and @could_move(other, core)
-      and @seats[core].is_in_use
-  }
-
-  // It would move the other job here.
-  if not @seats[core].is_in_use { return none }
-
-  speed_there = try @speed_if_moved(core, ours, other)
-  if speed_there <= speed { return none }
-
-  theirs = @profiles_of(other)
-  their_speed = @speed_if_moved(other, theirs, other) else panic("it has just run there")
-  their_speed_here = try @speed_if_moved(other, theirs, core)
-  Offer {
-    core: other,
-    speed_before: speed + their_speed,
-    speed_after: speed_there + their_speed_here,
-  }
-}
-
-fn Simulation.profiles_of(edit self, core: Size) -> List<Profile> {
-  @seats[core].history.map_stints(
-    (program, pcs) => Profile(pcs, program, @programs[program], edit @tally)
-  )
-}
-
-// Returns none if `to` couldn't have done that work, or couldn't go on with the job on `core`.
-fn Simulation.speed_if_moved(edit self, core: Size, work: [Profile], to: Size) -> Int? {
-  claim if result is not none { @could_move(core, to) }
-
-  tenant = @seats[core].tenant else panic("the core has a job")
-  (program, pc) = (tenant.job.program, tenant.job.context.pc)
-  if not @catalog.translation_for(program, to).can_perform(pc) { return none }
-  balance.speed_of(work, profile => @cycles_on(to, profile))
-}
-
-fn Simulation.cycles_on(edit self, core: Size, profile: Profile) -> Int? {
-  program = profile.program
-  if @catalog.keeps(program) {
-    return profile.cycles_with(@catalog.translation_for(program, core).costs)
-  }
-
-  costs = @ended_costs.get_or_insert_by(
-    (program, @catalog.kind_of(core)),
-    () => Translation(@programs[program], @cores[core]).costs,
-  )
-
-  profile.cycles_with(costs)
+  balance.weigh(best, edit tenant.lost_work, @policy.move_cost)
 }
 
 // Moves the core's job to the other core, and that one's job, if it has one, the other way.

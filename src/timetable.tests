@@ -1,5 +1,5 @@
 // A slow and plain model of where each job runs, and when, written from NOTES.md. It goes an
-// instruction at a time, and calls none of the code in scheduler or balance.
+// instruction at a time, and calls none of the code in scheduler, moves or balance.
 import ./chip { Core }
 import ./isa { Instruction }
 import ./processor { Context, Processor, Trace }
@@ -158,7 +158,7 @@ const healthy_speed = 65536
 // What the instruction takes on the core with the values that it had, or else at worst.
 fn Timetable.cycles(self, executed: Executed, core: Size, is_guess: Bool) -> Int? {
   translation = @translations[executed.program][core]
-  worst = try translation.costs[executed.before.pc]
+  worst = try translation.worst_costs[executed.before.pc]
   if is_guess { return worst }
 
   var processor = Processor(@cores[core]), trace = Trace {}, context = copy executed.before

@@ -16,20 +16,20 @@ pub type Translation {
   code: List<Step>,
   // These have an item for each of the program's instructions, and one for the trap at its end.
   starts: List<u32>,
-  // A cost is the most cycles that it can take, or none if the core can't perform it.
-  pub readonly costs: List<u16?>,
+  // A worst cost is the most cycles that it can take, or none if the core can't perform it.
+  pub readonly worst_costs: List<u16?>,
   pub readonly least_costs: List<u16?>,  // Whatever the values, it takes no fewer than these.
 }
   // No step uses a unit or a register that's dead on its core.
   claim every step in @code { @map.core.can_execute(step.instruction) }
   // It can perform just the instructions that the scheduler expects of its core.
-  claim @costs.size == @program.size + 1 and @costs[@program.size] is none
+  claim @worst_costs.size == @program.size + 1 and @worst_costs[@program.size] is none
   claim every pc, instruction in @program {
-    (@costs[pc] is none) == (substitutes.perform_on(@map.core, instruction) is none)
+    (@worst_costs[pc] is none) == (substitutes.perform_on(@map.core, instruction) is none)
   }
   // Each instruction's steps do just what it does, or else they're a trap.
   claim isa.is_program(@program) and @starts.size == @program.size + 2 and is_marked(@code, @starts)
-  claim every pc, cost in @costs {
+  claim every pc, cost in @worst_costs {
     if cost is none {
       @code[@starts[pc]].instruction.op == :trap
     } else {
@@ -77,19 +77,19 @@ pub fn Translation.new(program: [Instruction], core: Core) -> Translation {
   sequences.push(none)
   map = RegisterMap(core, count_uses(sequences))
 
-  var parts = List<List<Instruction>>(), costs = List<u16?>()
+  var parts = List<List<Instruction>>(), worst_costs = List<u16?>()
   for done, sequence in sequences {
-    invariant costs.size == done and parts.size == done
+    invariant worst_costs.size == done and parts.size == done
     invariant every pc, part in parts {
       part.size > 0
-        and if costs[pc] is none {
+        and if worst_costs[pc] is none {
           part == [trap]
         } else {
           pc < program.size and is_part_for(map, program[pc], part)
         }
     }
 
-    invariant every pc in 0..done { (costs[pc] is none) == (sequences[pc] is none) }
+    invariant every pc in 0..done { (worst_costs[pc] is none) == (sequences[pc] is none) }
     invariant every part in parts {
       every step in part { core.can_execute(step) }
     }
@@ -97,10 +97,10 @@ pub fn Translation.new(program: [Instruction], core: Core) -> Translation {
     if sequence is some(steps) {
       part = place(steps, map)
       proof placed_substitute_is_a_part(map, program[done], steps, part)
-      costs.push(u16(splice.cycles(part)))
+      worst_costs.push(u16(splice.cycles(part)))
       parts.push(part)
     } else {
-      costs.push(none)
+      worst_costs.push(none)
       parts.push([trap])
     }
   }
@@ -112,7 +112,7 @@ pub fn Translation.new(program: [Instruction], core: Core) -> Translation {
   }
 
   code = mark_starts(joined, starts)
-  prove every pc, cost in costs {
+  prove every pc, cost in worst_costs {
     if cost is none {
       code[starts[pc]].instruction.op == :trap
     } else {
@@ -127,9 +127,11 @@ pub fn Translation.new(program: [Instruction], core: Core) -> Translation {
     }
   }
 
-  least_costs =
-    List.filled_by(costs.size, pc => costs[pc].map(_ => u16(splice.least_cycles(parts[pc]))))
-  Translation { program: proof_only(program), map, code, starts, costs, least_costs }
+  least_costs = List.filled_by(
+    worst_costs.size,
+    pc => worst_costs[pc].map(_ => u16(splice.least_cycles(parts[pc]))),
+  )
+  Translation { program: proof_only(program), map, code, starts, worst_costs, least_costs }
 }
 
 // The last of `starts` is where the code ends.
@@ -195,7 +197,7 @@ pub fn Translation.can_perform(self, pc: u32) -> Bool {
   // The scheduler asks both, and would pass a job around forever if they disagreed.
   claim result == (pc < @program.size and substitutes.can_perform(@core(), @program[pc]))
 
-  @costs[pc] is not none
+  @worst_costs[pc] is not none
 }
 
 // Runs the job as `Processor.execute` does. Its registers come from its save area and go back
@@ -281,7 +283,7 @@ pub fn Translation.cycles_for(self, take job: Context, count: Int) -> Int? {
 // Whether two translations of the program differ at most in which registers they use, so that any
 // work takes just as long with either.
 pub fn Translation.is_timed_like(self, other: Translation, program: [Instruction]) -> Bool {
-  @costs == other.costs
+  @worst_costs == other.worst_costs
     and @map.homes.map(home => home is none) == other.map.homes.map(home => home is none)
     and program.all(instruction => {
       substitutes.perform_on(@core(), instruction)

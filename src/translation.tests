@@ -62,25 +62,26 @@ test "the register that's named most often keeps its place" {
   )
 }
 
-test "an instruction's cost counts its fills and spills" {
+test "an instruction's worst cost counts its fills and spills" {
   program = assembler.assemble("add r1, r2, r3\nhalt")
   translation = Translation(program, chip.parse("core 0: r2-r19")[0])
-  expect translation.costs == [7, 1, none]
+  expect translation.worst_costs == [7, 1, none]
 }
 
 test "an instruction's least cost leaves out the steps that a jump can pass over" {
   program = assembler.assemble("x: mul r0, r1, r2\njz x")
   translation = Translation(program, chip.parse("core 0: multipliers")[0])
-  expect translation.costs == [84, 1, none] and translation.least_costs == [84 - 16 * 2, 1, none]
+  expect translation.worst_costs == [84, 1, none]
+    and translation.least_costs == [84 - 16 * 2, 1, none]
 }
 
-test "each instruction takes from its least cost to its cost, whatever its values" (seed: u64) {
+test "each instruction takes from its least cost to its worst, whatever its values" (seed: u64) {
   var rng = random.new(seed), job = Context {}
   core = model.random_core(edit rng)
   translation = Translation(model.random_program(edit rng), core)
   for _ in 0..100 {
     (some(least), some(most)) =
-      (translation.least_costs[job.pc], translation.costs[job.pc]) else break
+      (translation.least_costs[job.pc], translation.worst_costs[job.pc]) else break
     var processor = processor_with(core, exactness.junk(edit rng)), trace = Trace {}
 
     // What's left in a core's registers makes no difference.
