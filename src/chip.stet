@@ -21,7 +21,14 @@ pub data Core {
 
 pub type Chip = List<Core> where it.size > 0
 
-pub fn is_healthy(cores: [Core]) -> Bool { cores.all(core => core == Core {}) }
+pub fn Core.is_healthy(self) -> Bool {
+  // Other claims speak of healthy cores, so this says what that means.
+  claim result == (not @dead_units.has(true) and not @dead_registers.has(true))
+
+  self == Core {}
+}
+
+pub fn is_healthy(cores: [Core]) -> Bool { cores.all(core => core.is_healthy()) }
 
 pub fn Core.has_unit_for(self, op: Op) -> Bool {
   not (op.unit is some(unit) and @dead_units[Int(unit)])

@@ -73,7 +73,8 @@ pub spec fn Outcome.is_true(self, cores: [Core], program: [Instruction], max_ste
   ideal = meaning.after_steps(program, @progress.steps) else return false
   is_reason_true = match @ending {
     :finished => true
-    :impossible => is_stuck_everywhere(cores, program, @state.pc) and not cores.has(Core {})
+    :impossible =>
+      is_stuck_everywhere(cores, program, @state.pc) and not cores.any(core => core.is_healthy())
     :ran_off_end => @state.pc >= program.size
     :out_of_steps => @progress.steps >= max_steps
   }

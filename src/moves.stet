@@ -25,22 +25,27 @@ pub fn Judge.end_round(edit self) { @ended_worst_costs.clear() }
 // A job that may be better off elsewhere, and what it has just done on its core.
 data SlowJob { core: Size, seat: read Seat, work: Profile, worst_speed: Int }
 
-// The job on `core` has just run. Each of the `others` is idle, or else open to a swap.
+// The job on `core` has just run. It may swap with one of the `neighbors`, or go to an `idle` core.
 pub fn Judge.best_offer(
   edit self,
   edit catalog: Catalog,
   seats: [Seat],
   core: Size,
-  others: [Size],
+  neighbors: [Size],
+  idle: [Size],
 ) -> Offer? {
-  // Each of the two cores could go on with the other's job.
+  // Each of the two cores could go on with the other's job, if it has one.
   claim if result is some(offer) {
-    others.has(offer.core)
+    (neighbors.has(offer.core) or (idle.has(offer.core) and seats[offer.core].tenant is none))
       and seats[core].could_move_to(catalog.cores[offer.core], catalog.programs)
       and seats[offer.core].could_move_to(catalog.cores[core], catalog.programs)
   }
 
-  if others.all(other => catalog.kind_of(other) == catalog.kind_of(core)) { return none }
+  kind = catalog.kind_of(core)
+  if neighbors.all(other => catalog.kind_of(other) == kind)
+      and idle.all(other => catalog.kind_of(other) == kind) {
+    return none
+  }
 
   seat = seats[core]
   work = @profile_of(catalog, seat.history.current.program, seat.history.current.trace.pcs)
@@ -49,13 +54,14 @@ pub fn Judge.best_offer(
 
   slow = SlowJob { core, seat, work, worst_speed }
   var best: Offer? = none, kinds_tried = List<Size>()
-  for other in others {
-    offer = if seats[other].tenant is none {
-      @offer_to_move(edit catalog, slow, other, edit kinds_tried) else continue
-    } else {
-      @offer_to_swap(edit catalog, slow, other, seats[other]) else continue
-    }
+  for other in neighbors {
+    offer = @offer_to_swap(edit catalog, slow, other, seats[other]) else continue
+    if offer.gain() > (best?.gain() else 0) { best = offer }
+  }
 
+  for other in idle {
+    if seats[other].tenant is not none { panic("an idle core has no job") }
+    offer = @offer_to_move(edit catalog, slow, other, edit kinds_tried) else continue
     if offer.gain() > (best?.gain() else 0) { best = offer }
   }
 

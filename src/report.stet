@@ -159,7 +159,7 @@ pub fn Comparison.text(
 fn Comparison.core_table(self, cores: [Core]) -> Text {
   var rows: List<List<Text>> = [["core", "dead parts", "instructions", "busy cycles"]]
   for number, use in @broken.core_uses {
-    dead = if cores[number].dead_part_count() == 0 { "-" } else { "{cores[number]}" }
+    dead = if cores[number].is_healthy() { "-" } else { "{cores[number]}" }
     rows.push(["{number}", dead, use.steps.with_commas(), use.cycles.with_commas()])
   }
 

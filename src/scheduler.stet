@@ -28,7 +28,7 @@ pub data Policy {
 
 pub fn Policy.sets_aside(self, core: Core) -> Bool {
   // A healthy core is always in use, and so is every core unless a limit below 24 is given.
-  claim if core == (Core {}) or @max_dead >= 24 { not result }
+  claim if core.is_healthy() or @max_dead >= 24 { not result }
 
   core.dead_part_count() > @max_dead
 }
@@ -45,7 +45,9 @@ type Simulation {
   cores: [Core],
   programs: [List<Instruction>],
   policy: Policy,
-  cores_in_use: List<Core>,  // All but those that are set aside.
+  // Those that the policy doesn't set aside. They're asked about each job that joins the queue, and
+  // picking them out each time would be slow if most of a large chip is set aside.
+  cores_in_use: List<Core>,
   seats: List<Seat>,
   queue: List<Waiting?> = [],
   outcomes: List<Outcome?>,
@@ -56,11 +58,11 @@ type Simulation {
   claim @catalog.cores == @cores and @catalog.programs == @programs
   claim @seats.size == @cores.size
   claim every core, seat in @seats { seat.processor.hardware.core == @cores[core] }
-  claim every core, seat in @seats { seat.is_in_use == not @policy.sets_aside(@cores[core]) }
+  claim every core, seat in @seats { seat.is_set_aside == @policy.sets_aside(@cores[core]) }
   claim @cores_in_use == @cores.filter(core => not @policy.sets_aside(core))
   // A core that's set aside runs nothing, so long as one that's in use has two working registers.
   claim every seat in @seats {
-    if not seat.is_in_use and has_able_core_in_use(@cores, @policy) {
+    if seat.is_set_aside and has_able_core_in_use(@cores, @policy) {
       seat.tenant is none and seat.use == CoreUse {}
     }
   }
@@ -146,12 +148,12 @@ spec fn program_of(id: Int, program_count: Int) -> Int {
 spec fn Simulation.can_exchange(self, core: Size, other: Size) -> Bool {
   @could_move(core, other)
     and @could_move(other, core)
-    and @seats[other].is_in_use
-    and (@seats[core].is_in_use or @seats[other].tenant is none)
+    and not @seats[other].is_set_aside
+    and (not @seats[core].is_set_aside or @seats[other].tenant is none)
 }
 
 spec fn Simulation.are_in_use(self, numbers: [Size]) -> Bool {
-  every core in numbers { core < @seats.size and @seats[core].is_in_use }
+  every core in numbers { core < @seats.size and not @seats[core].is_set_aside }
 }
 
 spec fn Simulation.could_move(self, from: Size, to: Size) -> Bool {
@@ -220,7 +222,7 @@ pub fn run(cores: Chip, workload: Workload, policy: Policy) -> Run {
     policy,
     cores_in_use: cores.filter(core => not policy.sets_aside(core)),
     seats: cores.map(core => Seat {
-      is_in_use: not policy.sets_aside(core),
+      is_set_aside: policy.sets_aside(core),
       processor: Processor(core),
     }),
     outcomes: List.filled(job_count, none),
@@ -307,20 +309,32 @@ fn Simulation.take_from_queue(edit self, core: Size) -> Bool {
   proved require @has_each_job_once()
   claim @has_each_job_once()
 
-  while @seats[core].next_in_queue < @queue.size {
-    at = @seats[core].next_in_queue
-    is_suitable = @queue[at] is some(waiting)
-      and (@seats[core].is_in_use or waiting.needs_core_aside)
-      and @can_take(core, waiting.job)
-    @seats[core].next_in_queue += 1
-    if is_suitable {
-      Waiting { job, ready_at, .. } = @queue[at].take() else panic("it was just there")
-      @seat(core, job, ready_at)
-      return true
+  at = @first_suitable(core) else {
+    @seats[core].next_in_queue = @queue.size
+    return false
+  }
+
+  Waiting { job, ready_at, .. } = @queue[at].take() else panic("it was just there")
+  @seats[core].next_in_queue = at + 1
+  @seat(core, job, ready_at)
+  true
+}
+
+// Where in the queue the first job is that the core may take.
+fn Simulation.first_suitable(self, core: Size) -> Size? {
+  seat = @seats[core]
+  for at in seat.next_in_queue..@queue.size {
+    invariant every passed in 0..at {
+      if @queue[passed] is some(waiting) { not @may_have(@cores[core], waiting.job) }
+    }
+
+    waiting = @queue[at] else continue
+    if (not seat.is_set_aside or waiting.needs_core_aside) and @can_take(core, waiting.job) {
+      return at
     }
   }
 
-  false
+  none
 }
 
 fn Simulation.can_take(self, core: Size, job: Job) -> Bool {
@@ -334,7 +348,7 @@ fn Simulation.seat(edit self, core: Size, take job: Job, ready_at: Int) {
   // A job is never given to a core that can't take it further, nor to one that's set aside if any
   // that's in use could.
   proved require @may_have(@cores[core], job)
-  proved require @seats[core].is_in_use or not has_able_core_in_use(@cores, @policy)
+  proved require not @seats[core].is_set_aside or not has_able_core_in_use(@cores, @policy)
   claim @differs_by(old self, job.id, 1)
 
   if job.progress.last_core is none {
@@ -448,7 +462,7 @@ fn Simulation.end(edit self, take job: Job, ending: Ending, now: Int) {
   proved require if ending == :impossible {
     job.program < @programs.size
       and jobs.is_stuck_everywhere(@cores, @programs[job.program], job.context.pc)
-      and not @cores.has(Core {})
+      and not @cores.any(core => core.is_healthy())
   }
 
   proved require if ending == :ran_off_end { job.context.pc >= @programs[job.program].size }
@@ -476,7 +490,7 @@ fn Simulation.rebalance(edit self, now: Int) {
   for core, seat in reverse @seats {
     invariant every _, alike in idle { @are_in_use(alike) }
 
-    if seat.is_idle(now) and seat.is_in_use {
+    if seat.is_idle(now) and not seat.is_set_aside {
       idle.get_or_insert(@catalog.kind_of(core), []).push(core)
     }
   }
@@ -484,14 +498,9 @@ fn Simulation.rebalance(edit self, now: Int) {
   for core in 0..@seats.size {
     invariant every _, alike in idle { @are_in_use(alike) }
 
-    if @cores[core].dead_part_count() == 0 or not @seats[core].has_just_run() { continue }
+    if @cores[core].is_healthy() or not @seats[core].has_just_run() { continue }
 
-    var others = @neighbors_to_swap_with(core)
-    for _, alike in idle {
-      if alike.last() is some(other) { others.push(other) }
-    }
-
-    other = @choose_move(core, others) else continue
+    other = @choose_move(core, idle.filter_map((_, alike) => alike.last())) else continue
     if @seats[other].tenant is none { _ = idle[@catalog.kind_of(other)].pop() }
     @exchange(core, other)
   }
@@ -501,22 +510,24 @@ fn Simulation.rebalance(edit self, now: Int) {
 
 // A core that's set aside never swaps, since that would move the other job onto it.
 fn Simulation.neighbors_to_swap_with(self, core: Size) -> List<Size> {
-  if not @seats[core].is_in_use { return [] }
+  claim @are_in_use(result) and (result.is_empty() or not @seats[core].is_set_aside)
+
+  if @seats[core].is_set_aside { return [] }
 
   count = @seats.size
   neighbors = [Size((core + count - 1) % count), Size((core + 1) % count)]
-  neighbors.filter(other => @seats[other].is_in_use and @seats[other].is_open_to_swap())
+  neighbors.filter(other => not @seats[other].is_set_aside and @seats[other].is_open_to_swap())
 }
 
 // Returns where the core's job should go now, if anywhere.
-fn Simulation.choose_move(edit self, core: Size, others: [Size]) -> Size? {
-  proved require @are_in_use(others)
+fn Simulation.choose_move(edit self, core: Size, idle: [Size]) -> Size? {
+  proved require @are_in_use(idle)
   claim if result is some(other) { @can_exchange(core, other) }
 
   proved require @has_each_job_once()
   claim @has_each_job_once()
 
-  best = @judge.best_offer(edit @catalog, @seats, core, others)
+  best = @judge.best_offer(edit @catalog, @seats, core, @neighbors_to_swap_with(core), idle)
   edit tenant = @seats[core].tenant else panic("the core has a job")
   balance.weigh(best, edit tenant.lost_work, @policy.move_cost)
 }

@@ -3,7 +3,7 @@ import tasks
 import ./assembler
 import ./model { Model }
 import ./timetable
-import ./translation
+import ./translation { Translation }
 
 const usual = Policy { move_cost: 200, max_steps: 1_000_000, may_swap: true }
 
@@ -415,9 +415,7 @@ test "on any chip, every job ends as it does on the model, or is truly impossibl
     expect (outcome.ending == :ran_off_end) == (expected.pc == program.size)
     if outcome.ending == :impossible {
       expect cores.all(core => core.working_register_count() < 2)
-      expect cores.all(
-        core => not translation.Translation(program, core).can_perform(outcome.state.pc)
-      )
+      expect cores.all(core => not Translation(program, core).can_perform(outcome.state.pc))
     }
   }
 }

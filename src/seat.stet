@@ -18,7 +18,9 @@ pub fn Tenant.is_leaving(self) -> Bool { not @translation.can_perform(@job.conte
 pub data CoreUse { steps: Int = 0, cycles: Int = 0 }
 
 pub data Seat {
-  is_in_use: Bool,  // It isn't set aside.
+  // What `Policy.sets_aside` says of the core. Counting its dead parts again in every round would
+  // slow a large chip by a tenth.
+  is_set_aside: Bool,
   processor: Processor,
   tenant: Tenant? = none,
   history: History = History(),
