@@ -1,5 +1,5 @@
 import ./assembler
-import ./chip
+import ./samples { core_of }
 import ./translation { Translation }
 
 // The speed, in hundredths, of a job that has just multiplied twice and added once.
@@ -7,7 +7,7 @@ fn speed_on(dead: Str) -> Int? {
   program = assembler.assemble("mul r0, r0, 9\nadd r0, r0, r1\nhalt")
   var tally = List<Size>()
   profile = Profile([0, 1, 0], 0, program, edit tally)
-  translation = Translation(program, chip.parse("core 0: {dead}")[0])
+  translation = Translation(program, core_of(dead))
   speed = try speed_of([profile], it => it.cycles_with(translation.worst_costs))
   100 * speed / full_speed
 }

@@ -1,6 +1,7 @@
 import ./assembler
+import ./samples { chip_of }
 
-const cores = chip.parse("core 0: mul\ncore 1: shl\ncore 2: mul\ncore 3: mul r19")
+const cores = chip_of(["mul", "shl", "mul", "mul r19"])
 const programs: List<List<Instruction>> = [assembler.assemble("mul r0, r1, r2\nhalt")]
 
 test "cores are of one kind just if they have the same dead parts" {

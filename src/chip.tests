@@ -1,3 +1,5 @@
+import ./samples { core_of }
+
 fn outcome(text: Str) -> Text {
   cores = parse(text) catch e { return "{e}" }
   cores.map(core => "{core}").join("; ")
@@ -24,7 +26,7 @@ test "any core reads back from its own text" (core: Core) {
 }
 
 test "a core refuses only what uses a dead part" {
-  core = parse("core 0: shr r0")[0]
+  core = core_of("shr r0")
   expect not core.can_execute(Instruction { op: :sar, d: 1, a: 1 })
   expect not core.can_execute(Instruction { op: :add, d: 0, a: 1 })
   expect not core.can_execute(Instruction { op: :add, d: 1, a: 0 })
@@ -35,7 +37,7 @@ test "a core refuses only what uses a dead part" {
 }
 
 fn lost_instructions(dead: Str) -> Text {
-  core = parse("core 0: {dead}")[0]
+  core = core_of(dead)
   Op.all.filter(op => not core.has_unit_for(op)).map(op => op.mnemonic).join(" ")
 }
 
@@ -48,7 +50,7 @@ test lost_instructions {
 }
 
 fn left_after_mending(defect: Defect) -> Text {
-  "{parse("core 0: multipliers shifters r0-r19")[0].with_mended(defect)}"
+  "{core_of("multipliers shifters r0-r19").with_mended(defect)}"
 }
 
 test left_after_mending {

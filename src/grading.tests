@@ -1,23 +1,17 @@
 import random
 import tasks
 import ./assembler
+import ./samples { chip_of, repeating }
 
-fn program(name: Name, source: Str) -> Program { Program(name, assembler.assemble(source)) }
-
-// A program that takes one instruction this many times, and halts.
-fn repeating(name: Str, op: Str, times: Int) -> Program {
-  program(copy name.bytes, "{op} r0, r0, r0\n".repeat(times) + "halt")
-}
+fn program(name: [u8], source: Str) -> Program { Program(copy name, assembler.assemble(source)) }
 
 fn trial_of(take programs: List<Program>, mark: Percent = 900) -> Trial {
   policy = Policy { move_cost: 200, max_steps: 1000, may_swap: true }
   Trial { programs, copies: 1, policy, mark }
 }
 
-fn chip_of(defects: [Str]) -> Chip { defects.map(dead => chip.parse("core 0: {dead}")[0]) }
-
 fn muls_and_shifts() -> List<Program> {
-  [repeating("muls", "mul", 20), repeating("shifts", "shl", 94)]
+  [program("muls", repeating("mul", 20)), program("shifts", repeating("shl", 94))]
 }
 
 test "the worst and the best are over every order, and only the worst has to reach the mark" {
@@ -30,13 +24,13 @@ test "the worst and the best are over every order, and only the worst has to rea
 }
 
 test "a chip with an impossible job is lost, whatever its score" {
-  programs = [program(['p'], "add r0, r1, r2\nhalt"), repeating("s", "shl", 94)]
+  programs = [program("p", "add r0, r1, r2\nhalt"), program("s", repeating("shl", 94))]
   grade = grade_of(chip_of(["r1-r19"]), trial_of(programs, mark: each(0, 1000)))
   expect grade.verdict == :lost and grade.worst == 979
 }
 
 test "an impossible job makes a chip lost, even if a core that's set aside ran the others" {
-  var trial = trial_of([program(['p'], "add r0, r1, r2\nhalt"), repeating("s", "shl", 94)])
+  var trial = trial_of([program("p", "add r0, r1, r2\nhalt"), program("s", repeating("shl", 94))])
   trial.policy.max_dead = 0
   expect grade_of(chip_of(["r1-r19"]), trial).verdict == :lost
 }
@@ -52,7 +46,7 @@ test "of the worst orders, the first is found by comparing names in turn, byte b
 test "any chip with nothing dead gets full marks, without the cost of a run" (seed: u64) {
   var rng = random.new(seed)
   programs = List.filled_by(1 + rng.below(6), _ => {
-    repeating("p{rng.below(9)}", ["add", "mul", "shl"][rng.below(3)], rng.below(50))
+    program("p{rng.below(9)}", repeating(["add", "mul", "shl"][rng.below(3)], rng.below(50)))
   })
 
   var trial = trial_of(programs, mark: Percent(rng.below(1001)))

@@ -1,8 +1,8 @@
 import ./assembler
-import ./chip
+import ./samples { core_of }
 
 fn translated(source: Str, dead: Str) -> Translation {
-  Translation(assembler.assemble(source), chip.parse("core 0: {dead}")[0])
+  Translation(assembler.assemble(source), core_of(dead))
 }
 
 fn History.run_new_job(edit self, program: Size, source: Str, max_count: Int = 100) {

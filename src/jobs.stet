@@ -43,6 +43,7 @@ pub fn Job.outcome(self, ending: Ending, time: Int) -> Outcome {
   claim result.id == @id and result.program == @program and result.progress == @progress
   claim result.ending == ending and result.time == time
   claim result.state.pc == @context.pc and result.state.flags == @context.flags
+  claim result.state.memory_hash == @context.memory.hash()
   claim every register, word in result.state.registers { word == @context.save_area[register] }
 
   var registers = [u16(0); isa.job_register_count]

@@ -2,6 +2,7 @@
 import random
 import server/scenarios { CommandResult, run_command, write_file }
 import ./by_hand { Defects, Task }
+import ./samples { repeating }
 
 fn with_tool(scene: fn()) { scenarios.run(main, autostart: false, scene) }
 
@@ -161,11 +162,6 @@ test "--no-swaps and --move-cost each keep a slow job where it is" with scenario
   })
 }
 
-// Writes a program that takes one instruction this many times, and halts.
-fn write_repeated(path: Str, op: Str, times: Int) {
-  write_program(path, "{op} r0, r0, r0\n".repeat(times) + "halt")
-}
-
 const one_multiplies = "core 0: healthy\ncore 1: mul mulh\n"
 
 // The rows for jobs of `quick` that follow job 1, given where each ran.
@@ -182,8 +178,8 @@ fn quick_rows(cycles: Int, routes: [Str]) -> Text {
 test "a slow job swaps with a job that has yet to run" with scenarios {
   with_tool(() => {
     write_file("chip", one_multiplies)
-    write_repeated("quick", "add", 99)
-    write_repeated("slow", "mul", 600)
+    write_program("quick", repeating("add", 99))
+    write_program("slow", repeating("mul", 600))
     routes = List<Str>.filled(9, "0") + ["0 > 1"] + List<Str>.filled(17, "1") + ["0", "1"]
     expect run_command("run chip quick slow" + " quick".repeat(29)) == CommandResult {
       stdout: """
@@ -210,8 +206,8 @@ test "a slow job swaps with a job that has yet to run" with scenarios {
 test "a slow job swaps with a job that has only just begun" with scenarios {
   with_tool(() => {
     write_file("chip", one_multiplies)
-    write_repeated("quick", "add", 63)
-    write_repeated("slow", "mul", 600)
+    write_program("quick", repeating("add", 63))
+    write_program("slow", repeating("mul", 600))
     routes =
       List<Str>.filled(14, "0") + ["0 > 1"] + List<Str>.filled(27, "1") + ["0", "1", "0", "1"]
     expect run_command("run chip quick slow" + " quick".repeat(46)) == CommandResult {
@@ -239,9 +235,9 @@ test "a slow job swaps with a job that has only just begun" with scenarios {
 test "a job that starts late in a round moves at the first check" with scenarios {
   with_tool(() => {
     write_file("chip", one_multiplies)
-    write_repeated("a", "add", 799)
-    write_repeated("b", "add", 699)
-    write_repeated("slow", "mul", 100)
+    write_program("a", repeating("add", 799))
+    write_program("b", repeating("add", 699))
+    write_program("slow", repeating("mul", 100))
     expect run_command("run chip a b slow --move-cost=20") == CommandResult {
       stdout: """
         core  dead parts  instructions  busy cycles
@@ -267,9 +263,9 @@ test "a job that starts late in a round moves at the first check" with scenarios
 test "a swap comes a round late if the neighbor's new job is unlike its last" with scenarios {
   with_tool(() => {
     write_file("chip", one_multiplies)
-    write_repeated("first", "mul", 233)
-    write_repeated("slow", "mul", 200)
-    write_repeated("adds", "add", 1499)
+    write_program("first", repeating("mul", 233))
+    write_program("slow", repeating("mul", 200))
+    write_program("adds", repeating("add", 1499))
     expect run_command("run chip first slow adds --move-cost=100") == CommandResult {
       stdout: """
         core  dead parts  instructions  busy cycles
@@ -295,9 +291,9 @@ test "a swap comes a round late if the neighbor's new job is unlike its last" wi
 // Runs the tool with some programs to grade by.
 fn with_programs(scene: fn()) {
   with_tool(() => {
-    write_repeated("adds", "add", 199)
-    write_repeated("muls", "mul", 20)
-    write_repeated("shifts", "shl", 94)
+    write_program("adds", repeating("add", 199))
+    write_program("muls", repeating("mul", 20))
+    write_program("shifts", repeating("shl", 94))
     write_program("pair", "add r0, r1, r2\nhalt")
     write_program("h", "halt")
     additions = List.filled_by(6, d => "add r{d}, r{d + 1}, r{d + 2}\n").join("")
@@ -443,7 +439,7 @@ test "the cause is unclear if no mending betters the chip" with scenarios {
 
 test "--csv prints only the heading and the rows" with scenarios {
   with_programs(() => {
-    write_repeated("one,two", "mul", 20)
+    write_program("one,two", repeating("mul", 20))
     lot_text = """
       chip W4
       core 0: mul mulh shl shr
@@ -622,7 +618,7 @@ test "each dead part counts once, however often it's listed" with scenarios {
 test "a slow job stays where it is if the only idle core is set aside" with scenarios {
   with_programs(() => {
     write_file("chip.txt", "core 0: mul mulh\ncore 1: r17 r18 r19\n")
-    write_repeated("long-muls", "mul", 300)
+    write_program("long-muls", repeating("mul", 300))
     expect run_command("run chip.txt long-muls --max-dead=2") == CommandResult {
       stdout: """
         core  dead parts  instructions  busy cycles
@@ -654,8 +650,8 @@ test "a core that's set aside keeps its place in the ring" with scenarios {
       """
 
     write_file("chip.txt", chip_text)
-    write_repeated("long-adds", "add", 1499)
-    write_repeated("long-muls", "mul", 300)
+    write_program("long-adds", repeating("add", 1499))
+    write_program("long-muls", repeating("mul", 300))
     expect run_command("run chip.txt long-adds long-muls --max-dead=2") == CommandResult {
       stdout: """
         core  dead parts  instructions  busy cycles
@@ -1075,7 +1071,7 @@ test "a job moves to an idle core that's faster for the values that it has" with
 test "run's report accounts for jobs that can't finish, each in its own way" with scenarios {
   with_tool(() => {
     write_file("chip.txt", "core 0: r1-r19\ncore 1: mul r1-r19\n")
-    write_repeated("adds", "add", 9)
+    write_program("adds", repeating("add", 9))
     write_program("pairs", "add r0, r0, r0\n".repeat(3) + "add r0, r1, r2\n".repeat(86) + "halt")
     write_program("spin", "top: add r0, r0, r0\njmp top")
     write_program("open", "add r0, r0, r0\n".repeat(2))
@@ -1229,7 +1225,7 @@ test "a jump to a label that isn't there is refused with its line" with scenario
 test "run refuses a program that jumps outside itself" with scenarios {
   with_tool(() => {
     write_file("chip.txt", "core 0: healthy\n")
-    write_repeated("adds", "add", 9)
+    write_program("adds", repeating("add", 9))
     write_file("astray", [4, 0, 0, 0, 17, 0, 3, 0, 0, 0, 0, 0])
     expect run_command("run chip.txt adds astray")
       == refusal("astray: instruction 1, at byte 4, jumps outside the program")

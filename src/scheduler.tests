@@ -2,13 +2,14 @@ import random
 import tasks
 import ./assembler
 import ./model { Model }
+import ./samples { chip_of, core_of, repeating }
 import ./timetable
 import ./translation { Translation }
 
 const usual = Policy { move_cost: 200, max_steps: 1_000_000, may_swap: true }
 
 fn run_sources(defects: [Str], sources: [Str], policy: Policy = usual) -> Run {
-  cores = defects.map(dead => chip.parse("core 0: {dead}")[0])
+  cores = chip_of(defects)
   run(
     cores,
     Workload { programs: sources.map(source => assembler.assemble(source)), copies: 1 },
@@ -17,12 +18,12 @@ fn run_sources(defects: [Str], sources: [Str], policy: Policy = usual) -> Run {
 }
 
 // Repeats the body, which takes 2 more cycles each time around, and 2 more in all.
-fn repeated(times: Int, body: Str) -> Text {
+fn looping(times: Int, body: Str) -> Text {
   "mov r1, {times}\ntop: {body}\nsub r1, r1, 1\njnz top\nhalt"
 }
 
 test "the core that's free first takes the next job, and the healthier one in a tie" {
-  sources = [repeated(1000, "mov r0, 1"), repeated(10, "mov r0, 2"), repeated(10, "mov r0, 3")]
+  sources = [looping(1000, "mov r0, 1"), looping(10, "mov r0, 2"), looping(10, "mov r0, 3")]
   outcomes = run_sources(["shl", "healthy"], sources).outcomes
   expect outcomes.map(outcome => outcome.time) == [3002, 32, 64]
   expect outcomes.map(outcome => outcome.progress.last_core) == [1, 0, 0]
@@ -38,7 +39,8 @@ test "each way of ending" {
 
 test "each job has all of --max-steps, whatever its core ran before it" {
   max_steps = each(10, Int.max_value())
-  outcomes = run_sources(["healthy"], [additions(10); 3], Policy { ..usual, max_steps }).outcomes
+  outcomes =
+    run_sources(["healthy"], [repeating("add", 9); 3], Policy { ..usual, max_steps }).outcomes
   expect outcomes.all(outcome => outcome.ending == :finished)
 }
 
@@ -63,7 +65,7 @@ test "a job that's passed back and forth takes no more memory as it goes on" {
 // Core 1 starts most of these jobs, which then wait for core 0 with all that they've stored.
 fn expect_small_while_waiting(stores: Str) {
   program = assembler.assemble(stores + "add r0, r1, r2\n".repeat(50) + "halt")
-  cores = chip.parse("core 0: healthy\ncore 1: r1-r19")
+  cores = chip_of(["healthy", "r1-r19"])
   move_count = tasks.isolated(
     limits: tasks.Limits { memory: 2 << 20 },
     () => moves(run(cores, Workload { programs: [program], copies: 300 }, free_moves)),
@@ -83,7 +85,7 @@ test "jobs that have stored a few words take little room, wherever those are" (s
 }
 
 test "a job waits for a busy core that can perform it, and isn't called impossible" {
-  sources = [repeated(5000, "mov r0, 1"), "mov r0, 1\nadd r0, r0, r1\nhalt"]
+  sources = [looping(5000, "mov r0, 1"), "mov r0, 1\nadd r0, r0, r1\nhalt"]
   outcomes = run_sources(["r0-r19", "r1-r19", "r0-r19", "healthy"], sources).outcomes
   expect outcomes[1].ending == :finished and outcomes[1].time == outcomes[0].time + 2
   expect outcomes[1].progress.first_core == 1 and outcomes[1].progress.last_core == 3
@@ -109,7 +111,7 @@ fn moves(result: Run) -> Int { result.outcomes.sum(job => job.progress.moves) }
 
 test "a job that multiplies swaps with a neighbor that doesn't" {
   defects = ["healthy", "multipliers"]
-  sources = [repeated(9000, adding), repeated(5000, multiplying)]
+  sources = [looping(9000, adding), looping(5000, multiplying)]
   result = run_sources(defects, sources)
   expect last_cores(result) == [1, 0] and moves(result) == 2
   expect result.outcomes.all(outcome => outcome.time < 27_002 + 1000 + 300)
@@ -121,13 +123,10 @@ test "a job that multiplies swaps with a neighbor that doesn't" {
   }
 }
 
-// A job that takes this many cycles on any core with registers to spare.
-fn additions(cycles: Int) -> Text { "add r0, r0, r0\n".repeat(cycles - 1) + "halt" }
-
 test "a slow job swaps at the first check with a neighbor that runs short jobs" {
   cycles = each(1, 5, 64, 100, 101, 250, 1000)
-  var sources = List.filled(5000 / cycles, additions(cycles))
-  sources.insert(1, repeated(1000, multiplying))
+  var sources = List.filled(5000 / cycles, repeating("add", cycles - 1))
+  sources.insert(1, looping(1000, multiplying))
   slow = run_sources(["healthy", "multipliers"], sources).outcomes[1]
   expect slow.progress.moves == 1 and slow.time < 1000 + 200 + 5002
 }
@@ -157,8 +156,8 @@ test "a slow job fares the same however its neighbor's work is divided into jobs
 test "judging a neighbor keeps no translations of the programs that have ended" {
   // On core 1, these would take some 30 MB in all.
   var sources = List.filled(100, "halt\n" + "{multiplying}\n".repeat(150))
-  sources.insert(1, repeated(100, multiplying))
-  sources.push(additions(2000))
+  sources.insert(1, looping(100, multiplying))
+  sources.push(repeating("add", 1999))
   move_count = tasks.isolated(
     limits: tasks.Limits { memory: 8 << 20 },
     () => moves(run_sources(["healthy", "multipliers"], sources)),
@@ -170,13 +169,13 @@ test "judging a neighbor keeps no translations of the programs that have ended" 
 test "a cheap substitute is put up with in a short job, but not in a long one" {
   body = "shl r0, r1, 1\n" + "add r0, r0, r1\n".repeat(20)
   for (times, expected_moves) in [(100, 0), (1000, 2)] {
-    sources = [repeated(50_000, adding), repeated(times, body)]
+    sources = [looping(50_000, adding), looping(times, body)]
     expect moves(run_sources(["healthy", "shl"], sources)) == expected_moves
   }
 }
 
 test "two jobs that need the same core don't take it from each other" {
-  result = run_sources(["healthy", "multipliers"], [repeated(5000, multiplying); 2])
+  result = run_sources(["healthy", "multipliers"], [looping(5000, multiplying); 2])
   expect result.outcomes[0].progress.moves == 0 and result.outcomes[0].time == 25_002
 
   // The second takes it over once it's idle.
@@ -185,23 +184,22 @@ test "two jobs that need the same core don't take it from each other" {
 
 test "only neighbors swap, but a job can go to any idle core" {
   defects = ["healthy", "multipliers", "multipliers", "multipliers"]
-  (long, short, needy) =
-    (repeated(60_000, adding), repeated(9000, adding), repeated(999, multiplying))
+  (long, short, needy) = (looping(60_000, adding), looping(9000, adding), looping(999, multiplying))
   expect moves(run_sources(defects, [long, long, needy, long])) == 0
   expect last_cores(run_sources(defects, [long, long, long, needy])) == [3, 1, 2, 0]
   expect last_cores(run_sources(defects, [short, long, needy, long])) == [0, 1, 0, 3]
 }
 
 test "two slow jobs don't both get the one idle core" {
-  needy = repeated(999, multiplying)
+  needy = looping(999, multiplying)
   result = run_sources(["healthy", "multipliers", "multipliers"], ["halt", needy, needy])
   expect last_cores(result) == [0, 0, 0] and moves(result) == 2
   expect result.outcomes[2].time > result.outcomes[1].time + 4000
 }
 
 test "a job follows its needs from one unit to another" {
-  source = repeated(5000, multiplying).replace("halt", "")
-    + repeated(5000, "shr r0, r0, r1").replace("top", "again")
+  source = looping(5000, multiplying).replace("halt", "")
+    + looping(5000, "shr r0, r0, r1").replace("top", "again")
   result = run_sources(["shifters", "multipliers"], [source])
   expect last_cores(result) == [1] and moves(result) == 1
 }
@@ -213,7 +211,7 @@ test "a value in memory costs 2 cycles for each read or write" {
 
 test "swaps are considered every 1,000 cycles" {
   // On core 0 the shift becomes two steps, so the job is between instructions at cycle 1,000.
-  result = run_sources(["shl", "multipliers"], [repeated(5000, "shl r0, r1, 1")], Policy {
+  result = run_sources(["shl", "multipliers"], [looping(5000, "shl r0, r1, 1")], Policy {
     ..usual,
     move_cost: 7,
   })
@@ -224,30 +222,30 @@ test "swaps are considered every 1,000 cycles" {
 
 test "a core that a job leaves for an idle one is stopped for the move" {
   // Only core 0 can perform the second job, which waits for it.
-  sources = [repeated(5000, "mulh r0, r0, r0"), "add r0, r1, r2\nhalt"]
+  sources = [looping(5000, "mulh r0, r0, r0"), "add r0, r1, r2\nhalt"]
   result = run_sources(["multipliers", "r1-r19"], sources)
   expect last_cores(result) == [1, 0]
   expect result.outcomes[1].time == result.core_uses[0].cycles + 200
 }
 
 test "a core that a job leaves for the queue is stopped for the move" {
-  sources = [repeated(5000, "mov r0, 1"), "mov r0, 1\nadd r0, r1, r2\nhalt", "halt"]
+  sources = [looping(5000, "mov r0, 1"), "mov r0, 1\nadd r0, r1, r2\nhalt", "halt"]
   result = run_sources(["healthy", "r1-r19"], sources)
   expect last_cores(result) == [0, 0, 1]
   expect result.outcomes[2].time == result.core_uses[1].cycles + 200
 }
 
 test "a core that's stopped for a move doesn't take a job ahead of one that's free sooner" {
-  sources = [repeated(1000, "mov r0, 1"), "mov r0, 1\nadd r0, r1, r2\nhalt", "halt"]
+  sources = [looping(1000, "mov r0, 1"), "mov r0, 1\nadd r0, r1, r2\nhalt", "halt"]
   result = run_sources(["healthy", "r1-r19"], sources, Policy { ..usual, move_cost: 100_000 })
   expect result.outcomes.map(outcome => outcome.time) == [3002, 100_003, 3003]
 }
 
 test "a slow job goes to a core that's idle, and not to one like it that's stopped for a move" {
   // The shifting job leaves core 1 for core 0, shortly before the multiplying one wants to move.
-  shifting = repeated(9000, "shl r0, r1, 15")
+  shifting = looping(9000, "shl r0, r1, 15")
   needy =
-    repeated(1700, adding).replace("halt", "") + repeated(999, multiplying).replace("top", "again")
+    looping(1700, adding).replace("halt", "") + looping(999, multiplying).replace("top", "again")
   policy = Policy { ..usual, move_cost: 5000 }
   result =
     run_sources(["healthy", "shl", "shl", "multipliers"], ["halt", shifting, "halt", needy], policy)
@@ -264,7 +262,7 @@ test "jobs join the queue in the order in which they leave their cores" {
 }
 
 test "a swap stops both jobs, from when the later core is ready" {
-  sources = [repeated(9000, adding), repeated(5000, multiplying)]
+  sources = [looping(9000, adding), looping(5000, multiplying)]
   result = run_sources(["healthy", "multipliers"], sources)
   [on_time, late] =
     result.outcomes.map(job => job.time - job.progress.cycles) else panic("two jobs")
@@ -272,7 +270,7 @@ test "a swap stops both jobs, from when the later core is ready" {
 }
 
 test "a job swaps with the neighbor on either side" {
-  (plain, needy) = (repeated(9000, adding), repeated(999, multiplying))
+  (plain, needy) = (looping(9000, adding), looping(999, multiplying))
   defects = ["healthy", "multipliers", "multipliers"]
   expect last_cores(run_sources(defects, [plain, needy, plain])) == [1, 0, 2]
   expect last_cores(run_sources(defects, [plain, plain, needy])) == [2, 1, 0]
@@ -282,40 +280,40 @@ test "of two better cores, a job goes straight to the best" {
   // The job starts on core 0, which has the fewest dead parts.
   (good, best) = ("mul r17-r19", "r16-r19")
   for (defects, core) in [(["multipliers", good, best], 2), (["multipliers", best, good], 1)] {
-    result = run_sources(defects, [repeated(999, multiplying)])
+    result = run_sources(defects, [looping(999, multiplying)])
     expect last_cores(result) == [Size(core)] and moves(result) == 1
   }
 }
 
 test "a neighbor is judged by all that it ran, and not by its new job's first instructions" {
   // The third job starts just before the first round ends, and hasn't multiplied by then.
-  needy = repeated(999, multiplying)
+  needy = looping(999, multiplying)
   third = "mov r0, 1\n".repeat(20) + needy
   after_multiplying =
-    run_sources(["healthy", "multipliers"], [repeated(197, multiplying), needy, third])
+    run_sources(["healthy", "multipliers"], [looping(197, multiplying), needy, third])
   expect after_multiplying.outcomes[2].progress.moves == 0
 
   // Here the guess is wrong. The swap gains nothing, and the job goes back when core 0 is idle.
-  after_adding = run_sources(["healthy", "multipliers"], [repeated(329, adding), needy, third])
+  after_adding = run_sources(["healthy", "multipliers"], [looping(329, adding), needy, third])
   expect after_adding.outcomes.map(job => job.progress.moves) == [0, 1, 2]
 }
 
 test "a job isn't slowed for the sake of a neighbor that has an idle core to go to" {
-  sources = [repeated(5000, "shl r0, r1, 9"), repeated(999, multiplying)]
+  sources = [looping(5000, "shl r0, r1, 9"), looping(999, multiplying)]
   result = run_sources(["shl", "multipliers shl", "shl r17-r19"], sources)
   expect last_cores(result) == [0, 2] and moves(result) == 1
 }
 
 test "a job isn't swapped while it's on its way to the queue" {
-  stuck = repeated(5, multiplying).replace("halt", "add r0, r1, r2\nhalt")
+  stuck = looping(5, multiplying).replace("halt", "add r0, r1, r2\nhalt")
   policy = Policy { ..usual, move_cost: 2000 }
-  result = run_sources(["shl", "r1-r19"], [repeated(5000, "shl r0, r1, 15"), stuck], policy)
+  result = run_sources(["shl", "r1-r19"], [looping(5000, "shl r0, r1, 15"), stuck], policy)
   expect result.outcomes.all(outcome => outcome.ending == :finished)
   expect result.outcomes[1].progress.moves == 1
 }
 
 test "a core that's free just as a round ends takes the waiting job, and not a slow one" {
-  needy = repeated(999, multiplying)
+  needy = looping(999, multiplying)
   sources = ["{multiplying}\n".repeat(333) + "halt", needy, needy]
   waiting = run_sources(["healthy", "multipliers"], sources).outcomes[2]
   expect waiting.progress.first_core == 0 and waiting.time == 1000 + 4997
@@ -327,7 +325,7 @@ test "a job moves at the first check after it starts, however briefly it has run
   // Core 0 is idle at the check, or else still busy. On core 1, each shift takes 2 cycles.
   (start, neighbor_cycles) = (each(100, 700, 998), each(999, 3000))
   shifting = "shl r0, r0, 1\n".repeat(900) + "halt"
-  sources = [additions(neighbor_cycles), additions(start), shifting]
+  sources = [repeating("add", neighbor_cycles - 1), repeating("add", start - 1), shifting]
   slow = run_sources(["healthy", "shl"], sources, free_moves).outcomes[2]
   expect slow.progress.moves == 1 and slow.time == 1000 + 901 - (1000 - start) / 2
 }
@@ -336,7 +334,7 @@ test "a job that has moved can be swapped once it has run, however briefly, and 
   // The third job leaves core 2 for core 0, and gets there as the first one ends.
   (arrival, expected_moves) = each((999, 2), (1000, 1))
   moved = "mov r0, 1\n" + "add r0, r1, r2\n".repeat(500) + "halt"
-  sources = [additions(arrival), repeated(999, multiplying), moved]
+  sources = [repeating("add", arrival - 1), looping(999, multiplying), moved]
   outcomes = run_sources(["healthy", "multipliers", "mul r1-r19"], sources, free_moves).outcomes
   expect outcomes[2].progress.moves == expected_moves
 }
@@ -369,7 +367,7 @@ test slow_cycles_beside {
 }
 
 test "a slow job isn't judged by the one that ran before it on its core" {
-  sources = [additions(5000), "{multiplying}\n".repeat(10) + "halt", additions(3000)]
+  sources = [repeating("add", 4999), "{multiplying}\n".repeat(10) + "halt", repeating("add", 2999)]
   expect moves(run_sources(["healthy", "multipliers"], sources, free_moves)) == 0
 }
 
@@ -377,7 +375,7 @@ test "work that was lost is forgotten once a move no longer looks better" {
   // Each burst of multiplications loses under 2,000 cycles, and all of them over 50,000.
   burst = "mul r0, r1, r1\n".repeat(20)
   source = "mov r2, 50\nagain: {burst}"
-    + repeated(1500, adding).replace("halt", "sub r2, r2, 1\njnz again\nhalt")
+    + looping(1500, adding).replace("halt", "sub r2, r2, 1\njnz again\nhalt")
   for (move_cost, expected_moves) in [(u32(200), 1), (5000, 0)] {
     result = run_sources(["multipliers", "r17-r19"], [source], Policy { ..usual, move_cost })
     expect moves(result) == expected_moves
@@ -473,9 +471,7 @@ fn mixed_program(edit rng: random.Rng) -> List<Instruction> {
 test "with swaps, each job runs where and when it does on the model" (seed: u64) {
   var rng = random.new(seed)
   defects = ["healthy", "healthy", "multipliers", "multipliers", "shifters", "r2-r19", "r1-r19"]
-  cores = List.filled_by(2 + rng.below(3), _ => {
-    chip.parse("core 0: {defects[rng.below(defects.size)]}")[0]
-  })
+  cores = List.filled_by(2 + rng.below(3), _ => { core_of(defects[rng.below(defects.size)]) })
 
   programs = List.filled_by(2 + rng.below(6), _ => mixed_program(edit rng))
   move_cost = u32([0, 0, 20, 100, 200, 1000][rng.below(6)])
@@ -557,12 +553,12 @@ test "a core takes no job from the queue if it has more dead parts than are allo
 
 test "a slow job doesn't move to an idle core that's set aside" {
   (max_dead, expected_moves) = each((Size(2), 0), (3, 1))
-  result = run_sources(["multipliers", "r17-r19"], [repeated(999, multiplying)], allowing(max_dead))
+  result = run_sources(["multipliers", "r17-r19"], [looping(999, multiplying)], allowing(max_dead))
   expect moves(result) == expected_moves
 }
 
 test "the cores on either side of one that's set aside don't become neighbors" {
-  sources = [repeated(60_000, adding), repeated(999, multiplying)]
+  sources = [looping(60_000, adding), looping(999, multiplying)]
   expect moves(run_sources(["healthy", "r9-r19", "multipliers", "r9-r19"], sources, allowing(2)))
     == 0
   expect moves(run_sources(["healthy", "multipliers", "r9-r19", "r9-r19"], sources, allowing(2)))
@@ -572,7 +568,7 @@ test "the cores on either side of one that's set aside don't become neighbors" {
 test "a job waits for a busy core in use, though one that's set aside could take it" {
   // Core 1 has only one register, and core 2 has two.
   defects = ["healthy", "r1-r19", "multipliers r2-r19"]
-  sources = [repeated(5000, "mov r0, 1"), "mov r0, 1\nadd r0, r0, r1\nhalt"]
+  sources = [looping(5000, "mov r0, 1"), "mov r0, 1\nadd r0, r0, r1\nhalt"]
   result = run_sources(defects, sources, allowing(19))
   expect last_cores(result) == [0, 0] and steps_by_core(result)[2] == 0
 }
@@ -612,7 +608,7 @@ test "with cores set aside, each job runs where and when it does on the model" (
     if rng.below(3) == 0 {
       choosy_core(edit rng)
     } else {
-      chip.parse("core 0: {defects[rng.below(defects.size)]}")[0]
+      core_of(defects[rng.below(defects.size)])
     }
   })
 

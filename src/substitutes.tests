@@ -2,9 +2,10 @@ import random
 import ./assembler
 import ./exactness { breakable_ops, each_form, is_exact }
 import ./isa { Op }
+import ./samples { core_of }
 
 fn listing(dead: Str, source: Str) -> Text {
-  core = chip.parse("core 0: {dead}")[0]
+  core = core_of(dead)
   code = perform_on(core, assembler.assemble(source)[0]) else return "impossible"
   code.map(instruction => "{instruction}").join("; ")
 }
@@ -69,7 +70,7 @@ test "no set of dead units leaves a form or a shift count without an exact subst
 }
 
 fn cycles_on(dead: Str, source: Str) -> Int? {
-  core = chip.parse("core 0: {dead}")[0]
+  core = core_of(dead)
   splice.cycles(try perform_on(core, assembler.assemble(source)[0]))
 }
 

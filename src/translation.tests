@@ -2,10 +2,11 @@ import random
 import ./assembler
 import ./exactness { processor_with, words_in }
 import ./model { Model }
+import ./samples { core_of }
 
 fn listing(dead: Str, source: Str) -> Text {
   program = assembler.assemble(source)
-  text = Translation(program, chip.parse("core 0: {dead}")[0]).listing(program)
+  text = Translation(program, core_of(dead)).listing(program)
   text.lines().map(line => line.words().list().join(" ")).join("; ")
 }
 
@@ -64,13 +65,13 @@ test "the register that's named most often keeps its place" {
 
 test "an instruction's worst cost counts its fills and spills" {
   program = assembler.assemble("add r1, r2, r3\nhalt")
-  translation = Translation(program, chip.parse("core 0: r2-r19")[0])
+  translation = Translation(program, core_of("r2-r19"))
   expect translation.worst_costs == [7, 1, none]
 }
 
 test "an instruction's least cost leaves out the steps that a jump can pass over" {
   program = assembler.assemble("x: mul r0, r1, r2\njz x")
-  translation = Translation(program, chip.parse("core 0: multipliers")[0])
+  translation = Translation(program, core_of("multipliers"))
   expect translation.worst_costs == [84, 1, none]
     and translation.least_costs == [84 - 16 * 2, 1, none]
 }
@@ -93,8 +94,7 @@ test "each instruction takes from its least cost to its worst, whatever its valu
 
 fn are_timed_alike(dead: Str, other: Str) -> Bool {
   program = assembler.assemble("mul r0, r1, r2\nhalt")
-  [a, b] = [dead, other].map(each => Translation(program, chip.parse("core 0: {each}")[0]))
-    else panic("two cores")
+  [a, b] = [dead, other].map(each => Translation(program, core_of(each))) else panic("two cores")
   a.is_timed_like(b, program)
 }
 
