@@ -1,6 +1,7 @@
 #!/bin/sh
 # Compares the time that the built program takes for inputs that should cost about the same.
 set -eu
+. "$(dirname "$0")/helpers.sh"
 
 # Runs the program with these arguments, and prints the whole seconds that went by.
 seconds() {
@@ -10,10 +11,11 @@ seconds() {
 }
 
 # The rest of the arguments have to take about as long as these seconds, even on a busy machine.
+# If they take too long, the exit code is timeout's 124.
 expect_about() {
   limit=$((3 * $1 + 3))
   shift
-  timeout "$limit" "$PROGRAM" "$@" > out || { echo "$*: failed, or took over $limit seconds"; exit 1; }
+  expect_exit 0 timeout "$limit" "$PROGRAM" "$@"
 }
 
 echo 'core 0: healthy' > chip
@@ -34,11 +36,10 @@ for addresses in 65535 32767 32768 '0 21845 43690 65535'; do
 done
 
 # A thousand healthy chips take no longer than one chip that has to be run in all 720 orders.
-examples=$(dirname "$0")/../examples
-for name in primes crc digits circle; do "$PROGRAM" assemble "$examples/$name.s" > $name; done
-cp crc crc2
-cp circle circle2
-set -- primes crc digits circle crc2 circle2
+assemble_examples
+cp crc.bin crc2.bin
+cp circle.bin circle2.bin
+set -- primes.bin crc.bin digits.bin circle.bin crc2.bin circle2.bin
 
 four_cores() { printf 'chip %s\ncore 0: %s\n' "$1" "$2"; printf 'core %s: healthy\n' 1 2 3; }
 
@@ -52,5 +53,5 @@ expect_about "$usual" grade lot "$@" --csv
 awk 'BEGIN {
   for (n = 0; n < 64; n++) print "core " n ": multipliers r" n % 8 " r" 8 + int(n / 8)
 }' > chip
-usual=$(seconds run chip circle --copies 16 --no-swaps)
-expect_about "$usual" run chip circle --copies 16
+usual=$(seconds run chip circle.bin --copies 16 --no-swaps)
+expect_about "$usual" run chip circle.bin --copies 16

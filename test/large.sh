@@ -1,9 +1,9 @@
 #!/bin/sh
 # Runs the built program on many cores, on many jobs, and on a program that's as long as jumps reach.
 set -eu
+. "$(dirname "$0")/helpers.sh"
 
-examples=$(dirname "$0")/../examples
-for name in primes crc digits circle; do "$PROGRAM" assemble "$examples/$name.s" > $name.bin; done
+assemble_examples
 
 chip() {
   awk -v count="$1" 'BEGIN {

@@ -1,15 +1,15 @@
 #!/bin/sh
 # Gives the built program input that's exactly at each limit, and over it, in files and in pipes.
 set -eu
+. "$(dirname "$0")/helpers.sh"
 
 # The rest of the arguments have to be refused, with this one line and no output.
 expect_refusal() {
   message=$1
   shift
-  code=0
-  "$PROGRAM" "$@" > out 2> err || code=$?
-  if [ "$code" != 2 ] || [ -s out ] || [ "$(cat err)" != "makedo: $message" ]; then
-    echo "$*: expected exit code 2 and '$message', but got $code: $(head -c 300 err)"
+  expect_exit 2 "$PROGRAM" "$@"
+  if [ -s out ] || [ "$(cat err)" != "makedo: $message" ]; then
+    echo "$*: expected '$message' and no output, but got: $(head -c 300 err)"
     exit 1
   fi
 }

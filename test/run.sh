@@ -1,18 +1,7 @@
 #!/bin/sh
 # Tests the output and exit codes of the built program, $PROGRAM. It runs in an empty folder.
 set -eu
-
-# Runs a command, saves what it prints in the files out and err, and checks its exit code.
-expect_exit() {
-  expected_code=$1
-  shift
-  code=0
-  "$@" > out 2> err || code=$?
-  if [ "$code" != "$expected_code" ]; then
-    echo "$*: expected exit code $expected_code, but got $code: $(cat err)"
-    exit 1
-  fi
-}
+. "$(dirname "$0")/helpers.sh"
 
 expect_text() {
   grep -qF -- "$2" "$1" || { echo "expected '$2' in $1, but got: $(cat "$1")"; exit 1; }
@@ -29,8 +18,7 @@ expect_exit 0 "$PROGRAM" --help
 expect_text out usage
 
 # The answers below were worked out apart from the emulator.
-examples=$(dirname "$0")/../examples
-for name in primes crc digits circle; do "$PROGRAM" assemble "$examples/$name.s" > $name.bin; done
+assemble_examples
 
 for option in --no-swaps --move-cost=0 --move-cost=200; do
   expect_exit 0 "$PROGRAM" run "$examples/chip.txt" primes.bin crc.bin digits.bin circle.bin $option
@@ -60,9 +48,8 @@ printf 'core 0: healthy\ncore 1: multipliers\n' > W1.b
 expect_exit 0 "$PROGRAM" run W1.b circle.bin digits.bin crc.bin primes.bin
 expect_text out 'throughput: 75.4% of a healthy chip'
 
-code=0
-"$PROGRAM" grade "$examples/lot.txt" crc.bin > /dev/full 2> err || code=$?
-[ "$code" = 3 ]
+into_full_disk() { "$@" > /dev/full; }
+expect_exit 3 into_full_disk "$PROGRAM" grade "$examples/lot.txt" crc.bin
 
 # The byte 0x80 isn't UTF-8, and comes before the first byte of an é.
 stray=$(printf '\200')
