@@ -4,10 +4,10 @@ part proofs/grading
 
 import parallel
 import ./chip { Chip, Core, Defect }
+import ./comparison { compare }
 import ./isa { Instruction }
 import ./orders
 import ./percent { Percent }
-import ./report
 import ./scheduler { Policy, Workload }
 
 // A file's name needn't be UTF-8, and names are compared byte by byte.
@@ -51,12 +51,11 @@ fn attempt(cores: Chip, order: [Program], copies: Size, policy: Policy) -> Attem
 
   // The claims about grades rest on this being just what `run` would report.
   claim {
-    theirs =
-      report.compare(cores, Workload { programs: order.map(each => each.code), copies }, policy)
-    result.score == theirs.score()
+    theirs = compare(cores, Workload { programs: order.map(each => each.code), copies }, policy)
+    result.score == theirs.totals.score()
       and result.has_impossible_job
         == any outcome in theirs.broken.outcomes { outcome.ending == :impossible }
-      and result.has_work_aside == theirs.has_work_aside(cores, policy)
+      and result.has_work_aside == theirs.has_work_aside()
   }
 
   claim if chip.is_healthy(cores) {
@@ -64,12 +63,12 @@ fn attempt(cores: Chip, order: [Program], copies: Size, policy: Policy) -> Attem
   }
 
   workload = Workload { programs: order.map(program => program.code), copies }
-  comparison = report.compare(cores, workload, policy)
+  comparison = compare(cores, workload, policy)
   Attempt {
     order: names_of(order),
-    score: comparison.score(),
+    score: comparison.totals.score(),
     has_impossible_job: comparison.has_impossible_job(),
-    has_work_aside: comparison.has_work_aside(cores, policy),
+    has_work_aside: comparison.has_work_aside(),
   }
 }
 

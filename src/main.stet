@@ -4,6 +4,7 @@ import io
 import system
 import ./assembler
 import ./chip { Chip }
+import ./comparison { compare }
 import ./grading { Program, Trial }
 import ./isa { Instruction }
 import ./lot { NamedChip }
@@ -14,7 +15,7 @@ import ./sheet { Row }
 import ./translation { Translation }
 
 // No file is read without a limit, and nothing that's over one is shown or written.
-// report.compare has the limits on what's run.
+// `compare` has the limits on what's run.
 claim never uses files except [io.read, io.read_text]
 claim before io.read(_, max_bytes) { max_bytes <= 4 * 65_536 }
 claim before io.read_text(_, max_bytes) { max_bytes <= 16_777_216 }
@@ -122,10 +123,9 @@ fn run(chip_file: cli.File, program_files: Programs, options: RunOptions) -> u8 
 
   cores = read_chip(chip_file)
   workload = Workload { programs: program_files.map(read_program), copies: options.copies }
-  policy = options.policy()
-  comparison = report.compare(cores, workload, policy)
+  comparison = compare(cores, workload, options.policy())
   names = program_files.map(file => "{file.text()}")
-  io.write_stdout(comparison.text(cores, workload, policy, names))
+  io.write_stdout(report.text(comparison, names))
   if comparison.has_all_finished() { 0 } else { 1 }
 }
 

@@ -1,7 +1,7 @@
 // The two rules that a lab relies on when it sorts chips.
 part of grading
 
-// This is in terms of `report.compare`, which is what `run` reports on. It's never called, but as
+// This is in terms of `compare`, which is what `run` reports on. It's never called, but as
 // ordinary code it needs no proof that a run ends.
 pub fn no_bad_chip_passes(cores: Chip, trial: Trial, order: List<Program>) -> ProofOnly<Bool> {
   proved require trial.programs.size * trial.copies <= 1_000_000
@@ -10,8 +10,8 @@ pub fn no_bad_chip_passes(cores: Chip, trial: Trial, order: List<Program>) -> Pr
 
   has_passed = examine(cores, trial).grade.verdict == :pass
   workload = Workload { programs: order.map(program => program.code), copies: trial.copies }
-  comparison = report.compare(cores, workload, trial.policy)
-  score = comparison.score()
+  comparison = compare(cores, workload, trial.policy)
+  score = comparison.totals.score()
   proof_only(
     if has_passed {
       score >= trial.mark
