@@ -8,7 +8,7 @@ import ./comparison { compare }
 import ./isa { Instruction }
 import ./orders
 import ./percent { Percent }
-import ./scheduler { Policy, Workload }
+import ./scheduler { Policy, Workload, max_jobs }
 
 // A file's name needn't be UTF-8, and names are compared byte by byte.
 pub type Name = List<u8>
@@ -34,7 +34,24 @@ pub fn Program.why_it_cannot_finish(self, policy: Policy) -> Text? {
 }
 
 // What every chip is put through. Each program has to finish on a healthy chip.
-pub data Trial { programs: List<Program>, copies: Size, policy: Policy, mark: Percent }
+pub type Trial {
+  pub readonly programs: List<Program>,
+  pub readonly copies: Size,
+  pub readonly policy: Policy,
+  pub readonly mark: Percent,
+}
+  claim @programs.size * @copies <= max_jobs
+
+pub fn Trial.new(
+  take programs: List<Program>,
+  copies: Size,
+  policy: Policy,
+  mark: Percent,
+) -> Trial {
+  proved require programs.size * copies <= max_jobs
+
+  Trial { programs, copies, policy, mark }
+}
 
 // These go from the worst to the best.
 pub type Verdict = lost | aside | slow | pass
@@ -46,12 +63,16 @@ fn names_of(order: [Program]) -> List<Name> { order.map(program => program.name)
 // What `run` finds with the programs in one order.
 data Attempt { order: List<Name>, score: Percent, has_impossible_job: Bool, has_work_aside: Bool }
 
-fn attempt(cores: Chip, order: [Program], copies: Size, policy: Policy) -> Attempt {
-  proved require order.size * copies <= 1_000_000
+fn attempt(cores: Chip, trial: Trial, order: [Program]) -> Attempt {
+  proved require order.size == trial.programs.size
 
   // The claims about grades rest on this being just what `run` would report.
   claim {
-    theirs = compare(cores, Workload { programs: order.map(each => each.code), copies }, policy)
+    theirs = compare(
+      cores,
+      Workload { programs: order.map(each => each.code), copies: trial.copies },
+      trial.policy,
+    )
     result.score == theirs.totals.score()
       and result.has_impossible_job
         == any outcome in theirs.broken.outcomes { outcome.ending == :impossible }
@@ -62,8 +83,8 @@ fn attempt(cores: Chip, order: [Program], copies: Size, policy: Policy) -> Attem
     result.score == 1000 and not result.has_impossible_job and not result.has_work_aside
   }
 
-  workload = Workload { programs: order.map(program => program.code), copies }
-  comparison = compare(cores, workload, policy)
+  workload = Workload { programs: order.map(program => program.code), copies: trial.copies }
+  comparison = compare(cores, workload, trial.policy)
   Attempt {
     order: names_of(order),
     score: comparison.totals.score(),
@@ -73,8 +94,6 @@ fn attempt(cores: Chip, order: [Program], copies: Size, policy: Policy) -> Attem
 }
 
 fn grade_of(cores: Chip, trial: Trial) -> Grade {
-  proved require trial.programs.size * trial.copies <= 1_000_000
-
   // Sparing a healthy chip its runs changes nothing in its grade.
   claim if try_every_order(cores, trial) returns tried { result == tried }
 
@@ -98,12 +117,10 @@ fn full_marks(programs: [Program]) -> Grade {
 }
 
 fn try_every_order(cores: Chip, trial: Trial) -> Grade {
-  proved require trial.programs.size * trial.copies <= 1_000_000
-
   // No order scores outside the two, and none that scores the worst comes before the one given.
   claim every order: List<Program> {
     if is_permutation(order, trial.programs) {
-      tried = attempt(cores, order, trial.copies, trial.policy)
+      tried = attempt(cores, trial, order)
       result.worst <= tried.score <= result.best
         and (tried.score > result.worst or names_of(order) >= result.worst_order)
         and (result.verdict == :lost or not tried.has_impossible_job)
@@ -115,23 +132,20 @@ fn try_every_order(cores: Chip, trial: Trial) -> Grade {
   claim any order: List<Program> {
     is_permutation(order, trial.programs)
       and names_of(order) == result.worst_order
-      and attempt(cores, order, trial.copies, trial.policy).score == result.worst
+      and attempt(cores, trial, order).score == result.worst
   }
 
   claim any order: List<Program> {
-    is_permutation(order, trial.programs)
-      and attempt(cores, order, trial.copies, trial.policy).score == result.best
+    is_permutation(order, trial.programs) and attempt(cores, trial, order).score == result.best
   }
 
   claim if result.verdict == :lost {
     any order: List<Program> {
-      is_permutation(order, trial.programs)
-        and attempt(cores, order, trial.copies, trial.policy).has_impossible_job
+      is_permutation(order, trial.programs) and attempt(cores, trial, order).has_impossible_job
     }
   } else if result.verdict == :aside {
     any order: List<Program> {
-      is_permutation(order, trial.programs)
-        and attempt(cores, order, trial.copies, trial.policy).has_work_aside
+      is_permutation(order, trial.programs) and attempt(cores, trial, order).has_work_aside
     }
   } else {
     (result.verdict == :pass) == (result.worst >= trial.mark)
@@ -140,10 +154,7 @@ fn try_every_order(cores: Chip, trial: Trial) -> Grade {
   // So a chip with nothing dead needn't be tried.
   claim if chip.is_healthy(cores) { result == full_marks(trial.programs) }
 
-  attempts = parallel.map(
-    orders.all_of(trial.programs),
-    order => attempt(cores, order, trial.copies, trial.policy),
-  )
+  attempts = parallel.map(orders.all_of(trial.programs), order => attempt(cores, trial, order))
 
   worst = attempts.min_by(each => (each.score, each.order)) else panic("there's always an order")
   best = attempts.max_by(each => each.score) else panic("there's always an order")
@@ -175,8 +186,6 @@ pub data Mending { defect: Defect, grade: Grade }
 pub data Finding { grade: Grade, mendings: List<Mending> }
 
 pub fn examine(cores: Chip, trial: Trial) -> Finding {
-  proved require trial.programs.size * trial.copies <= 1_000_000
-
   // Each mending is graded from the chip as it came, with only that kind mended.
   claim result.grade == grade_of(cores, trial)
   claim result.mendings.size == if result.grade.verdict == :pass { 0 } else { 3 }

@@ -10,7 +10,7 @@ import ./isa { Instruction }
 import ./lot { NamedChip }
 import ./percent { Percent }
 import ./report
-import ./scheduler { Policy, Workload }
+import ./scheduler { Policy, Workload, max_jobs }
 import ./sheet { Row }
 import ./translation { Translation }
 
@@ -23,7 +23,6 @@ claim before io.read_text(_, max_bytes) { max_bytes <= 16_777_216 }
 claim before Translation.listing(_, program) { program.size <= 65_536 }
 claim before isa.encode(program) { program.size <= 65_536 }
 
-const max_jobs = 1_000_000
 const max_text_bytes = 16_777_216
 const max_graded_programs = 6
 
@@ -153,7 +152,7 @@ fn grade(
   chips = read_lot(lot_file)
   policy = options.policy()
   programs = program_files.map(file => read_program_to_grade(file, policy))
-  trial = Trial { programs, copies: options.copies, policy, mark: own.pass }
+  trial = Trial(programs, options.copies, policy, own.pass)
 
   rows = chips.map(each => Row { name: each.name, finding: grading.examine(each.cores, trial) })
   io.write_stdout(

@@ -14,6 +14,7 @@ import ./processor { Processor }
 import ./seat { CoreUse, Seat, Tenant }
 import ./substitutes
 
+pub const max_jobs = 1_000_000
 const round_cycles = 1000
 
 // There are `copies` jobs for each program. Job n runs program n % programs.size.

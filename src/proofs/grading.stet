@@ -4,7 +4,6 @@ part of grading
 // This is in terms of `compare`, which is what `run` reports on. It's never called, but as
 // ordinary code it needs no proof that a run ends.
 pub fn no_bad_chip_passes(cores: Chip, trial: Trial, order: List<Program>) -> ProofOnly<Bool> {
-  proved require trial.programs.size * trial.copies <= 1_000_000
   proved require is_permutation(order, trial.programs)
   claim result
 
@@ -25,7 +24,7 @@ pub fn no_bad_chip_passes(cores: Chip, trial: Trial, order: List<Program>) -> Pr
 
 // This holds of every chip, so it holds of the mended ones too, and the cause comes from those.
 pub proof fn naming_order_is_ignored(cores: Chip, a: Trial, b: Trial) {
-  require a.programs.size * a.copies <= 1_000_000, is_permutation(a.programs, b.programs)
+  require is_permutation(a.programs, b.programs)
   require a.copies == b.copies, a.policy == b.policy, a.mark == b.mark
 
   claim if grade_of(cores, a) returns ours and grade_of(cores, b) returns theirs { ours == theirs }
