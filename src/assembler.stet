@@ -1,47 +1,29 @@
 // Turns assembly text into instructions, so that nobody has to write program bytes by hand.
 import ./isa { Instruction, Op, Operand, Register }
-import ./lines { BadLine }
-
-data Statement { line_number: Size, text: Str }
-data Mistake { message: Text }
+import ./lines { BadLine, Line, Mistake }
 
 pub fn assemble(source: Str) -> List<Instruction> fails BadLine {
   claim if succeeds { result.size <= isa.max_instructions }
 
-  var statements = List<Statement>(), labels = Map<Text, Size>()
-  for index, line in lines.split(source) {
-    var text = lines.without_comment(line)
+  var statements = List<Line>(), labels = Map<Text, Size>()
+  for line in lines.split(source) {
+    var text = line.text
     if text.cut(':') is (before, some(rest)) {
       label = before.trim()
-      if label.words().count() != 1 {
-        fail BadLine { number: index + 1, message: "a label has to be one word" }
-      }
-
+      if label.words().count() != 1 { fail line.refusal("a label has to be one word") }
       if labels.put(label, statements.size) is not none {
-        fail BadLine { number: index + 1, message: "the label {label} is defined twice" }
+        fail line.refusal("the label {label} is defined twice")
       }
 
       text = rest.trim()
     }
 
     if text.is_empty() { continue }
-    if statements.size == isa.max_instructions {
-      fail BadLine { number: index + 1, message: isa.too_long }
-    }
-
-    statements.push(Statement { line_number: index + 1, text })
+    if statements.size == isa.max_instructions { fail line.refusal(isa.too_long) }
+    statements.push(Line { ..line, text })
   }
 
-  var program = List<Instruction>()
-  for statement in statements {
-    instruction = parse_instruction(statement.text, labels, statements.size) catch mistake {
-      fail BadLine { number: statement.line_number, message: mistake.message }
-    }
-
-    program.push(instruction)
-  }
-
-  program
+  statements.map(line => line.read(text => parse_instruction(text, labels, statements.size)))
 }
 
 fn parse_instruction(text: Str, labels: Map<Text, Size>, program_size: Size) -> Instruction {

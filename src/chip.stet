@@ -3,7 +3,7 @@
 //   core 0: healthy
 //   core 1: mul shifters r3 r16-r19   # a comment
 import ./isa { Instruction, Op, Register, Unit }
-import ./lines { BadLine }
+import ./lines { BadLine, Mistake }
 
 // Every core is built with r0 to r15, and the four spares r16 to r19.
 pub const core_register_count = 20
@@ -85,27 +85,17 @@ pub Core is Shown {
   }
 }
 
-data Mistake { message: Text }
-
 pub fn parse(text: Str) -> Chip fails BadLine {
   var cores = List<Core>()
-  for index, line in lines.split(text) {
-    entry = lines.without_comment(line)
-    if entry.is_empty() { continue }
-    cores.push(parse_core_on_line(entry, cores.size, index + 1))
+  for line in lines.split(text) {
+    cores.push(line.read(entry => parse_core(entry, cores.size)))
   }
 
   Chip.of(cores) else fail BadLine { number: 1, message: "no cores are listed" }
 }
 
-pub fn parse_core_on_line(entry: Str, number: Size, line_number: Size) -> Core fails BadLine {
-  parse_core(entry, number) catch mistake {
-    fail BadLine { number: line_number, message: mistake.message }
-  }
-}
-
 // A line that's missing or empty is refused, so that no core is taken for healthy by accident.
-fn parse_core(entry: Str, number: Size) -> Core {
+pub fn parse_core(entry: Str, number: Size) -> Core fails Mistake {
   (heading, rest) = entry.cut(':')
   if heading.words().list().join(" ") != "core {number}" {
     fail Mistake { message: "expected the line to begin with 'core {number}:'" }

@@ -4,7 +4,7 @@
 //   core 0: healthy
 //   core 1: mul r3   # a comment
 import ./chip { Chip, Core }
-import ./lines { BadLine }
+import ./lines { BadLine, Line }
 
 const max_name_size = 32
 
@@ -14,28 +14,22 @@ const bad_name: Text =
 pub data NamedChip { name: Text, cores: Chip }
 
 // A chip whose cores are still being read.
-data Draft { name: Text, line_number: Size, cores: List<Core> = [] }
+data PartialChip { name: Text, heading: Line, cores: List<Core> = [] }
 
 pub fn parse(text: Str) -> List<NamedChip> fails BadLine {
-  var chips = List<NamedChip>(), names = Set<Text>(), current: Draft? = none
-  for index, line in lines.split(text) {
-    number = index + 1
-    entry = lines.without_comment(line)
-    if entry.is_empty() { continue }
-
-    if entry.words().first() == "chip" {
-      if current.take() is some(draft) { chips.push(draft.finish()) }
-      name = entry.trim_prefix("chip").trim()
-      if not is_name(name) { fail BadLine { number, message: bad_name } }
-      if names.has(name) {
-        fail BadLine { number, message: "there's already a chip {name}" }
-      }
+  var chips = List<NamedChip>(), names = Set<Text>(), current: PartialChip? = none
+  for line in lines.split(text) {
+    if line.text.words().first() == "chip" {
+      if current.take() is some(partial) { chips.push(partial.finish()) }
+      name = line.text.trim_prefix("chip").trim()
+      if not is_name(name) { fail line.refusal(bad_name) }
+      if names.has(name) { fail line.refusal("there's already a chip {name}") }
 
       names.add(name)
-      current = Draft { name, line_number: number }
+      current = PartialChip { name, heading: line }
     } else {
-      edit draft = current else fail BadLine { number, message: "expected 'chip NAME' first" }
-      draft.cores.push(chip.parse_core_on_line(entry, draft.cores.size, number))
+      edit partial = current else fail line.refusal("expected 'chip NAME' first")
+      partial.cores.push(line.read(entry => chip.parse_core(entry, partial.cores.size)))
     }
   }
 
@@ -49,9 +43,7 @@ fn is_name(word: Str) -> Bool {
     and word.bytes.all(byte => byte.is_letter() or byte.is_digit() or byte is '-' | '_' | '.')
 }
 
-fn Draft.finish(self) -> NamedChip fails BadLine {
-  cores = Chip.of(@cores)
-    else fail BadLine { number: @line_number, message: "chip {@name} has no cores" }
-
+fn PartialChip.finish(self) -> NamedChip fails BadLine {
+  cores = Chip.of(@cores) else fail @heading.refusal("chip {@name} has no cores")
   NamedChip { name: @name, cores }
 }
