@@ -28,34 +28,29 @@ None.
   `cmp`, or an addition, subtraction, multiplication or logical operation, on two different registers,
   nor square a register if that multiplier is dead. Those aren't done bit by bit, so such a job is
   impossible if no core has two registers.
-- The cores form a ring, and only adjacent ones swap jobs. A job can still go to any idle core, however
-  far away, unless that core is set aside.
 - A job waits for a busy core in use that can perform its next instruction, though a set-aside one is idle.
 - A set-aside core that has had to take a job keeps it, until the job ends, can't go on there, or moves to
   an idle core in use by the usual rule. It never swaps, and the report still lists it as set aside.
-- A job is stopped after `--max-steps` of its own instructions, and isn't called impossible.
+- A job that `--max-steps` stops isn't called impossible.
 - Jobs queue in the order given, and `--copies` repeats the whole list. The core that's free first takes
-  the first job that it can start, and in a tie, the core with the fewest dead parts does.
+  the first job that it can start.
 - A core uses a substitute only where it can't take the instruction directly, and picks the one whose
-  worst case has the fewest cycles. That leaves out the cost of values in memory, so on a core that's
-  short of registers, another might have been quicker.
-- A dead register goes to a spare, or else to a register that the program doesn't name. If too few are
-  left, the values that are named least often stay in memory, at 2 cycles for each read or write.
-- Swaps are considered at a check every 1,000 cycles, or later if every busy core was in the middle of an
-  instruction or a move at the last one. A slow job is judged by its own instructions on its core in that
-  time, however few. It moves once the work lost by staying is more than the move would cost, and that count
-  starts again whenever no move looks better. Only the total counts, so a swap may slow one job to speed
-  another up by more.
+  worst case has the fewest cycles.
+- If a core has too few registers, the values that are named least often stay in memory, at 2 cycles for
+  each read or write.
+- A round ends in a check for moves. It lasts longer than 1,000 cycles if every busy core was in the middle
+  of an instruction or a move at the last check. A slow job is judged by its own instructions on its core in
+  that round, however few. Its count of lost work starts again whenever no move looks better.
 - A job is slow if that work took longer than it would on a healthy core. Of the moves and swaps that are
   open to it, it takes whichever gains most.
-- A neighbor is judged by every instruction that it ran in that time, in whichever jobs. There's no swap if
-  it ran nothing, or anything that the slow job's core couldn't perform. Work counts as lost for the lesser
-  of the slow job's cycles and the neighbor's busy cycles.
+- Only the total counts in a swap, so it may slow one job to speed another up by more.
+- There's no swap if the neighbor ran nothing in that round, or anything that the slow job's core couldn't
+  perform. Work counts as lost for the lesser of the slow job's cycles and the neighbor's busy cycles.
 - The swap is with the job that the neighbor has at the check, even a new one that has yet to run. But a job
   that has moved must run before it moves again, one on its way to the queue isn't swapped, and each core
   must be able to perform the other job's next instruction.
-- A job that its core can't take further moves, even with `--no-swaps`. It joins the back of the queue
-  when the move is over, and in a tie, the job from the core with the fewest dead parts is ahead.
+- A job that its core can't take further joins the back of the queue when the move is over. In a tie, the
+  job from the core with the fewest dead parts is ahead.
 - A move stops the job, and the core that it leaves, for `--move-cost` cycles. That core isn't free or
   idle until then. Starting a job is free.
 - A program with bytes that aren't an instruction, or a jump outside itself, is refused before anything

@@ -1,33 +1,105 @@
 # makedo
 
-An emulator for a multiprocessor with different parts broken on each core. It replaces dead
-multipliers and shifters with sequences that still work, maps dead registers to spares, and swaps
-jobs between cores when that pays. It reports the throughput against a healthy chip, and any job
-that can't finish. It also grades a whole lot of chips against a pass mark.
+makedo tells a device lab how much useful work a partly defective processor can still do. You give it
+a list of each core's dead multipliers, shifters and registers, and some programs for an invented
+machine. It emulates the chip, works around the dead parts, and reports the throughput against a healthy
+chip and any work that can't finish. It can also grade a whole lot of chips against a pass mark.
 
 ## Try it
 
+From this folder, build the tool, assemble the four example programs, and run them on the example chip:
+
     stet build
-    for job in primes crc digits circle; do tmp/main assemble examples/$job.s > tmp/$job.bin; done
+    for name in primes crc digits circle; do tmp/main assemble examples/$name.s > tmp/$name.bin; done
     tmp/main run examples/chip.txt tmp/primes.bin tmp/crc.bin tmp/digits.bin tmp/circle.bin
 
-That chip keeps 97.5% of a healthy one's throughput. Add `--no-swaps`, and it keeps 11.9%. These show
-what a program becomes on core 2, and a chip that's too far gone:
+The last command prints this report:
+
+    core  dead parts               instructions  busy cycles
+       0  r2                            421,272      612,574
+       1  mul mulh r0-r1                419,958      419,958
+       2  shl shr r16-r19               241,061      521,004
+       3  mul mulh shl shr r4-r15       491,566      598,760
+
+    job  program            r0  instructions   cycles  if healthy  ran on
+      0  tmp/primes.bin   3245       492,289  598,739     598,739  0 > 3
+      1  tmp/crc.bin     24007       419,958  419,958     419,958  1
+      2  tmp/digits.bin  48928       302,223  613,304     457,779  2 > 0
+      3  tmp/circle.bin  31602       359,387  520,295     519,387  3 > 0
+
+    chip     jobs finished  instructions   cycles  per cycle
+    broken          4 of 4     1,573,857  613,504      2.565
+    healthy         4 of 4     1,573,857  598,739      2.629
+
+    throughput: 97.5% of a healthy chip
+
+The first table shows what's dead on each core, and how much work the core did.
+
+The second has a row for each *job*, which is one run of a program, with its own registers and memory.
+`r0` is the job's answer. `cycles` is the time that it spent executing on this chip, and `if healthy` is
+the same for a chip with nothing dead. `2 > 0` means that the job began on core 2 and ended on core 0.
+If a job can't finish, a line below this table says why.
+
+The third table compares the two chips. A chip's throughput is its finished jobs' own instructions,
+divided by the cycles until the last of them ended. This chip keeps 97.5% of a healthy one's throughput.
+The percentage is rounded down to a tenth. A chip that's done sooner than the healthy one, as it may be
+if it loses a job, is charged the healthy one's time, and the report then says so.
+
+## How it makes do
+
+When an instruction needs a dead multiplier or shifter, the core runs a *substitute*. That's a slower
+sequence of instructions that still work, with exactly the same result and flags. This command lists what
+a program becomes on core 2, where a shift is done by multiplying:
 
     tmp/main show examples/chip.txt 2 tmp/digits.bin
+
+Each core has four *spares*, which are registers that programs can't name. A dead register's value goes to
+a spare, or else to a register that the program doesn't use, or else to memory, which is slower.
+
+A run goes in *rounds* of 1,000 cycles, and a job that its core has slowed may move after each one. It can
+go to any idle core, but only if its last round's work, with the values that it had, really takes fewer
+cycles there. It can also swap cores with the job on a *neighbor*. The cores form a ring, so a core's
+neighbors are the two beside it, and the last core is beside core 0. A job moves once it has lost more
+work by staying than the move would cost. Without these moves, the example chip keeps only 11.9%.
+
+A swap is a guess. It assumes that every substitute takes its worst case, on both cores and whatever the
+values, and that each core's next work will be like all that it ran in the last round. So a swap may come
+a round late, gain nothing or even slow both jobs.
+
+A job also moves whenever its core can't perform its next instruction. If no core can, the job is
+*impossible*, as it is here:
+
     tmp/main run examples/wreck.txt tmp/primes.bin
 
-`run` makes a job of each program, or N jobs with `--copies N`, and `run --help` has the other
-options. It exits with 0 if every job finished, 1 if any didn't, 2 for bad input, 3 if it couldn't
-write its report, and 102 if it's refused memory. Throughput is the finished jobs' own instructions,
-divided by the cycles until the last of them ended.
+## Options and exit codes
 
-Moves are considered after each round of 1,000 cycles. A slow job goes to an idle core only if its last
-round's work, with the values that it had, really takes fewer cycles there.
+| Option of `run` | What it does | Default |
+|-|-|-|
+| `--copies N` | It makes N jobs of each program. | 1 |
+| `--move-cost N` | A move to another core takes N cycles. | 200 |
+| `--max-steps N` | A job is stopped after N of its own instructions. | 100,000,000 |
+| `--no-swaps` | A job moves only when its core can't perform its next instruction. | off |
+| `--max-dead N` | A core with more than N dead parts is set aside, as described below. | 24 |
 
-A swap between busy cores is a guess. It assumes that every substitute takes its worst case, on both cores
-and whatever the values, and that each core's next work will be like all that it ran in the last round. So
-a swap may come a round late, gain nothing or even slow both jobs.
+`run` exits with 0 if every job finished, 1 if any didn't, 2 for bad input, 3 if it couldn't write its
+report, and 102 if it's refused memory.
+
+## The list of dead parts
+
+    core 0: healthy
+    core 1: mul shifters r3 r16-r19   # a comment
+
+List every core, in order from 0, with spaces or commas between its dead parts. A core has four *units*:
+two `multipliers` (`mul` and `mulh`) and two `shifters` (`shl`, and `shr`, which also does `sar`). It also
+has the registers `r0` to `r15`, and the spares `r16` to `r19`.
+
+A *lot* is a file of several chips, in which a line `chip NAME` comes before each chip's list, as in
+examples/lot.txt. A name is 1 to 32 ASCII letters, digits, `-`, `_` or `.`. Case matters, and no two chips
+can have the same name.
+
+In a list, a lot or an assembly source, LF, CR LF and a lone CR each end one line. A list that's cut short
+between two words can't be told from a whole one, so it's accepted, without the parts and cores that are
+missing. The same goes for a lot.
 
 ## Setting cores aside
 
@@ -41,7 +113,7 @@ whole number from 0 to 24. A core has 24 parts, so 24 is the same as leaving the
 That chip keeps 63.7% of a healthy one's throughput, and only 11.9% without `--max-dead`. The healthy chip
 always uses all of its cores.
 
-A core that's set aside takes no job from the queue, and no job moves to it. It keeps its number, its row
+A core that's set aside takes no waiting job, and no job moves to it. It keeps its number, its row
 and its place in the ring, so the cores on either side of it don't become neighbors. `run` lists such cores
 under the table of cores, as in `set aside: 1, 3`. `grade` counts a mended chip's dead parts afresh, so a
 mending can bring a core back into use.
@@ -51,6 +123,8 @@ next instruction. If only set-aside cores can, one of them takes that job, and i
 chip whose cores are all set aside still runs its jobs, but `grade` doesn't pass it.
 
 ## Grading a lot
+
+`grade` runs the programs on each chip of a lot, in every order, and holds the chip to a pass mark.
 
     tmp/main grade examples/lot.txt tmp/primes.bin tmp/crc.bin tmp/digits.bin tmp/circle.bin
 
@@ -79,7 +153,8 @@ pass with each kind mended, whether or not it's their cause.
 `grade` takes `run`'s five options, and two more. `--pass` is the mark, from 0 to 100 with at most one
 decimal place, and is 90 by default. `--csv` prints only the heading and the rows, as CSV. It exits with 0
 if every chip passes, 1 if any doesn't, and otherwise as `run` does. A program that wouldn't finish on a
-healthy chip is refused, since it would skew every score.
+healthy chip, because it runs past its last instruction or `--max-steps` stops it, is refused, since it
+would skew every score.
 
 ## Limits
 
@@ -91,20 +166,17 @@ healthy chip is refused, since it would skew every score.
 Anything more is refused before any chip is run, with exit code 2 and a line that gives the limit. A file
 may be a pipe, and one that's too large isn't read to its end.
 
-## The list of dead parts
+## Results that may surprise you
 
-    core 0: healthy
-    core 1: mul shifters r3 r16-r19   # a comment
-
-List every core, in order from 0. Each has two `multipliers` (`mul` and `mulh`), two `shifters` (`shl`,
-and `shr`, which also does `sar`), the registers `r0` to `r15`, and the spares `r16` to `r19`.
-
-In a lot, a line `chip NAME` comes before each chip's list, as in examples/lot.txt. A name is 1 to 32 ASCII
-letters, digits, `-`, `_` or `.`. Case matters, and no two chips can have the same name.
-
-In a list, a lot or an assembly source, LF, CR LF and a lone CR each end one line. A list that's cut short
-between two words can't be told from a whole one, so it's accepted, without the parts and cores that are
-missing. The same goes for a lot.
+- A core that's short of registers can score better with more dead, since a substitute is chosen without
+  counting the cost of values in memory. The circle example gets 4.8% on `mul shl r4-r19`, and 7.8% if
+  `mulh` is dead too.
+- With `--no-swaps`, dead spares that no job needs can send a job to a worse core. When two cores are free
+  at once, the job goes to the one with the fewest dead parts.
+- At a high `--move-cost`, a job that's slow only in bursts may never move, since the count of its lost
+  work starts again after each burst.
+- Code that never runs still takes registers, so it can slow the rest of its program on a core that has few.
+- `worst order` is ambiguous if programs' names have spaces, in the CSV too.
 
 ## The machine
 
@@ -132,101 +204,104 @@ clear it. No other instruction changes a flag.
 An instruction is four bytes: the opcode, plus 0x80 if b is a constant; d times 16 plus a; and b or the
 index of a jump's target, low byte first. Fields that it doesn't use are zero.
 
-## How sure it is
+## Writing a program
 
-Proved, for every program that the decoder accepts and every chip:
+`assemble` turns a source like this one, which adds up the numbers from 1 to 10, into program bytes:
+
+    # The answer is 55.
+          mov r1, 10
+    next: add r0, r0, r1   # a label can also have a line to itself
+          sub r1, r1, 1
+          jnz next
+          halt
+
+Write one instruction on each line, in lower case, as in the table above, with commas between its operands.
+A constant is a decimal number from -32768 to 65535, or a hexadecimal one such as `0xff`. A negative number
+stands for its two's complement. A label is one word and a colon, and a jump can name one that comes before
+it or after it. A `#` begins a comment.
+
+## What is proved
+
+These rules are proved for every chip, and every program that the tool accepts. Those about runs and
+grades are proved for runs that come to a report.
+
 - **Substitutes are exact.** Each gives the original's result and all four flags, and changes no other
   register of the job's and no memory. That's for all operands, whichever of d, a and b are the same
-  register, and however its recipes are nested.
+  register, and even where one substitute is built from others.
 - **Jobs end as on a healthy machine.** Whatever was substituted, kept in a spare or in memory, or moved,
-  a job ends with the registers, flags and memory that the table above gives after as many instructions
-  as it's credited with. It's called finished just if the last of those was a halt. The proofs' copy of
-  the table is src/meaning.stet, which leaves out the cycles.
-- **No dead part is used.** Translated code names no dead unit or register, and a core runs only its own
-  translation of its job's program. Registers, multipliers and shifters can be reached only through
-  src/hardware.stet, where every read, write and use is proved to be of a part that works.
-- **There's no circle.** Instructions have a fixed ranking, and a substitute is only ever built on the
-  substitutes of lower ones, so building one always ends.
+  a job ends with the registers, flags and memory that the table of instructions gives after as many
+  instructions as it's credited with. It's called finished just if the last of those was a halt. The proofs'
+  copy of the table is src/meaning.stet, which leaves out the cycles.
+- **No dead part is used.** The code that a core runs names no dead unit or register, and was made for that
+  core from its job's program. Every read, write, multiplication and shift is of a part that works.
+- **Substitutes never depend on one another in a circle.** Instructions have a fixed ranking, and a
+  substitute is only ever built on the substitutes of lower ones, so building one always ends.
 - **A job is impossible only if no core can perform its next instruction,** directly or by any substitute
   that the emulator finds. Whichever units are dead, it never is while a core has two working registers,
   or has one and the instruction is a shift or has a constant for b. NOTES.md says what one register
   isn't enough for.
 - **Every job is reported once.** It has one outcome and one row in the table of jobs, and is never in two
   places or in none. A waiting job is never passed over by all the cores that may take it, and a core is
-  given a job only if it can perform the next instruction. However often jobs move, the queue is never
-  longer than twice the number of jobs.
+  given a job only if it can perform the next instruction. However often jobs move, the queue of waiting
+  jobs is never longer than twice the number of jobs.
 - **A core that's set aside is given a job only if no core in use can perform its next instruction,** whether
   from the queue or by a move. It does no work at all if a core in use has two working registers. A healthy
-  core is never set aside, and no core is when the limit is 24. Which damaged cores are set aside at a lower
-  limit is only tested.
-- **The percentage is worked out correctly from the two runs.** It's the broken chip's throughput over the
-  healthy one's, rounded down, and a broken chip that's done sooner is charged the healthy one's time. So
-  it's at most 100, and at most the broken chip's share of the finished instructions. The times are only
-  tested, and so is that the second run is on a healthy chip with as many cores.
+  core is never set aside, and no core is when the limit is 24.
+- **The percentage is worked out correctly from the two chips' runs.** It's the broken chip's throughput over
+  the healthy one's, rounded down, and a broken chip that's done sooner is charged the healthy one's time.
+  So it's at most 100, and at most the broken chip's share of the finished instructions.
 - **No bad chip passes.** If a chip's verdict is `pass`, then no order of the programs leaves a job
   impossible, counts an instruction for a set-aside core or scores below the mark. `worst` and `best` are
   the lowest and highest scores of any order, `worst order` is the first that gives `worst`, and the verdict
-  is as described above. That an order's score is the percentage that `run` prints is only tested, and so
-  are the counts of each core's instructions and dead parts.
+  is as described above.
 - **A chip with nothing dead gets the grade that running every order would give it,** though it isn't run.
 - **A chip's grade doesn't depend on the order in which programs are named.** Nor does a mended chip's.
-  That it doesn't depend on the lot's other chips is only tested.
 - **The cause is the best of the three mendings,** and the first in a tie. It's `unclear` just if none
-  betters the chip's own grade. Which parts each mending restores is only tested.
-- **Nothing over a limit gets through.** Every file is read with a limit on its bytes, no run has too many
-  jobs, and no program that's too long is run, shown or written. How such input is refused, that input at
-  a limit is accepted, and `grade`'s limit of 6 programs are only tested.
-- No bytes can make the program decoder panic.
+  betters the chip's own grade.
+- **Nothing over a limit on bytes, jobs or instructions gets through.** Every file is read with a limit on
+  its bytes, no run has too many jobs, and no program that's too long is run, shown or written.
+- **No bytes can make the program decoder panic.**
 
-That a run ends, and doesn't panic, is only tested. So the rules about runs and grades are proved for runs
-that come to a report. Some of the proofs also assume that looking for a substitute doesn't panic, which a
-test tries for every form of instruction and every set of dead units.
+One more rule is checked on every run. Each job that isn't impossible has to end with the same registers,
+flags, instruction count and hash of its memory as on the healthy chip. If one didn't, the run would panic.
 
-Checked on every run: each job that isn't impossible ends with the same registers, flags, instruction
-count and hash of its memory as on the healthy chip. If one didn't, the run would panic.
+## What is only tested
 
-Only tested:
-- That the table in src/meaning.stet is the one above. The emulator is proved to match it, and tested
-  against a model that was written separately, on random programs and chips. test/every_shift.stet also
-  tries each recipe for a shift on every word and count, and slow/every_product.stet, which the gate
-  doesn't run, each one for a multiplication on all 2^32 pairs.
-- All counts of cycles, which substitute is cheapest, which values stay in memory, which core takes a job,
-  when jobs swap, and that `--max-steps` stops a job no later than it should. With swaps and without, and
-  with cores set aside, each job's cores and ending time are compared with a separate model, on random chips.
-- That a job moves to an idle core only if its work is really faster there. The model runs each instruction
-  again on that core, from the state that it had.
-- Which instruction each four bytes stand for, the assembler, the reading of the list of dead parts and
-  the options, and the rest of the report's text.
-- For `grade`, the reading of the lot and the mark, the refusals, how a grade becomes a row, the counts and
-  the exit code. On random lots, its rows are compared with a model that calls `run` for every order, on
-  each chip alone, and reads what it prints.
+- **That a run ends, and doesn't panic,** is tested. Some of the proofs also assume that looking for a
+  substitute doesn't panic, which a test tries for every form of instruction and every set of dead units.
+- **That src/meaning.stet has the table above** is tested with a model that was written separately, on random
+  programs and chips. test/every_shift.stet also tries the substitutes for shifts on every word and count.
+  slow/every_product.stet, which has to be run by hand, tries those for multiplications on all 2^32 pairs.
+- **All timing** is tested. That covers every count of cycles, which substitute is cheapest, which values stay
+  in memory, which core takes a job, when jobs swap, and that `--max-steps` stops a job no later than it
+  should. Each job's cores and ending time are compared with a separate model, on random chips.
+- **That a job moves to an idle core only if its work is really faster there** is tested with the same model,
+  which runs each instruction again on that core, from the state that it had.
+- **What the proved rules are given** is tested. That covers the counts of each core's instructions and dead
+  parts, which damaged cores are set aside at a limit below 24, which parts each mending restores, and that
+  the chip that's used for comparison is healthy and has as many cores.
+- **That `grade`'s scores are the percentages that `run` prints,** and that a row doesn't depend on the lot's
+  other chips, are tested on random lots. Each row is compared with a model that calls `run` for every
+  order, on that chip alone, and reads what it prints.
+- **Reading and printing** are tested. That covers which instruction each four bytes stand for, the assembler,
+  lists of dead parts, lots and options, the rest of both reports' text, and the exit codes. It also covers
+  how bad input is refused, that input at a limit is accepted, and `grade`'s limit of 6 programs.
 
-## Speed
+`stet prove` checks the proofs, and `stet test --scripts` runs the tests.
 
-It runs some 300 million steps a second, on one thread. Idle cores cost time too: one job of a million
-instructions took a second on 1,024 cores. Each job that's waiting or reported takes under a kilobyte,
-plus its memory while it's under way. That's about 128 bytes for each page of 64 words that it has written,
-at any address, and from 512 bytes to 9 KB to find them.
+## Time and memory
 
-A program is translated once for each different core that it might go to: 64 copies of a
-65,536-instruction program that's mostly substitutes, on 64 different cores, took 6 seconds and 1 GB.
+`run` uses one thread, and executes some 300 million instructions a second, counting those of substitutes.
+A million short jobs on two cores take about 2 seconds and 630 MB. But a million jobs that begin with a
+substituted multiplication take about half a minute. A job that's under way also takes about 128 bytes for
+each page of 64 words that it has written, and up to 9 KB more.
 
-Judging a neighbor means translating each program that it ran for the slow job's core too. That takes
-half a second for one of 65,536 multiplications, even if little of it ran. Judging an idle core means
-running the slow job's last round again, unless that core's best case is no faster, or it has the same
-substitutes and values in memory as the job's own core or one that was just tried.
-
-A million short jobs on two cores took 2 seconds and 630 MB. Time also grows with cores times jobs, and
-with the square of the number of different cores, so a run can be within the limits and still take hours:
-100,000 jobs on 100,000 cores took a minute. A core that's set aside still looks through the queue, so a
-million jobs took 14 seconds on 1,024 cores with all but one set aside, and 4 with none.
+Large chips and long programs cost more. Time grows with cores times jobs, even if the cores are idle or set
+aside, and with the square of the number of different cores. So a run can be within the limits and still
+take hours, and 100,000 jobs on 100,000 cores take a minute. A program is rewritten for each different core
+that it might go to, so one of the longest, if it's mostly substitutes, takes 6 seconds and 1 GB on 64.
 
 `grade` makes a run for each different order, which is 720 for six programs, and up to four times as many
-for a chip that doesn't pass. A chip with nothing dead needs no run, and nor does a mending that leaves
-nothing dead. It spreads a chip's orders over all of the computer's threads, and each needs a run's memory.
-On four threads:
-- 100 four-core chips took 11 seconds with the four examples.
-- 1,000 healthy chips took 0.02 seconds with six programs.
-- A lot of 783,563 chips, at the size limit, took 21 seconds and 480 MB with one short program.
-- One chip with a million jobs of four short programs took 4 seconds and 2 GB.
-- One failing chip took 24 seconds with four programs of 65,535 multiplications.
+for a chip that doesn't pass. A chip with nothing dead needs no run. A chip's orders are spread over all of
+the computer's threads, and each thread needs a run's memory. On four threads, 100 four-core chips take
+about 11 seconds with the four examples.
