@@ -97,8 +97,8 @@ pub fn RegisterMap.new(core: Core, uses_of: [Int; isa.register_numbers]) -> Regi
 
   var free = working.filter(register => homes[register] is none)
   free.sort_by(register => register < isa.job_register_count)
-  prove are_distinct(free), every register in free { homes[register] is none }
   for register in wanted {
+    // No two values share a home, and no home is still free.
     invariant are_apart(homes, free)
 
     // A home is only ever taken from the working registers.

@@ -232,7 +232,6 @@ pub fn run(cores: Chip, workload: Workload, policy: Policy) -> Run {
   }
 
   for id in 0..job_count {
-    invariant simulation.outcomes.size == job_count
     invariant every other in 0..job_count { simulation.places(other) == Int(other < id) }
 
     simulation.admit(Job { id, program: id % programs.size })
@@ -249,10 +248,8 @@ pub fn run(cores: Chip, workload: Workload, policy: Policy) -> Run {
   }
 
   prove every id in 0..job_count { simulation.outcomes[id] is not none } by {
-    prove 0 <= program_of(id, programs.size) < programs.size
     prove simulation.live_jobs[program_of(id, programs.size)] == 0
     prove unended(simulation.outcomes, program_of(id, programs.size), programs.size) == 0
-    prove range_list(0, job_count)[id] == id
   }
 
   simulation.results()
@@ -489,8 +486,6 @@ fn Simulation.rebalance(edit self, now: Int) {
   // Idle cores of one kind are as good as each other, so a job needs to consider only one of each.
   var idle = Map<Size, List<Size>>()
   for core, seat in reverse @seats {
-    invariant every _, alike in idle { @are_in_use(alike) }
-
     if seat.is_idle(now) and not seat.is_set_aside {
       idle.get_or_insert(@catalog.kind_of(core), []).push(core)
     }

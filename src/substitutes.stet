@@ -92,6 +92,8 @@ fn expand(core: Core, instruction: Instruction, first_scratch: Register) -> List
     spec has_enough = core.working_register_count() >= registers_enough(instruction)
 
     invariant if has_enough and tried > 0 { best is not none }
+
+    // Whichever is the cheapest so far is exact.
     invariant if best is some(code) { is_performed_by(instruction, code, first_scratch) }
 
     next_scratch = first_free(recipe, first_scratch)
@@ -116,7 +118,6 @@ fn expand(core: Core, instruction: Instruction, first_scratch: Register) -> List
     if parts.size < recipe.size { continue }
     prove splice.are_forward(recipe, parts)
     code = splice.join(recipe, parts)
-    prove is_plain(code)
     prove every start: State {
       agree(run(code, 0, start), start.after(instruction), first_scratch)
     } by {

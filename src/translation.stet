@@ -107,10 +107,6 @@ pub fn Translation.new(program: [Instruction], core: Core) -> Translation {
 
   starts = splice.starts_of(parts)
   joined = splice.join(program + [trap], parts)
-  prove every later in 0..starts.size {
-    every earlier in 0..later { starts[earlier] < starts[later] }
-  }
-
   code = mark_starts(joined, starts)
   prove every pc, cost in worst_costs {
     if cost is none {
@@ -257,6 +253,7 @@ pub fn Translation.run(
   }
 
   for register, home in homes {
+    // The registers so far are back in the save area, and the rest of it is untouched.
     invariant every number in 0..isa.job_register_count {
       job.save_area[number]
         == if number < register {
